@@ -1,0 +1,60 @@
+// A draft font, which a designer builds up one definition at a time.
+import ./rejection { Rejection }
+import ./spelling { spell }
+
+// These quotas bound a connection's memory.
+const max_glyphs = 65_536
+const max_characters = 131_072
+
+pub const max_units = 1_000_000
+
+pub type Width = Int where 0 <= it <= max_units
+pub type GlyphId = index of Font.glyphs
+
+pub data Glyph { name: Text, width: Width }
+
+pub type Definition = glyph(Glyph) | character(character: Char, glyph: Text)
+
+pub type Font {
+  pub readonly glyphs: List<Glyph> = [],
+  glyph_ids: Map<Text, GlyphId> = Map(),
+  pub readonly characters: Map<Char, GlyphId> = Map(),
+}
+
+pub fn Font.new() -> Font { Font {} }
+
+pub fn Font.define(edit self, take definition: Definition) {
+  match take definition {
+    :glyph(glyph) => @add_glyph(glyph)
+    :character(character, glyph) => @add_character(character, glyph)
+  }
+}
+
+fn Font.add_glyph(edit self, take glyph: Glyph) {
+  if @glyph_ids.has(glyph.name) { fail already_defined("glyph {glyph.name}") }
+  check_room(@glyphs.size, max_glyphs, "glyphs")
+
+  name = glyph.name
+  @glyphs.push(glyph)
+  @glyph_ids[name] = GlyphId.at(@glyphs, @glyphs.size - 1)
+}
+
+fn Font.add_character(edit self, character: Char, glyph_name: Str) {
+  glyph = @glyph_named(glyph_name)
+  if @characters.has(character) { fail already_defined("character {spell(character)}") }
+  check_room(@characters.size, max_characters, "characters")
+
+  @characters[character] = glyph
+}
+
+fn Font.glyph_named(self, name: Str) -> GlyphId {
+  @glyph_ids.get(name) else fail Rejection(:undefined, "there is no glyph {name}")
+}
+
+fn already_defined(what: Str) -> Rejection { Rejection(:duplicate, "{what} is already defined") }
+
+fn check_room(count: Int, max_count: Int, what: Str) {
+  if count >= max_count {
+    fail Rejection(:limit, "a font has at most {max_count} {what}")
+  }
+}

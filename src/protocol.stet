@@ -1,0 +1,59 @@
+// Parses a line into a command. Every name and number is checked here, where it comes in.
+import ./font { Definition, Glyph, Width, max_units }
+import ./rejection { Rejection }
+import ./spelling
+
+const max_name_size = 63
+const name_bytes = ascii_set_where(c => c is 'a'..='z' | 'A'..='Z' | '0'..='9' | '.' | '_' | '-')
+
+pub type Command = define(Definition)
+
+// Returns none for a blank line or a comment.
+pub fn parse(line: [u8]) -> Command? {
+  if line.trim_start().starts_with("#") { return none }
+  verb = try line.words().first()
+  match verb {
+    "GLYPH" => :define(parse_glyph(arguments_of(line)))
+    "CHAR" => :define(parse_char(arguments_of(line)))
+    else => fail Rejection(:unknown_command, "that isn't a command")
+  }
+}
+
+fn arguments_of(line: [u8]) -> List<Str> {
+  text = line.utf8() else fail expected("a command in UTF-8")
+  text.words().list().split_off(1)
+}
+
+fn parse_glyph(arguments: [Str]) -> Definition {
+  [name, width] = arguments else fail expected("GLYPH name width")
+  :glyph(Glyph { name: parse_name(name), width: parse_width(width) })
+}
+
+fn parse_char(arguments: [Str]) -> Definition {
+  [character, glyph] = arguments else fail expected("CHAR character glyph")
+  :character(parse_character(character), parse_name(glyph))
+}
+
+fn parse_name(word: Str) -> Text {
+  if not 1 <= word.size <= max_name_size or not word.bytes.all(byte => name_bytes.has(byte)) {
+    fail unexpected(word, "a name of 1 to {max_name_size} letters, digits or ._-")
+  }
+
+  word
+}
+
+fn parse_width(word: Str) -> Width {
+  if word.to_int() is some(number) and Width.of(number) is some(width) { return width }
+  fail unexpected(word, "a whole number from 0 to {max_units}")
+}
+
+fn parse_character(word: Str) -> Char {
+  spelling.parse_character(word) else fail unexpected(word, "one character, or a code like U+0020")
+}
+
+fn expected(usage: Str) -> Rejection { Rejection(:syntax, "expected {usage}") }
+
+fn unexpected(word: Str, wanted: Str) -> Rejection {
+  shown = word.first_chars(80).char_list().map(c => if c.is_unsafe_to_print() { '?' } else { c })
+  expected("{wanted}, but got {Text.from_chars(shown)}")
+}

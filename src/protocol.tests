@@ -1,0 +1,28 @@
+expect parse(each("", "  ", "# GLYPH a 1")) is none
+expect parse("GLYPH a.alt 1000000") == :define(:glyph(Glyph { name: "a.alt", width: 1_000_000 }))
+expect parse("CHAR # numbersign") == :define(:character('#', "numbersign"))
+expect parse("glyph a 1") fails Rejection { reason: :unknown_command, .. }
+
+test "a malformed definition is refused" {
+  line = each(
+    "GLYPH a",
+    "GLYPH a -1",
+    "GLYPH a 1.5",
+    "GLYPH a 1000001",
+    "GLYPH a 99999999999999999999",
+    "GLYPH @a 1",
+    "CHAR ab a",
+    "CHAR a",
+  )
+  expect parse(line) fails Rejection { reason: :syntax, .. }
+}
+
+test "a name has at most 63 bytes" {
+  name = "a".repeat(63)
+  expect parse("GLYPH {name} 1") is not none
+  expect parse("GLYPH {name}a 1") fails Rejection { reason: :syntax, .. }
+}
+
+test "a character that isn't UTF-8 is refused" {
+  expect parse(concat(["CHAR ", [0xE9], " eacute"])) fails Rejection { reason: :syntax, .. }
+}

@@ -1,0 +1,19 @@
+// Why a command was refused. A refused command leaves the font as it was.
+
+pub table Reason  | ends_connection: Bool {
+  unknown_command | true  // The client may be speaking some other protocol.
+  too_long        | true
+  syntax          | false
+  undefined       | false
+  duplicate       | false
+  limit           | false
+}
+
+// The reason is for programs, and the detail is for people.
+pub data Rejection { reason: Reason, detail: Text }
+
+pub fn Rejection.new(reason: Reason, take detail: Text) -> Rejection {
+  Rejection { reason, detail }
+}
+
+pub fn Rejection.reply(self) -> Text { "ERR {@reason.name} {@detail}\n" }
