@@ -13,15 +13,36 @@ pub type GlyphId = index of Font.glyphs
 
 pub data Glyph { name: Text, width: Width }
 
+// What a shape is drawn as.
+pub type Form = glyph(GlyphId) | missing(Char) | newline | carriage_return
+
 pub type Definition = glyph(Glyph) | character(character: Char, glyph: Text)
 
 pub type Font {
   pub readonly glyphs: List<Glyph> = [],
   glyph_ids: Map<Text, GlyphId> = Map(),
-  pub readonly characters: Map<Char, GlyphId> = Map(),
+  characters: Map<Char, GlyphId> = Map(),
 }
 
 pub fn Font.new() -> Font { Font {} }
+
+pub fn Font.form_of(self, character: Char) -> Form {
+  match character {
+    '\n' => :newline
+    '\r' => :carriage_return
+    else => if @characters.get(character) is some(id) { :glyph(id) } else { :missing(character) }
+  }
+}
+
+pub fn Font.width_of(self, form: Form) -> Width {
+  match form {
+    :glyph(id) => @glyphs[id].width
+    :missing(_) => if @glyph_ids.get(".notdef") is some(id) { @glyphs[id].width } else { 0 }
+    :newline | :carriage_return => 0
+  }
+}
+
+// ## Definitions
 
 pub fn Font.define(edit self, take definition: Definition) {
   match take definition {

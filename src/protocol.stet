@@ -6,7 +6,10 @@ import ./spelling
 const max_name_size = 63
 const name_bytes = ascii_set_where(c => c is 'a'..='z' | 'A'..='Z' | '0'..='9' | '.' | '_' | '-')
 
-pub type Command = define(Definition)
+pub type Command =
+  | define(Definition)
+  | text(size: u64)  // That many bytes of text follow.
+  | line(List<u8>)   // This has its line feed.
 
 // Returns none for a blank line or a comment.
 pub fn parse(line: [u8]) -> Command? {
@@ -15,8 +18,21 @@ pub fn parse(line: [u8]) -> Command? {
   match verb {
     "GLYPH" => :define(parse_glyph(arguments_of(line)))
     "CHAR" => :define(parse_char(arguments_of(line)))
+    "TEXT" => parse_text(line)
+    "LINE" => parse_line(line)
     else => fail Rejection(:unknown_command, "that isn't a command")
   }
+}
+
+fn parse_text(line: [u8]) -> Command {
+  if line.words().list() is [_, word] and word.to_u64() is some(size) { return :text(size) }
+  fail Rejection(:bad_size, "expected TEXT size, in bytes")
+}
+
+// Only one blank follows the verb. Any others are text.
+fn parse_line(line: [u8]) -> Command {
+  rest = line.trim_start()["LINE".size..]
+  :line(concat([if rest.is_empty() { rest } else { rest[1..] }, "\n"]))
 }
 
 fn arguments_of(line: [u8]) -> List<Str> {
@@ -48,7 +64,13 @@ fn parse_width(word: Str) -> Width {
 }
 
 fn parse_character(word: Str) -> Char {
-  spelling.parse_character(word) else fail unexpected(word, "one character, or a code like U+0020")
+  character = spelling.parse_character(word)
+    else fail unexpected(word, "one character, or a code like U+0020")
+  if character is '\n' | '\r' {
+    fail unexpected(word, "a character that isn't a line ending")
+  }
+
+  character
 }
 
 fn expected(usage: Str) -> Rejection { Rejection(:syntax, "expected {usage}") }

@@ -1,6 +1,10 @@
 expect parse(each("", "  ", "# GLYPH a 1")) is none
 expect parse("GLYPH a.alt 1000000") == :define(:glyph(Glyph { name: "a.alt", width: 1_000_000 }))
 expect parse("CHAR # numbersign") == :define(:character('#', "numbersign"))
+expect parse("TEXT 12") == :text(12)
+expect parse(each("TEXT", "TEXT -1", "TEXT 1 2")) fails Rejection { reason: :bad_size, .. }
+expect parse("LINE  # a ") == :line(copy " # a \n".bytes)
+expect parse(each("LINE", "LINE ")) == :line(['\n'])
 expect parse("glyph a 1") fails Rejection { reason: :unknown_command, .. }
 
 test "a malformed definition is refused" {

@@ -3,9 +3,12 @@
 pub table Reason  | ends_connection: Bool {
   unknown_command | true  // The client may be speaking some other protocol.
   too_long        | true
+  bad_size        | true  // The text that follows can't be told from commands.
+  encoding        | true
   syntax          | false
   undefined       | false
   duplicate       | false
+  too_late        | false
   limit           | false
 }
 

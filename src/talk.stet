@@ -2,11 +2,17 @@
 import net
 import tasks
 import server/listener
-import ./font { Font }
 import ./protocol
 import ./rejection { Rejection }
+import ./session { Session }
 
 const max_line_size = 65_536
+
+// Text is set in pieces of this size, so that a chunk of any size needs little memory.
+const piece_size = 4096
+
+// A client may send this much, which is more than a long book, before it reads any reply.
+const max_unread_input = 16 << 20
 
 pub const options: listener.Options = listener.Options {
   idle_timeout: 10m,  // The font is lost with its connection, so a designer gets time to think.
@@ -17,27 +23,55 @@ pub const options: listener.Options = listener.Options {
   limits: tasks.Limits { cpu: :per_slice(10s), memory: 512 << 20 },
 }
 
+type Conversation {
+  proof: Session = Session(),
+  out: Text = "",  // replies that haven't been sent yet
+}
+
 pub fn handle_connection(edit connection: listener.Connection) {
-  var draft = Font()
-  loop {
+  var conversation = Conversation {}
+  var is_open = true
+  while is_open {
     connection.mark_idle()  // A shutdown doesn't wait for a connection that is between commands.
-    serve_command(edit connection, edit draft) catch Rejection(refusal) {
-      connection.send(refusal.reply())
-      if refusal.reason.ends_connection { return }
+    conversation.serve_command(edit connection) catch Rejection(refusal) {
+      conversation.out.add(refusal.reply())
+      is_open = not refusal.reason.ends_connection
     }
+
+    conversation.send(edit connection)
   }
 }
 
-fn serve_command(edit connection: listener.Connection, edit draft: Font) {
+fn Conversation.serve_command(edit self, edit connection: listener.Connection) {
   line = connection.read_line(max_line_size) catch :too_long {
     fail Rejection(:too_long, "a line has at most {max_line_size} bytes")
   }
 
   match protocol.parse(line) else return {
-    :define(definition) => draft.define(definition)
+    :define(definition) => @proof.define(definition)
+    :line(text) => for piece in text.chunks(piece_size) { @feed(edit connection, piece) }
+    :text(size) => {
+      var remaining = size
+      while remaining > 0 {
+        piece = connection.read_some(Int(min(remaining, piece_size)))
+        remaining -= u64(piece.size)
+        @feed(edit connection, piece)
+      }
+    }
   }
 
-  connection.send("OK\n")
+  @out.add("OK\n")
+}
+
+fn Conversation.feed(edit self, edit connection: listener.Connection, piece: [u8]) {
+  @proof.feed(piece, edit @out)
+  @send(edit connection)
+}
+
+fn Conversation.send(edit self, edit connection: listener.Connection) {
+  if @out.is_empty() { return }
+  connection.send_while_reading(@out, max_unread_input)
+  @out.clear()
 }
 
 // The listener calls this whenever a connection ends, unless handle_connection returned normally.

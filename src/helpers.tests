@@ -1,0 +1,28 @@
+import ./protocol
+import ./session { Session }
+
+// Defines what each line of `source` says.
+pub fn define_all(edit proof: Session, source: Str) {
+  for line in source.lines() {
+    command = protocol.parse(line) else continue
+    :define(definition) = command else panic("not a definition: {line}")
+    proof.define(definition)
+  }
+}
+
+// A session whose font has these letters, each 100 units wide, and then what `source` defines.
+pub fn session_with(letters: Str, source: Str = "") -> Session {
+  var proof = Session()
+  for letter in letters.chars {
+    define_all(edit proof, "GLYPH {letter} 100\nCHAR {letter} {letter}")
+  }
+
+  define_all(edit proof, source)
+  proof
+}
+
+pub fn shapes_of(edit proof: Session, chunk: [u8]) -> List<Text> {
+  var out = ""
+  proof.feed(chunk, edit out)
+  out.lines().map(line => copy line.trim_prefix("SHAPE "))
+}

@@ -1,0 +1,26 @@
+import ./helpers { define_all, session_with, shapes_of }
+
+test "positions add up across chunks, and start again on each line" {
+  var proof = session_with("a", "GLYPH space 250\nCHAR U+0020 space")
+  expect shapes_of(edit proof, "a ") == ["0 1 1 0 a", "1 1 1 100 space"]
+  expect shapes_of(edit proof, "a\r\na")
+    == ["2 1 1 350 a", "3 1 1 450 <return>", "4 1 1 450 <newline>", "5 1 2 0 a"]
+}
+
+test "a missing character has a shape, which is as wide as .notdef if there is one" {
+  var bare = session_with("a"), boxed = session_with("a", "GLYPH .notdef 600")
+  expect shapes_of(edit bare, "😀a") == ["0 1 1 0 <missing>", "1 1 1 0 a"]
+  expect shapes_of(edit boxed, "😀a") == ["0 1 1 0 <missing>", "1 1 1 600 a"]
+}
+
+test "a line ending can't be given a glyph" {
+  var proof = session_with("a")
+  code = each("U+000A", "U+000D")
+  expect define_all(edit proof, "CHAR {code} a") fails Rejection { reason: :syntax, .. }
+}
+
+test "the font is fixed once there is text" {
+  var proof = session_with("a")
+  _ = shapes_of(edit proof, "a")
+  expect define_all(edit proof, "GLYPH b 1") fails Rejection { reason: :too_late, .. }
+}
