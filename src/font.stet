@@ -1,27 +1,40 @@
 // A draft font, which a designer builds up one definition at a time.
+import ./joins { Join, Joins }
 import ./rejection { Rejection }
 import ./spelling { spell }
 
 // These quotas bound a connection's memory.
 const max_glyphs = 65_536
 const max_characters = 131_072
+const max_joins = 32_768
 
 pub const max_units = 1_000_000
 
 pub type Width = Int where 0 <= it <= max_units
 pub type GlyphId = index of Font.glyphs
+pub type RuleId = index of Font.rules
 
 pub data Glyph { name: Text, width: Width }
+
+pub type RuleKind = join
+
+// A rule is named after what it matches, as in f,f,i.
+pub data Rule { kind: RuleKind, name: Text }
 
 // What a shape is drawn as.
 pub type Form = glyph(GlyphId) | missing(Char) | newline | carriage_return
 
-pub type Definition = glyph(Glyph) | character(character: Char, glyph: Text)
+pub type Definition =
+  | glyph(Glyph)
+  | character(character: Char, glyph: Text)
+  | join(letters: List<Char>, glyph: Text)
 
 pub type Font {
   pub readonly glyphs: List<Glyph> = [],
   glyph_ids: Map<Text, GlyphId> = Map(),
   characters: Map<Char, GlyphId> = Map(),
+  pub readonly rules: List<Rule> = [],
+  pub readonly joins: Joins = Joins(),
 }
 
 pub fn Font.new() -> Font { Font {} }
@@ -48,6 +61,7 @@ pub fn Font.define(edit self, take definition: Definition) {
   match take definition {
     :glyph(glyph) => @add_glyph(glyph)
     :character(character, glyph) => @add_character(character, glyph)
+    :join(letters, glyph) => @add_join(letters, glyph)
   }
 }
 
@@ -66,6 +80,21 @@ fn Font.add_character(edit self, character: Char, glyph_name: Str) {
   check_room(@characters.size, max_characters, "characters")
 
   @characters[character] = glyph
+}
+
+fn Font.add_join(edit self, letters: [Char], glyph_name: Str) {
+  glyph = @glyph_named(glyph_name)
+  name = letters.map(spell).join(",")
+  if @joins.rules.has(letters) { fail already_defined("join {name}") }
+  check_room(@joins.rules.size, max_joins, "joins")
+
+  rule = @new_rule(:join, name)
+  @joins.add(letters, Join { glyph, rule })
+}
+
+fn Font.new_rule(edit self, kind: RuleKind, take name: Text) -> RuleId {
+  @rules.push(Rule { kind, name })
+  RuleId.at(@rules, @rules.size - 1)
 }
 
 fn Font.glyph_named(self, name: Str) -> GlyphId {

@@ -26,3 +26,9 @@ pub fn shapes_of(edit proof: Session, chunk: [u8]) -> List<Text> {
   proof.feed(chunk, edit out)
   out.lines().map(line => copy line.trim_prefix("SHAPE "))
 }
+
+pub fn flush_lines(edit proof: Session) -> List<Text> {
+  var out = ""
+  proof.flush(edit out)
+  out.lines().map(line => copy line.trim_prefix("SHAPE "))
+}

@@ -1,5 +1,6 @@
-// Sets text in a font, by giving each character a shape and each shape a position.
-import ./font { Font, Form }
+// Sets text in a font, by giving each cluster of characters a shape and a position.
+import ./font { Font, Form, RuleId }
+import ./joins { Cluster }
 
 pub data Shape {
   start: Int,  // how many characters of the text come before it
@@ -7,16 +8,17 @@ pub data Shape {
   line: Int,   // from 1
   x: Int,      // its origin, in font units from the start of the line
   form: Form,
+  join: RuleId?,
 }
 
 pub type Typesetter { pub readonly last: Shape? = none }
 
 pub fn Typesetter.new() -> Typesetter { Typesetter {} }
 
-pub fn Typesetter.feed(edit self, draft: Font, characters: [Char]) -> List<Shape> {
+pub fn Typesetter.feed(edit self, draft: Font, clusters: [Cluster]) -> List<Shape> {
   var shapes = List<Shape>()
-  for character in characters {
-    shape = place(draft, @last, draft.form_of(character))
+  for cluster in clusters {
+    shape = place(draft, @last, cluster)
     shapes.push(shape)
     @last = shape
   }
@@ -24,8 +26,14 @@ pub fn Typesetter.feed(edit self, draft: Font, characters: [Char]) -> List<Shape
   shapes
 }
 
-fn place(draft: Font, previous: Shape?, form: Form) -> Shape {
-  var shape = Shape { start: 0, size: 1, line: 1, x: 0, form }
+fn place(draft: Font, previous: Shape?, cluster: Cluster) -> Shape {
+  form: Form = if cluster.join is some(join) {
+    :glyph(join.glyph)
+  } else {
+    draft.form_of(cluster.first)
+  }
+
+  var shape = Shape { start: 0, size: cluster.size, line: 1, x: 0, form, join: cluster.join?.rule }
   left = previous else return shape
   shape.start = left.start + left.size
   if left.form is :newline {

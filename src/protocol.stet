@@ -3,6 +3,7 @@ import ./font { Definition, Glyph, Width, max_units }
 import ./rejection { Rejection }
 import ./spelling
 
+const max_join_size = 16
 const max_name_size = 63
 const name_bytes = ascii_set_where(c => c is 'a'..='z' | 'A'..='Z' | '0'..='9' | '.' | '_' | '-')
 
@@ -10,6 +11,7 @@ pub type Command =
   | define(Definition)
   | text(size: u64)  // That many bytes of text follow.
   | line(List<u8>)   // This has its line feed.
+  | flush
 
 // Returns none for a blank line or a comment.
 pub fn parse(line: [u8]) -> Command? {
@@ -18,8 +20,10 @@ pub fn parse(line: [u8]) -> Command? {
   match verb {
     "GLYPH" => :define(parse_glyph(arguments_of(line)))
     "CHAR" => :define(parse_char(arguments_of(line)))
+    "JOIN" => :define(parse_join(arguments_of(line)))
     "TEXT" => parse_text(line)
     "LINE" => parse_line(line)
+    "FLUSH" => parse_flush(arguments_of(line))
     else => fail Rejection(:unknown_command, "that isn't a command")
   }
 }
@@ -48,6 +52,18 @@ fn parse_glyph(arguments: [Str]) -> Definition {
 fn parse_char(arguments: [Str]) -> Definition {
   [character, glyph] = arguments else fail expected("CHAR character glyph")
   :character(parse_character(character), parse_name(glyph))
+}
+
+fn parse_join(arguments: [Str]) -> Definition {
+  [.., "=", glyph] = arguments else fail expected("JOIN character character... = glyph")
+  letters = arguments[..arguments.size - 2]
+  if not 2 <= letters.size <= max_join_size { fail expected("2 to {max_join_size} characters") }
+  :join(letters.map(parse_character), parse_name(glyph))
+}
+
+fn parse_flush(arguments: [Str]) -> Command {
+  if not arguments.is_empty() { fail expected("FLUSH") }
+  :flush
 }
 
 fn parse_name(word: Str) -> Text {

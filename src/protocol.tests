@@ -1,6 +1,7 @@
 expect parse(each("", "  ", "# GLYPH a 1")) is none
 expect parse("GLYPH a.alt 1000000") == :define(:glyph(Glyph { name: "a.alt", width: 1_000_000 }))
 expect parse("CHAR # numbersign") == :define(:character('#', "numbersign"))
+expect parse("JOIN = = = equal_equal") == :define(:join(['=', '='], "equal_equal"))
 expect parse("TEXT 12") == :text(12)
 expect parse(each("TEXT", "TEXT -1", "TEXT 1 2")) fails Rejection { reason: :bad_size, .. }
 expect parse("LINE  # a ") == :line(copy " # a \n".bytes)
@@ -17,6 +18,10 @@ test "a malformed definition is refused" {
     "GLYPH @a 1",
     "CHAR ab a",
     "CHAR a",
+    "JOIN f = f",
+    "JOIN f i f_i",
+    "JOIN f U+000A = f",
+    "JOIN a b c d e f g h i j k l m n o p q = long",
   )
   expect parse(line) fails Rejection { reason: :syntax, .. }
 }

@@ -9,6 +9,7 @@ pub table Reason  | ends_connection: Bool {
   undefined       | false
   duplicate       | false
   too_late        | false
+  mid_character   | false
   limit           | false
 }
 

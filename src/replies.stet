@@ -1,10 +1,13 @@
 // Writes the lines that tell a designer what became of their text.
-import ./font { Font, Form }
+import ./font { Font, Form, RuleId }
 import ./layout { Shape }
 
 pub fn add_shape(edit out: Text, draft: Font, shape: Shape) {
-  out.add("SHAPE {shape.start} {shape.size} {shape.line} {shape.x} {name_of(draft, shape.form)}\n")
+  out.add("SHAPE {shape.start} {shape.size} {shape.line} {shape.x} ")
+  out.add("{name_of(draft, shape.form)} {rule_name(draft, shape.join)}\n")
 }
+
+fn rule_name(draft: Font, rule: RuleId?) -> Str { draft.rules[rule else return "-"].name }
 
 // No glyph's name can have angle brackets.
 fn name_of(draft: Font, form: Form) -> Str {

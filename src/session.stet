@@ -1,5 +1,6 @@
 // One designer's font, and the proof that's made with it. Nothing here waits.
 import ./font { Definition, Font }
+import ./joins { Cluster, Joiner }
 import ./layout { Typesetter }
 import ./rejection { Rejection }
 import ./replies
@@ -8,7 +9,9 @@ import ./utf8 { Decoder }
 pub type Session {
   draft: Font = Font(),
   has_text: Bool = false,
+  pub readonly has_unflushed_text: Bool = false,
   decoder: Decoder = Decoder(),
+  joiner: Joiner = Joiner(),
   typesetter: Typesetter = Typesetter(),
 }
 
@@ -25,7 +28,24 @@ pub fn Session.define(edit self, take definition: Definition) {
 // Writes the shapes that this chunk of text settles, even if it then fails.
 pub fn Session.feed(edit self, chunk: [u8], edit out: Text) {
   @has_text = true
+  @has_unflushed_text = true
   characters = @decoder.feed(chunk)
-  for shape in @typesetter.feed(@draft, characters) { replies.add_shape(edit out, @draft, shape) }
+  clusters = @joiner.feed(@draft.joins, characters)
+  @set(clusters, edit out)
   if @decoder.is_broken { fail Rejection(:encoding, "the text isn't UTF-8") }
+}
+
+// Writes the shapes of the letters that were held back in case a joined form followed.
+pub fn Session.flush(edit self, edit out: Text) {
+  if not @decoder.partial.is_empty() {
+    fail Rejection(:mid_character, "the text stops in the middle of a character")
+  }
+
+  @has_unflushed_text = false
+  clusters = @joiner.flush(@draft.joins)
+  @set(clusters, edit out)
+}
+
+fn Session.set(edit self, clusters: [Cluster], edit out: Text) {
+  for shape in @typesetter.feed(@draft, clusters) { replies.add_shape(edit out, @draft, shape) }
 }

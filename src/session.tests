@@ -1,16 +1,16 @@
-import ./helpers { define_all, session_with, shapes_of }
+import ./helpers { define_all, flush_lines, session_with, shapes_of }
 
 test "positions add up across chunks, and start again on each line" {
   var proof = session_with("a", "GLYPH space 250\nCHAR U+0020 space")
-  expect shapes_of(edit proof, "a ") == ["0 1 1 0 a", "1 1 1 100 space"]
+  expect shapes_of(edit proof, "a ") == ["0 1 1 0 a -", "1 1 1 100 space -"]
   expect shapes_of(edit proof, "a\r\na")
-    == ["2 1 1 350 a", "3 1 1 450 <return>", "4 1 1 450 <newline>", "5 1 2 0 a"]
+    == ["2 1 1 350 a -", "3 1 1 450 <return> -", "4 1 1 450 <newline> -", "5 1 2 0 a -"]
 }
 
 test "a missing character has a shape, which is as wide as .notdef if there is one" {
   var bare = session_with("a"), boxed = session_with("a", "GLYPH .notdef 600")
-  expect shapes_of(edit bare, "😀a") == ["0 1 1 0 <missing>", "1 1 1 0 a"]
-  expect shapes_of(edit boxed, "😀a") == ["0 1 1 0 <missing>", "1 1 1 600 a"]
+  expect shapes_of(edit bare, "😀a") == ["0 1 1 0 <missing> -", "1 1 1 0 a -"]
+  expect shapes_of(edit boxed, "😀a") == ["0 1 1 0 <missing> -", "1 1 1 600 a -"]
 }
 
 test "a line ending can't be given a glyph" {
@@ -23,4 +23,54 @@ test "the font is fixed once there is text" {
   var proof = session_with("a")
   _ = shapes_of(edit proof, "a")
   expect define_all(edit proof, "GLYPH b 1") fails Rejection { reason: :too_late, .. }
+}
+
+// ## Joined forms
+
+const ligatures = """
+  GLYPH f_i 150
+  GLYPH f_f_i 240
+  JOIN f i = f_i
+  JOIN f f i = f_f_i
+  """
+
+test "a joined form is found across chunks, and sent as soon as it's certain" {
+  var proof = session_with("fio", ligatures)
+  expect shapes_of(edit proof, "of") == ["0 1 1 0 o -"]
+  expect shapes_of(edit proof, "f") == []
+  expect shapes_of(edit proof, "i") == ["1 3 1 100 f_f_i f,f,i"]
+  expect shapes_of(edit proof, "o") == ["4 1 1 340 o -"]
+}
+
+test "when a long rule fails, its letters can still join in other ways" {
+  var proof = session_with("fio", ligatures)
+  expect shapes_of(edit proof, "fffi") == ["0 1 1 0 f -", "1 3 1 100 f_f_i f,f,i"]
+  expect shapes_of(edit proof, "ffo") == ["4 1 1 340 f -", "5 1 1 440 f -", "6 1 1 540 o -"]
+}
+
+test "the longest rule wins, whichever came first" {
+  short = "JOIN a b = a"
+  long = "JOIN a b c = b"
+  var proof = session_with("abc", each("{short}\n{long}", "{long}\n{short}"))
+  expect shapes_of(edit proof, "abcabb") == ["0 3 1 0 b a,b,c", "3 2 1 100 a a,b", "5 1 1 200 b -"]
+}
+
+test "a flush gives held letters their shapes, and the line carries on" {
+  var proof = session_with("fi", ligatures)
+  expect shapes_of(edit proof, "ff") == []
+  expect flush_lines(edit proof)[..2] == ["0 1 1 0 f -", "1 1 1 100 f -"]
+  expect shapes_of(edit proof, "i") == ["2 1 1 200 i -"]
+}
+
+test "a flush in the middle of a character is refused, and changes nothing" {
+  var proof = session_with("f", "JOIN f é = f")
+  expect shapes_of(edit proof, ['f', 0xC3]) == []
+  expect flush_lines(edit proof) fails Rejection { reason: :mid_character, .. }
+  expect shapes_of(edit proof, [0xA9]) == ["0 2 1 0 f f,é"]
+}
+
+test "a join needs its glyph, and can't be defined twice" {
+  var proof = session_with("fi", ligatures)
+  expect define_all(edit proof, "JOIN f l = f_l") fails Rejection { reason: :undefined, .. }
+  expect define_all(edit proof, "JOIN f i = f") fails Rejection { reason: :duplicate, .. }
 }

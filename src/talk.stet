@@ -25,20 +25,37 @@ pub const options: listener.Options = listener.Options {
 
 type Conversation {
   proof: Session = Session(),
-  out: Text = "",  // replies that haven't been sent yet
+  unread_text: u64 = 0,  // the bytes that a TEXT command still has to send
+  out: Text = "",        // replies that haven't been sent yet
 }
 
 pub fn handle_connection(edit connection: listener.Connection) {
   var conversation = Conversation {}
-  var is_open = true
-  while is_open {
+  conversation.serve_commands(edit connection) catch :closed { conversation.end(connection) }
+  conversation.send(edit connection)
+}
+
+// Returns after a command that ends the connection.
+fn Conversation.serve_commands(edit self, edit connection: listener.Connection) {
+  loop {
     connection.mark_idle()  // A shutdown doesn't wait for a connection that is between commands.
-    conversation.serve_command(edit connection) catch Rejection(refusal) {
-      conversation.out.add(refusal.reply())
-      is_open = not refusal.reason.ends_connection
+    @serve_command(edit connection) catch Rejection(refusal) {
+      @out.add(refusal.reply())
+      if refusal.reason.ends_connection { return }
     }
 
-    conversation.send(edit connection)
+    @send(edit connection)
+  }
+}
+
+// A client that has stopped sending may still be reading, so the end of its input is a flush.
+fn Conversation.end(edit self, connection: listener.Connection) {
+  if @proof.has_unflushed_text {
+    @flush() catch refusal { @out.add(refusal.reply()) }
+  }
+
+  if @unread_text > 0 or connection.buffered_size() > 0 {
+    @out.add("ERR cut_short the input ended in the middle of a command\n")
   }
 }
 
@@ -51,13 +68,14 @@ fn Conversation.serve_command(edit self, edit connection: listener.Connection) {
     :define(definition) => @proof.define(definition)
     :line(text) => for piece in text.chunks(piece_size) { @feed(edit connection, piece) }
     :text(size) => {
-      var remaining = size
-      while remaining > 0 {
-        piece = connection.read_some(Int(min(remaining, piece_size)))
-        remaining -= u64(piece.size)
+      @unread_text = size
+      while @unread_text > 0 {
+        piece = connection.read_some(Int(min(@unread_text, piece_size)))
+        @unread_text -= u64(piece.size)
         @feed(edit connection, piece)
       }
     }
+    :flush => return @flush()
   }
 
   @out.add("OK\n")
@@ -66,6 +84,11 @@ fn Conversation.serve_command(edit self, edit connection: listener.Connection) {
 fn Conversation.feed(edit self, edit connection: listener.Connection, piece: [u8]) {
   @proof.feed(piece, edit @out)
   @send(edit connection)
+}
+
+fn Conversation.flush(edit self) {
+  @proof.flush(edit @out)
+  @out.add("OK\n")
 }
 
 fn Conversation.send(edit self, edit connection: listener.Connection) {
