@@ -1,5 +1,6 @@
 // A draft font, which a designer builds up one definition at a time.
 import ./joins { Join, Joins }
+import ./kerning { GroupId, Kern, Kerning, Side, Target }
 import ./rejection { Rejection }
 import ./spelling { spell }
 
@@ -7,18 +8,20 @@ import ./spelling { spell }
 const max_glyphs = 65_536
 const max_characters = 131_072
 const max_joins = 32_768
+const max_kerns = 262_144
 
 pub const max_units = 1_000_000
 
 pub type Width = Int where 0 <= it <= max_units
+pub type Offset = Int where -max_units <= it <= max_units
 pub type GlyphId = index of Font.glyphs
 pub type RuleId = index of Font.rules
 
 pub data Glyph { name: Text, width: Width }
 
-pub type RuleKind = join
+pub type RuleKind = join | kern
 
-// A rule is named after what it matches, as in f,f,i.
+// A rule is named after what it matches, as in f,f,i or T,@round.
 pub data Rule { kind: RuleKind, name: Text }
 
 // What a shape is drawn as.
@@ -28,6 +31,8 @@ pub type Definition =
   | glyph(Glyph)
   | character(character: Char, glyph: Text)
   | join(letters: List<Char>, glyph: Text)
+  | group(side: Side, name: Text, members: List<Text>)  // A group's name begins with @.
+  | kern(first: Text, second: Text, amount: Offset)
 
 pub type Font {
   pub readonly glyphs: List<Glyph> = [],
@@ -35,6 +40,8 @@ pub type Font {
   characters: Map<Char, GlyphId> = Map(),
   pub readonly rules: List<Rule> = [],
   pub readonly joins: Joins = Joins(),
+  group_ids: Map<(Side, Text), GroupId> = Map(),
+  pub readonly kerning: Kerning = Kerning(),
 }
 
 pub fn Font.new() -> Font { Font {} }
@@ -55,6 +62,11 @@ pub fn Font.width_of(self, form: Form) -> Width {
   }
 }
 
+pub fn Font.kern_between(self, first: Form, second: Form) -> Kern? {
+  (:glyph(first_id), :glyph(second_id)) = (first, second) else return none
+  @kerning.between(first_id, second_id)
+}
+
 // ## Definitions
 
 pub fn Font.define(edit self, take definition: Definition) {
@@ -62,6 +74,8 @@ pub fn Font.define(edit self, take definition: Definition) {
     :glyph(glyph) => @add_glyph(glyph)
     :character(character, glyph) => @add_character(character, glyph)
     :join(letters, glyph) => @add_join(letters, glyph)
+    :group(side, name, members) => @add_to_group(side, name, members)
+    :kern(first, second, amount) => @add_kern(first, second, amount)
   }
 }
 
@@ -92,6 +106,29 @@ fn Font.add_join(edit self, letters: [Char], glyph_name: Str) {
   @joins.add(letters, Join { glyph, rule })
 }
 
+// Groups need no quota, since each has a member that no other group on its side has.
+fn Font.add_to_group(edit self, side: Side, name: Text, member_names: [Text]) {
+  members = member_names.map(member => @glyph_named(member))
+  if members.first_where(member => @kerning.groups.has((side, member))) is some(taken) {
+    fail Rejection(:duplicate, "{@glyphs[taken].name} is already in a {side.name} group")
+  }
+
+  new_group = GroupId { number: @group_ids.size }
+  group = @group_ids.get_or_insert((side, name), new_group)
+  for member in members { @kerning.add_member(side, group, member) }
+}
+
+fn Font.add_kern(edit self, first_name: Text, second_name: Text, amount: Offset) {
+  first = @target_named(:first, first_name)
+  second = @target_named(:second, second_name)
+  name = "{first_name},{second_name}"
+  if @kerning.rules.has((first, second)) { fail already_defined("kern {name}") }
+  check_room(@kerning.rules.size, max_kerns, "kerning rules")
+
+  rule = @new_rule(:kern, name)
+  @kerning.add_rule(first, second, Kern { amount, rule })
+}
+
 fn Font.new_rule(edit self, kind: RuleKind, take name: Text) -> RuleId {
   @rules.push(Rule { kind, name })
   RuleId.at(@rules, @rules.size - 1)
@@ -99,6 +136,13 @@ fn Font.new_rule(edit self, kind: RuleKind, take name: Text) -> RuleId {
 
 fn Font.glyph_named(self, name: Str) -> GlyphId {
   @glyph_ids.get(name) else fail Rejection(:undefined, "there is no glyph {name}")
+}
+
+fn Font.target_named(self, side: Side, name: Text) -> Target {
+  if not name.starts_with("@") { return :glyph(@glyph_named(name)) }
+  group = @group_ids.get((side, name))
+    else fail Rejection(:undefined, "there is no {side.name} group {name}")
+  :group(group)
 }
 
 fn already_defined(what: Str) -> Rejection { Rejection(:duplicate, "{what} is already defined") }

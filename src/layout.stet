@@ -9,6 +9,7 @@ pub data Shape {
   x: Int,      // its origin, in font units from the start of the line
   form: Form,
   join: RuleId?,
+  kern: RuleId? = none,  // the rule that spaced it from the shape before
 }
 
 pub type Typesetter { pub readonly last: Shape? = none }
@@ -39,8 +40,10 @@ fn place(draft: Font, previous: Shape?, cluster: Cluster) -> Shape {
   if left.form is :newline {
     shape.line = left.line + 1
   } else {
+    kern = draft.kern_between(left.form, form)
     shape.line = left.line
-    shape.x = left.x + draft.width_of(left.form)
+    shape.x = left.x + draft.width_of(left.form) + (kern?.amount else 0)
+    shape.kern = kern?.rule
   }
 
   shape

@@ -29,9 +29,9 @@ test "each connection has its own font, and carries on after a mistake" with sce
 test "shapes stream back while a chunk is still arriving" with scenarios {
   with_server(() => {
     expect send("ann", "GLYPH e 500\nCHAR é e\n") == "OK\nOK\n"
-    expect send("ann", concat(["TEXT 4\né", [0xC3]])) == "SHAPE 0 1 1 0 e -\n"
-    expect send("ann", [0xA9]) == "SHAPE 1 1 1 500 e -\nOK\n"
-    expect send("ann", "TEXT 0\nLINE\n") == "OK\nSHAPE 2 1 1 1000 <newline> -\nOK\n"
+    expect send("ann", concat(["TEXT 4\né", [0xC3]])) == "SHAPE 0 1 1 0 e - -\n"
+    expect send("ann", [0xA9]) == "SHAPE 1 1 1 500 e - -\nOK\n"
+    expect send("ann", "TEXT 0\nLINE\n") == "OK\nSHAPE 2 1 1 1000 <newline> - -\nOK\n"
   })
 }
 
@@ -39,15 +39,15 @@ test "letters are held between chunks until a flush" with scenarios {
   with_server(() => {
     expect send("ann", "GLYPH f 300\nCHAR f f\nGLYPH fi 500\nJOIN f i = fi\n") == "OK\n".repeat(4)
     expect send("ann", "TEXT 1\nf") == "OK\n"
-    expect send("ann", "TEXT 2\nif") == "SHAPE 0 2 1 0 fi f,i\nOK\n"
-    expect send("ann", "FLUSH\n") == "SHAPE 2 1 1 500 f -\nOK\n"
+    expect send("ann", "TEXT 2\nif") == "SHAPE 0 2 1 0 fi f,i -\nOK\n"
+    expect send("ann", "FLUSH\n") == "SHAPE 2 1 1 500 f - -\nOK\n"
   })
 }
 
 test "text that isn't UTF-8 is set as far as it's valid" with scenarios {
   with_server(() => {
     expect send_last("ann", concat(["LINE a", [0xE9], "b\nLINE c\n"]))
-      == "SHAPE 0 1 1 0 <missing> -\nERR encoding the text isn't UTF-8\n"
+      == "SHAPE 0 1 1 0 <missing> - -\nERR encoding the text isn't UTF-8\n"
   })
 }
 

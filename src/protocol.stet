@@ -1,5 +1,6 @@
 // Parses a line into a command. Every name and number is checked here, where it comes in.
-import ./font { Definition, Glyph, Width, max_units }
+import ./font { Definition, Glyph, Offset, Width, max_units }
+import ./kerning { Side }
 import ./rejection { Rejection }
 import ./spelling
 
@@ -21,6 +22,8 @@ pub fn parse(line: [u8]) -> Command? {
     "GLYPH" => :define(parse_glyph(arguments_of(line)))
     "CHAR" => :define(parse_char(arguments_of(line)))
     "JOIN" => :define(parse_join(arguments_of(line)))
+    "GROUP" => :define(parse_group(arguments_of(line)))
+    "KERN" => :define(parse_kern(arguments_of(line)))
     "TEXT" => parse_text(line)
     "LINE" => parse_line(line)
     "FLUSH" => parse_flush(arguments_of(line))
@@ -61,6 +64,24 @@ fn parse_join(arguments: [Str]) -> Definition {
   :join(letters.map(parse_character), parse_name(glyph))
 }
 
+fn parse_group(arguments: [Str]) -> Definition {
+  usage = "GROUP FIRST|SECOND @name glyph..."
+  [side_word, name, _, ..] = arguments else fail expected(usage)
+  if not name.starts_with("@") { fail expected(usage) }
+  side: Side = match side_word {
+    "FIRST" => :first
+    "SECOND" => :second
+    else => fail expected(usage)
+  }
+
+  :group(side, parse_target(name), arguments[2..].map(parse_name))
+}
+
+fn parse_kern(arguments: [Str]) -> Definition {
+  [first, second, amount] = arguments else fail expected("KERN first second amount")
+  :kern(parse_target(first), parse_target(second), parse_offset(amount))
+}
+
 fn parse_flush(arguments: [Str]) -> Command {
   if not arguments.is_empty() { fail expected("FLUSH") }
   :flush
@@ -74,9 +95,19 @@ fn parse_name(word: Str) -> Text {
   word
 }
 
+// The name of a glyph, or of a group with its @.
+fn parse_target(word: Str) -> Text {
+  if word.strip_prefix("@") is some(name) { "@{parse_name(name)}" } else { parse_name(word) }
+}
+
 fn parse_width(word: Str) -> Width {
   if word.to_int() is some(number) and Width.of(number) is some(width) { return width }
   fail unexpected(word, "a whole number from 0 to {max_units}")
+}
+
+fn parse_offset(word: Str) -> Offset {
+  if word.to_int() is some(number) and Offset.of(number) is some(offset) { return offset }
+  fail unexpected(word, "a whole number from -{max_units} to {max_units}")
 }
 
 fn parse_character(word: Str) -> Char {

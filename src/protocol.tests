@@ -18,6 +18,14 @@ test "a malformed definition is refused" {
     "GLYPH @a 1",
     "CHAR ab a",
     "CHAR a",
+    "GROUP FIRST @a",
+    "GROUP FIRST a a",
+    "GROUP FIRST @ a",
+    "GROUP LEFT @a a",
+    "GROUP FIRST @a @b",
+    "KERN a b",
+    "KERN a b -0.5",
+    "KERN a b -1000001",
     "JOIN f = f",
     "JOIN f i f_i",
     "JOIN f U+000A = f",

@@ -4,7 +4,8 @@ import ./layout { Shape }
 
 pub fn add_shape(edit out: Text, draft: Font, shape: Shape) {
   out.add("SHAPE {shape.start} {shape.size} {shape.line} {shape.x} ")
-  out.add("{name_of(draft, shape.form)} {rule_name(draft, shape.join)}\n")
+  out.add("{name_of(draft, shape.form)} ")
+  out.add("{rule_name(draft, shape.join)} {rule_name(draft, shape.kern)}\n")
 }
 
 fn rule_name(draft: Font, rule: RuleId?) -> Str { draft.rules[rule else return "-"].name }
