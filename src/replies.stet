@@ -1,11 +1,24 @@
 // Writes the lines that tell a designer what became of their text.
+import ./findings { Findings }
 import ./font { Font, Form, RuleId }
 import ./layout { Shape }
+import ./spelling
 
 pub fn add_shape(edit out: Text, draft: Font, shape: Shape) {
   out.add("SHAPE {shape.start} {shape.size} {shape.line} {shape.x} ")
   out.add("{name_of(draft, shape.form)} ")
   out.add("{rule_name(draft, shape.join)} {rule_name(draft, shape.kern)}\n")
+}
+
+pub fn add_report(edit out: Text, draft: Font, found: Findings) {
+  for missing in found.missing_characters() {
+    out.add("MISSING {spelling.code_of(missing.character)} {missing.count} {missing.first_at}\n")
+  }
+
+  for id in found.unused_rules(draft) {
+    rule = draft.rules[id]
+    out.add("UNUSED {rule.kind.name} {rule.name}\n")
+  }
 }
 
 fn rule_name(draft: Font, rule: RuleId?) -> Str { draft.rules[rule else return "-"].name }

@@ -1,4 +1,5 @@
 // One designer's font, and the proof that's made with it. Nothing here waits.
+import ./findings { Findings }
 import ./font { Definition, Font }
 import ./joins { Cluster, Joiner }
 import ./layout { Typesetter }
@@ -13,6 +14,7 @@ pub type Session {
   decoder: Decoder = Decoder(),
   joiner: Joiner = Joiner(),
   typesetter: Typesetter = Typesetter(),
+  found: Findings = Findings(),
 }
 
 pub fn Session.new() -> Session { Session {} }
@@ -35,7 +37,8 @@ pub fn Session.feed(edit self, chunk: [u8], edit out: Text) {
   if @decoder.is_broken { fail Rejection(:encoding, "the text isn't UTF-8") }
 }
 
-// Writes the shapes of the letters that were held back in case a joined form followed.
+// Writes the shapes of the letters that were held back in case a joined form followed, and then
+// the report.
 pub fn Session.flush(edit self, edit out: Text) {
   if not @decoder.partial.is_empty() {
     fail Rejection(:mid_character, "the text stops in the middle of a character")
@@ -44,8 +47,12 @@ pub fn Session.flush(edit self, edit out: Text) {
   @has_unflushed_text = false
   clusters = @joiner.flush(@draft.joins)
   @set(clusters, edit out)
+  replies.add_report(edit out, @draft, @found)
 }
 
 fn Session.set(edit self, clusters: [Cluster], edit out: Text) {
-  for shape in @typesetter.feed(@draft, clusters) { replies.add_shape(edit out, @draft, shape) }
+  for shape in @typesetter.feed(@draft, clusters) {
+    replies.add_shape(edit out, @draft, shape)
+    @found.add_shape(shape)
+  }
 }

@@ -11,8 +11,10 @@ pub fn parse_character(word: Str) -> Char? {
 // Uses the code for anything that could be invisible, or be taken for a separator.
 pub fn spell(character: Char) -> Text {
   is_plain = unicode.is_letter(character) or (character is '!'..='~' and character != ',')
-  if is_plain { "{character}" } else { "U+{Int(character).hex(4).upper_ascii()}" }
+  if is_plain { "{character}" } else { code_of(character) }
 }
+
+pub fn code_of(character: Char) -> Text { "U+{Int(character).hex(4).upper_ascii()}" }
 
 expect parse_character("é") == 'é' and parse_character("U") == 'U'
 expect parse_character("U+0020") == ' ' and parse_character("U+1f600") == '😀'

@@ -17,7 +17,7 @@ def talk(request):
 
 def check_end_of_input():
     font = b"GLYPH f 300\nCHAR f f\nJOIN f i = f\n"
-    flushed = ["SHAPE 0 1 1 0 f - -", "OK"]
+    flushed = ["SHAPE 0 1 1 0 f - -", "UNUSED join f,i", "OK"]
     cut_short = ["ERR cut_short the input ended in the middle of a command"]
     assert talk(font + b"TEXT 1\nf")[4:] == flushed
     assert talk(font + b"TEXT 1\nfFLUSH\n")[4:] == flushed
