@@ -1,6 +1,10 @@
 // What a proof has found so far, which each flush reports.
-import ./font { Font, RuleId }
+import ./collisions { Collision }
+import ./font { Font, GlyphId, RuleId }
 import ./layout { Shape }
+import ./rejection { Rejection }
+
+const max_colliding_pairs = 262_144  // This quota bounds a connection's memory.
 
 pub data Missing {
   character: Char,
@@ -8,7 +12,19 @@ pub data Missing {
   first_at: Int,  // the start of its first shape
 }
 
-pub type Findings { used: Set<RuleId> = Set(), missing: Map<Char, Missing> = Map() }
+pub data CollidingPair {
+  first: GlyphId,
+  second: GlyphId,
+  count: Int,
+  first_at: Int,
+  worst_depth: Int,
+}
+
+pub type Findings {
+  used: Set<RuleId> = Set(),
+  missing: Map<Char, Missing> = Map(),
+  pairs: Map<(GlyphId, GlyphId), CollidingPair> = Map(),
+}
 
 pub fn Findings.new() -> Findings { Findings {} }
 
@@ -19,6 +35,26 @@ pub fn Findings.add_shape(edit self, shape: Shape) {
     unseen = Missing { character, count: 0, first_at: shape.start }
     @missing.get_or_insert(character, unseen).count += 1
   }
+}
+
+pub fn Findings.add_collision(edit self, collision: Collision) {
+  Collision { first, second, start, depth } = collision
+  if @pairs.size >= max_colliding_pairs and not @pairs.has((first, second)) {
+    fail Rejection(:too_many_collisions, "more than {max_colliding_pairs} different pairs collide")
+  }
+
+  unseen = CollidingPair { first, second, count: 0, first_at: start, worst_depth: depth }
+  edit pair = @pairs.get_or_insert((first, second), unseen)
+  pair.count += 1
+  pair.worst_depth = max(pair.worst_depth, depth)
+}
+
+// Ties stay in the order that they were met.
+pub fn Findings.most_frequent_collisions(self, max_count: u32) -> List<CollidingPair> {
+  var ranked = @pairs.values()
+  ranked.sort_by(pair => -pair.count)
+  ranked.truncate(max_count)
+  ranked
 }
 
 // The most frequent come first, and ties stay in the order that they were met.

@@ -1,4 +1,5 @@
 // A draft font, which a designer builds up one definition at a time.
+import ./collisions { Ink }
 import ./joins { Join, Joins }
 import ./kerning { GroupId, Kern, Kerning, Side, Target }
 import ./rejection { Rejection }
@@ -17,7 +18,11 @@ pub type Offset = Int where -max_units <= it <= max_units
 pub type GlyphId = index of Font.glyphs
 pub type RuleId = index of Font.rules
 
-pub data Glyph { name: Text, width: Width }
+pub data Glyph {
+  name: Text,
+  width: Width,
+  profile: List<Ink?> = [],  // its bands from the bottom up, or nothing if it has no ink
+}
 
 pub type RuleKind = join | kern
 
@@ -37,6 +42,7 @@ pub type Definition =
 pub type Font {
   pub readonly glyphs: List<Glyph> = [],
   glyph_ids: Map<Text, GlyphId> = Map(),
+  band_count: Int? = none,  // set by the first profile
   characters: Map<Char, GlyphId> = Map(),
   pub readonly rules: List<Rule> = [],
   pub readonly joins: Joins = Joins(),
@@ -82,6 +88,16 @@ pub fn Font.define(edit self, take definition: Definition) {
 fn Font.add_glyph(edit self, take glyph: Glyph) {
   if @glyph_ids.has(glyph.name) { fail already_defined("glyph {glyph.name}") }
   check_room(@glyphs.size, max_glyphs, "glyphs")
+  if not glyph.profile.is_empty() {
+    if @band_count is some(count) and glyph.profile.size != count {
+      fail Rejection(
+        :bands,
+        "{glyph.name} needs {count.with_noun("band", "bands")}, like the others",
+      )
+    }
+
+    @band_count = glyph.profile.size
+  }
 
   name = glyph.name
   @glyphs.push(glyph)

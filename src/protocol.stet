@@ -1,9 +1,13 @@
 // Parses a line into a command. Every name and number is checked here, where it comes in.
+import ./collisions { Ink }
 import ./font { Definition, Glyph, Offset, Width, max_units }
 import ./kerning { Side }
 import ./rejection { Rejection }
 import ./spelling
 
+pub const default_max_collisions = 20
+
+const max_bands = 32
 const max_join_size = 16
 const max_name_size = 63
 const name_bytes = ascii_set_where(c => c is 'a'..='z' | 'A'..='Z' | '0'..='9' | '.' | '_' | '-')
@@ -12,7 +16,7 @@ pub type Command =
   | define(Definition)
   | text(size: u64)  // That many bytes of text follow.
   | line(List<u8>)   // This has its line feed.
-  | flush
+  | flush(max_collisions: u32)
 
 // Returns none for a blank line or a comment.
 pub fn parse(line: [u8]) -> Command? {
@@ -48,8 +52,24 @@ fn arguments_of(line: [u8]) -> List<Str> {
 }
 
 fn parse_glyph(arguments: [Str]) -> Definition {
-  [name, width] = arguments else fail expected("GLYPH name width")
-  :glyph(Glyph { name: parse_name(name), width: parse_width(width) })
+  [name, width, ..] = arguments else fail expected("GLYPH name width band...")
+  bands = arguments[2..]
+  if bands.size > max_bands { fail expected("at most {max_bands} bands") }
+  :glyph(Glyph {
+    name: parse_name(name),
+    width: parse_width(width),
+    profile: bands.map(parse_band),
+  })
+}
+
+fn parse_band(word: Str) -> Ink? {
+  if word == "-" { return none }
+  [from_word, to_word] =
+    word.split_text("..") else fail unexpected(word, "- or a band like 20..480")
+  from = parse_offset(from_word)
+  to = parse_offset(to_word)
+  if from >= to { fail unexpected(word, "a band that ends after it begins") }
+  Ink { from, to }
 }
 
 fn parse_char(arguments: [Str]) -> Definition {
@@ -83,8 +103,12 @@ fn parse_kern(arguments: [Str]) -> Definition {
 }
 
 fn parse_flush(arguments: [Str]) -> Command {
-  if not arguments.is_empty() { fail expected("FLUSH") }
-  :flush
+  if arguments.is_empty() { return :flush(default_max_collisions) }
+  if arguments is [word] and word.to_int() is some(number) and u32.of(number) is some(count) {
+    return :flush(count)
+  }
+
+  fail expected("FLUSH, or FLUSH count")
 }
 
 fn parse_name(word: Str) -> Text {

@@ -6,6 +6,8 @@ expect parse("TEXT 12") == :text(12)
 expect parse(each("TEXT", "TEXT -1", "TEXT 1 2")) fails Rejection { reason: :bad_size, .. }
 expect parse("LINE  # a ") == :line(copy " # a \n".bytes)
 expect parse(each("LINE", "LINE ")) == :line(['\n'])
+expect parse("FLUSH") == :flush(20) and parse("FLUSH 0") == :flush(0)
+expect parse(each("FLUSH -1", "FLUSH 1 2")) fails Rejection { reason: :syntax, .. }
 expect parse("glyph a 1") fails Rejection { reason: :unknown_command, .. }
 
 test "a malformed definition is refused" {
@@ -18,6 +20,10 @@ test "a malformed definition is refused" {
     "GLYPH @a 1",
     "CHAR ab a",
     "CHAR a",
+    "GLYPH a 1 5",
+    "GLYPH a 1 5..5",
+    "GLYPH a 1 0..1000001",
+    "GLYPH a 1 1..2..3",
     "GROUP FIRST @a",
     "GROUP FIRST a a",
     "GROUP FIRST @ a",
@@ -38,6 +44,12 @@ test "a name has at most 63 bytes" {
   name = "a".repeat(63)
   expect parse("GLYPH {name} 1") is not none
   expect parse("GLYPH {name}a 1") fails Rejection { reason: :syntax, .. }
+}
+
+test "a profile has at most 32 bands" {
+  bands = " -5..-1".repeat(32)
+  expect parse("GLYPH a 0{bands}") is not none
+  expect parse("GLYPH a 0{bands} -") fails Rejection { reason: :syntax, .. }
 }
 
 test "a character that isn't UTF-8 is refused" {

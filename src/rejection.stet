@@ -1,16 +1,18 @@
 // Why a command was refused. A refused command leaves the font as it was.
 
-pub table Reason  | ends_connection: Bool {
-  unknown_command | true  // The client may be speaking some other protocol.
-  too_long        | true
-  bad_size        | true  // The text that follows can't be told from commands.
-  encoding        | true
-  syntax          | false
-  undefined       | false
-  duplicate       | false
-  too_late        | false
-  mid_character   | false
-  limit           | false
+pub table Reason      | ends_connection: Bool {
+  unknown_command     | true  // The client may be speaking some other protocol.
+  too_long            | true
+  bad_size            | true  // The text that follows can't be told from commands.
+  encoding            | true
+  too_many_collisions | true
+  syntax              | false
+  undefined           | false
+  duplicate           | false
+  bands               | false
+  too_late            | false
+  mid_character       | false
+  limit               | false
 }
 
 // The reason is for programs, and the detail is for people.

@@ -10,9 +10,14 @@ pub fn add_shape(edit out: Text, draft: Font, shape: Shape) {
   out.add("{rule_name(draft, shape.join)} {rule_name(draft, shape.kern)}\n")
 }
 
-pub fn add_report(edit out: Text, draft: Font, found: Findings) {
+pub fn add_report(edit out: Text, draft: Font, found: Findings, max_collisions: u32) {
   for missing in found.missing_characters() {
     out.add("MISSING {spelling.code_of(missing.character)} {missing.count} {missing.first_at}\n")
+  }
+
+  for pair in found.most_frequent_collisions(max_collisions) {
+    out.add("COLLISION {draft.glyphs[pair.first].name} {draft.glyphs[pair.second].name} ")
+    out.add("{pair.count} {pair.first_at} {pair.worst_depth}\n")
   }
 
   for id in found.unused_rules(draft) {

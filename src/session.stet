@@ -1,4 +1,5 @@
 // One designer's font, and the proof that's made with it. Nothing here waits.
+import ./collisions { Detector }
 import ./findings { Findings }
 import ./font { Definition, Font }
 import ./joins { Cluster, Joiner }
@@ -14,6 +15,7 @@ pub type Session {
   decoder: Decoder = Decoder(),
   joiner: Joiner = Joiner(),
   typesetter: Typesetter = Typesetter(),
+  detector: Detector = Detector(),
   found: Findings = Findings(),
 }
 
@@ -39,7 +41,7 @@ pub fn Session.feed(edit self, chunk: [u8], edit out: Text) {
 
 // Writes the shapes of the letters that were held back in case a joined form followed, and then
 // the report.
-pub fn Session.flush(edit self, edit out: Text) {
+pub fn Session.flush(edit self, max_collisions: u32, edit out: Text) {
   if not @decoder.partial.is_empty() {
     fail Rejection(:mid_character, "the text stops in the middle of a character")
   }
@@ -47,12 +49,13 @@ pub fn Session.flush(edit self, edit out: Text) {
   @has_unflushed_text = false
   clusters = @joiner.flush(@draft.joins)
   @set(clusters, edit out)
-  replies.add_report(edit out, @draft, @found)
+  replies.add_report(edit out, @draft, @found, max_collisions)
 }
 
 fn Session.set(edit self, clusters: [Cluster], edit out: Text) {
   for shape in @typesetter.feed(@draft, clusters) {
     replies.add_shape(edit out, @draft, shape)
     @found.add_shape(shape)
+    for collision in @detector.feed(@draft, shape) { @found.add_collision(collision) }
   }
 }

@@ -51,7 +51,7 @@ fn Conversation.serve_commands(edit self, edit connection: listener.Connection) 
 // A client that has stopped sending may still be reading, so the end of its input is a flush.
 fn Conversation.end(edit self, connection: listener.Connection) {
   if @proof.has_unflushed_text {
-    @flush() catch refusal { @out.add(refusal.reply()) }
+    @flush(protocol.default_max_collisions) catch refusal { @out.add(refusal.reply()) }
   }
 
   if @unread_text > 0 or connection.buffered_size() > 0 {
@@ -75,7 +75,7 @@ fn Conversation.serve_command(edit self, edit connection: listener.Connection) {
         @feed(edit connection, piece)
       }
     }
-    :flush => return @flush()
+    :flush(max_collisions) => return @flush(max_collisions)
   }
 
   @out.add("OK\n")
@@ -86,8 +86,8 @@ fn Conversation.feed(edit self, edit connection: listener.Connection, piece: [u8
   @send(edit connection)
 }
 
-fn Conversation.flush(edit self) {
-  @proof.flush(edit @out)
+fn Conversation.flush(edit self, max_collisions: u32) {
+  @proof.flush(max_collisions, edit @out)
   @out.add("OK\n")
 }
 
