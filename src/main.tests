@@ -1,4 +1,5 @@
 // These tests run the real main on a simulated network and clock.
+import tasks
 import server/scenarios { checkpoint, send_sigterm, wait, write_bytes }
 
 fn with_server(scenario: fn()) {
@@ -56,6 +57,27 @@ test "a line that isn't a command closes the connection" with scenarios {
     expect send_last("ann", "HELLO\nGLYPH a 1\n") == "ERR unknown_command that isn't a command\n"
     expect send_last("bob", "#".repeat(65_537) + "\n")
       == "ERR too_long a line has at most 65536 bytes\n"
+  })
+}
+
+// With `only: []` there are no faults, and just the order of the server's tasks changes.
+test "designers who proof at the same time don't affect each other" with scenarios {
+  with_server(() => {
+    replies = simulate(only: [], () => tasks.map_index(3, i => {
+      client = "designer-{i}"
+      _ = send(client, "GLYPH a {i} 0..10\nCHAR a a\nJOIN a b = a\nKERN a a 1\nTEXT 1\na")
+      send(client, "TEXT 2\nbaFLUSH\n")
+    }))
+
+    for i, reply in replies {
+      expect reply.lines() == [
+        "SHAPE 0 2 1 0 a a,b -",
+        "OK",
+        "SHAPE 2 1 1 {i + 1} a - a,a",
+        "COLLISION a a 1 0 {9 - i}",
+        "OK",
+      ]
+    }
   })
 }
 

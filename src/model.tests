@@ -1,0 +1,205 @@
+// Compares a session with a slow model of the protocol, on random fonts and texts. The model sees
+// the whole text at once, and calls none of the server's code.
+import random { Rng }
+import ./helpers { session_with }
+
+// Each of these letters has a glyph of the same name, and J and K are for joined forms.
+const letters: List<Text> = ["a", "b", "c"]
+const glyph_names: List<Text> = ["a", "b", "c", "J", "K"]
+
+data Glyph { width: Int, bands: List<(Int, Int)?> }
+
+data Draft {
+  glyphs: Map<Text, Glyph> = Map(),
+  joins: Map<Text, Text> = Map(),  // from letters to a glyph
+  first_groups: Map<Text, Text> = Map(),
+  second_groups: Map<Text, Text> = Map(),
+  kerns: Map<Text, Int> = Map(),  // by the rule's name
+}
+
+data Placed { text: Text, start: Int, line: Int, x: Int, glyph: Text, join: Text, kern: Text }
+
+fn pick(edit rng: Rng, choices: [Text]) -> Text { choices[rng.below(choices.size)] }
+
+fn random_word(edit rng: Rng, choices: [Text], size: Int) -> Text {
+  var word = ""
+  for _ in 0..size { word.add(pick(edit rng, choices)) }
+  word
+}
+
+fn random_draft(edit rng: Rng) -> Draft {
+  var draft = Draft {}
+  for name in glyph_names {
+    var glyph = Glyph { width: rng.below(8), bands: [] }
+    for _ in 0..3 {
+      from = rng.below(8) - 3
+      glyph.bands.push(if rng.below(3) == 0 { none } else { (from, from + 1 + rng.below(9)) })
+    }
+
+    draft.glyphs[name] = glyph
+    if rng.below(4) > 0 { draft.first_groups[name] = pick(edit rng, ["@p", "@q"]) }
+    if rng.below(4) > 0 { draft.second_groups[name] = pick(edit rng, ["@p", "@r"]) }
+  }
+
+  for _ in 0..rng.below(8) {
+    size = 2 + rng.below(3)
+    draft.joins[random_word(edit rng, letters + ["é"], size)] = pick(edit rng, glyph_names)
+  }
+
+  for _ in 0..rng.below(20) {
+    first = pick(edit rng, glyph_names + draft.first_groups.values())
+    second = pick(edit rng, glyph_names + draft.second_groups.values())
+    draft.kerns["{first},{second}"] = rng.below(12) - 8
+  }
+
+  draft
+}
+
+fn separated(word: Str, separator: Str) -> Text {
+  word.char_list().map(character => "{character}").join(separator)
+}
+
+fn Draft.source(self) -> Text {
+  var source = ""
+  for name, glyph in @glyphs {
+    bands = glyph.bands.map(band => if band is some((from, to)) { "{from}..{to}" } else { "-" })
+    source.add("GLYPH {name} {glyph.width} {bands.join(" ")}\n")
+  }
+
+  for letter in letters { source.add("CHAR {letter} {letter}\n") }
+  for word, glyph in @joins { source.add("JOIN {separated(word, " ")} = {glyph}\n") }
+  for glyph, group in @first_groups { source.add("GROUP FIRST {group} {glyph}\n") }
+  for glyph, group in @second_groups { source.add("GROUP SECOND {group} {glyph}\n") }
+  for name, amount in @kerns { source.add("KERN {name.replace(",", " ")} {amount}\n") }
+  source
+}
+
+fn Draft.kern_name(self, first: Str, second: Str) -> Text {
+  first_group = @first_groups.get(first) else "none"
+  second_group = @second_groups.get(second) else "none"
+  names = [
+    "{first},{second}",
+    "{first},{second_group}",
+    "{first_group},{second}",
+    "{first_group},{second_group}",
+  ]
+  names.first_where(name => @kerns.has(name)) else "-"
+}
+
+fn Draft.shapes(self, text: Str) -> List<Placed> {
+  var shapes = List<Placed>(), done = "", line_start = 0
+  while done.size < text.size {
+    rest = text[done.size..]
+    joined = copy @joins.keys().filter(word => rest.starts_with(word)).max_by(word => word.size)
+    covered: Text = joined else rest.first_chars(1)
+    glyph: Text = @joins.get(covered) else match covered {
+      "\n" => "<newline>"
+      "\r" => "<return>"
+      else => if letters.has(covered) { covered } else { "<missing>" }
+    }
+
+    kern = @kern_name(shapes.last()?.glyph else "none", glyph)
+    x = shapes[line_start..].sum(shape => @glyphs.get(shape.glyph)?.width else 0)
+      + shapes[line_start..].sum(shape => @kerns.get(shape.kern) else 0)
+      + (@kerns.get(kern) else 0)
+    shapes.push(Placed {
+      text: covered,
+      start: done.char_count(),
+      line: 1 + done.count("\n"),
+      x,
+      glyph,
+      join: if joined is none { "-" } else { separated(covered, ",") },
+      kern,
+    })
+
+    done.add(covered)
+    if covered == "\n" { line_start = shapes.size }
+  }
+
+  shapes
+}
+
+// The depth in each band where two shapes cover the same unit of the line.
+fn Draft.depths(self, first: Placed, second: Placed) -> List<Int> {
+  [0, 1, 2].filter_map(band => {
+    (from, to) = try (try @glyphs.get(first.glyph)).bands[band]
+    (next_from, next_to) = try (try @glyphs.get(second.glyph)).bands[band]
+    for unit in first.x + from..first.x + to {
+      if second.x + next_from <= unit < second.x + next_to {
+        return first.x + to - second.x - next_from
+      }
+    }
+
+    none
+  })
+}
+
+fn Draft.has_ink(self, shape: Placed) -> Bool {
+  @glyphs.get(shape.glyph) is some(glyph) and glyph.bands.any(band => band is not none)
+}
+
+fn Draft.report(self, shapes: [Placed], max_collisions: Int) -> Text {
+  var missing = Map<Text, List<Int>>(), collisions = Map<Text, List<(Int, Int)>>()
+  for at, second in shapes {
+    if second.glyph == "<missing>" { missing.get_or_insert(second.text, []).push(second.start) }
+    for before, first in shapes[..at] {
+      between = shapes[before + 1..at]
+      if between.any(shape => shape.glyph is "<newline>" | "<missing>") { continue }
+      if between.count(shape => @has_ink(shape)) >= 16 { continue }
+      depth = @depths(first, second).max() else continue
+      collisions.get_or_insert("{first.glyph} {second.glyph}", []).push((first.start, depth))
+    }
+  }
+
+  var out = ""
+  for (text, starts) in missing.into_list().sorted_by(entry => -entry.1.size) {
+    code = if text == "é" { "U+00E9" } else { "U+1F600" }
+    out.add("MISSING {code} {starts.size} {starts[0]}\n")
+  }
+
+  ranked = collisions.into_list().sorted_by(entry => -entry.1.size)
+  for (pair, found) in ranked.first_items(max_collisions) {
+    worst = found.map(one => one.1).max() else panic("a listed pair has collided")
+    out.add("COLLISION {pair} {found.size} {found[0].0} {worst}\n")
+  }
+
+  for name in @joins.keys().map(word => separated(word, ",")) {
+    if not shapes.any(shape => shape.join == name) { out.add("UNUSED join {name}\n") }
+  }
+
+  for name, _ in @kerns {
+    if not shapes.any(shape => shape.kern == name) { out.add("UNUSED kern {name}\n") }
+  }
+
+  out
+}
+
+fn Draft.expected(self, text: Str, max_collisions: Int) -> Text {
+  shapes = @shapes(text)
+  var out = ""
+  for shape in shapes {
+    out.add("SHAPE {shape.start} {shape.text.char_count()} {shape.line} {shape.x} ")
+    out.add("{shape.glyph} {shape.join} {shape.kern}\n")
+  }
+
+  out + @report(shapes, max_collisions)
+}
+
+test "a session agrees with the model, wherever its text is cut" (seed: u64) {
+  var rng = random.new(seed)
+  draft = random_draft(edit rng)
+  rare: List<Text> = if rng.below(3) == 0 { [] } else { ["é", "😀", "\n", "\r"] }
+  size = rng.below(60)
+  text = random_word(edit rng, letters + letters + letters + rare, size)
+  max_collisions = rng.below(30)
+
+  var proof = session_with("", draft.source()), out = "", sent = 0
+  while sent < text.size {
+    end = min(sent + rng.below(8), text.size)
+    proof.feed(text.bytes[sent..end], edit out)
+    sent = end
+  }
+
+  proof.flush(u32(max_collisions), edit out)
+  expect out == draft.expected(text, max_collisions)
+}
