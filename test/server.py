@@ -3,16 +3,26 @@
 import os
 import socket
 import subprocess
+from concurrent.futures import ThreadPoolExecutor
 
 PORT = int(os.environ["PORT"])
 
 
 def talk(request):
-    """Sends all of the request before it reads anything, and returns the lines of the reply."""
-    with socket.create_connection(("127.0.0.1", PORT), timeout=120) as client:
+    """Returns the lines of the reply. It reads nothing until the whole request is sent, unless
+    that's more than the 16 MiB that the server will hold."""
+    def send():
         client.sendall(request if isinstance(request, bytes) else request.encode())
         client.shutdown(socket.SHUT_WR)
-        return client.makefile("rb").read().decode().splitlines()
+
+    with socket.create_connection(("127.0.0.1", PORT), timeout=120) as client:
+        with ThreadPoolExecutor(1) as pool:
+            sending = pool.submit(send)
+            if len(request) <= 16 << 20:
+                sending.result()
+            reply = client.makefile("rb").read()
+            sending.result()
+            return reply.decode().splitlines()
 
 
 def check_end_of_input():
@@ -28,12 +38,114 @@ def check_end_of_input():
     ]
 
 
+def text_command(text):
+    encoded = text.encode()
+    return b"TEXT %d\n%s" % (len(encoded), encoded)
+
+
+def check_book():
+    """A book as long as War and Peace, on a single line, whose end is past 2^32 units."""
+    count = 400_000
+    font = b"""GLYPH f 3000 0..3001
+        GLYPH i 2000 0..2000
+        GLYPH fi 4000 0..4000
+        CHAR f f
+        CHAR i i
+        JOIN f i = fi
+        KERN i f -7
+        KERN i i 5
+    """
+    reply = talk(font + text_command("fiiffi\u00e9" * count))[8:]
+    expected = []
+    for n in range(count):
+        start, x = 7 * n, 12_993 * n
+        expected += [
+            f"SHAPE {start} 2 1 {x} fi f,i -",
+            f"SHAPE {start + 2} 1 1 {x + 4000} i - -",
+            f"SHAPE {start + 3} 1 1 {x + 5993} f - i,f",
+            f"SHAPE {start + 4} 2 1 {x + 8993} fi f,i -",
+            f"SHAPE {start + 6} 1 1 {x + 12_993} <missing> - -",
+        ]
+
+    assert reply == expected + [
+        "OK",
+        f"MISSING U+00E9 {count} 6",
+        f"COLLISION i f {count} 2 7",
+        f"COLLISION f fi {count} 3 1",
+        "UNUSED kern i,i",
+        "OK",
+    ]
+
+
+def check_longest_line():
+    assert len(talk("LINE " + "a" * 65_531 + "\n")) == 65_532 + 3
+    assert talk("LINE " + "a" * 65_532 + "\n") == ["ERR too_long a line has at most 65536 bytes"]
+
+
+def check_quotas():
+    """Fills every quota on one connection, with the longest names, profiles and joins."""
+    def name(number):
+        return f"{number:063}"
+
+    def letter(number):
+        return chr(0x10000 + number)
+
+    def one_too_many(quota, what, command):
+        commands.extend(command(number) for number in range(quota + 1))
+        expected.extend(["OK"] * quota + [f"ERR limit a font has at most {quota} {what}"])
+
+    commands, expected = [], []
+    one_too_many(65_536, "glyphs", lambda n: f"GLYPH {name(n)} 1" + " 0..2" * 32)
+    one_too_many(131_072, "characters", lambda n: f"CHAR {letter(n)} {name(n % 65_536)}")
+    one_too_many(32_768, "joins", lambda n: f"JOIN {(letter(n) + ' ') * 16}= {name(0)}")
+    one_too_many(262_144, "kerning rules", lambda n: f"KERN {name(n >> 9)} {name(n & 511)} 0")
+    for side in ("FIRST", "SECOND"):
+        commands += [f"GROUP {side} @{name(n)} {name(n)}" for n in range(65_536)]
+        expected += ["OK"] * 65_536
+
+    # Every other character is missing, and then one pair too many collides.
+    missing = [
+        chr(code)
+        for code in range(0x110000)
+        if code not in (10, 13) and not 0xD800 <= code < 0xE000 and not 0x10000 <= code < 0x30000
+    ]
+    pairs = [letter(n >> 9) + letter(n & 511) + "\n" for n in range(262_145)]
+    reply = talk(
+        "\n".join(commands + [""]).encode()
+        + text_command("".join(missing + pairs[:-1]))
+        + b"FLUSH 4294967295\n"
+        + text_command(pairs[-1])
+    )
+
+    def count(word):
+        return sum(line.startswith(word) for line in reply)
+
+    assert reply[: len(expected)] == expected
+    assert count("MISSING") == len(missing)
+    assert count("COLLISION") == 262_144
+    assert count("UNUSED") == count("UNUSED join") == 32_768
+    assert reply[-1] == "ERR too_many_collisions more than 262144 different pairs collide"
+
+
+def check_many_designers():
+    def proof(width):
+        reply = talk(f"GLYPH a {width}\nCHAR a a\nLINE {'a' * 5000}\n")
+        assert reply[2:5002] == [f"SHAPE {n} 1 1 {n * width} a - -" for n in range(5000)]
+
+    with ThreadPoolExecutor(8) as pool:
+        list(pool.map(proof, range(100)))
+
+
 def main():
     command = [os.environ["PROGRAM"], "--listen", f"127.0.0.1:{PORT}"]
     server = subprocess.Popen(command, stdout=subprocess.PIPE)
     try:
         assert server.stdout.readline().startswith(b"listening on")
         check_end_of_input()
+        check_book()
+        check_longest_line()
+        check_quotas()
+        check_many_designers()
         server.terminate()
         assert server.wait(10) == 0
     finally:
