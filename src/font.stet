@@ -76,6 +76,22 @@ pub fn Font.kern_between(self, first: Form, second: Form) -> Kern? {
 // ## Definitions
 
 pub fn Font.define(edit self, take definition: Definition) {
+  // A rule for two glyphs takes effect at once, whatever rules their groups have.
+  claim if succeeds and old definition is :kern(first, second, amount) {
+    if not first.starts_with("@") and not second.starts_with("@") {
+      @glyph_ids.get(first) is some(left)
+        and @glyph_ids.get(second) is some(right)
+        and @kern_between(:glyph(left), :glyph(right))?.amount == amount
+    }
+  }
+
+  // No later definition undoes it.
+  claim every pair, kern in old @kerning.rules {
+    if pair is (:glyph(left), :glyph(right)) {
+      @kerning.rules.get(pair) == kern and @kern_between(:glyph(left), :glyph(right)) == kern
+    }
+  }
+
   match take definition {
     :glyph(glyph) => @add_glyph(glyph)
     :character(character, glyph) => @add_character(character, glyph)
