@@ -11,6 +11,9 @@ pub type Joins {
   pub readonly rules: Map<List<Char>, Join> = Map(),
   prefixes: Set<List<Char>> = Set(),  // every sequence that more letters could make into a rule's
 }
+  claim every letters, _ in @rules {
+    every size in 1..letters.size { @prefixes.has(letters[..size]) }
+  }
 
 pub fn Joins.new() -> Joins { Joins {} }
 
@@ -22,8 +25,22 @@ pub fn Joins.add(edit self, letters: [Char], join: Join) {
 // Splits text into clusters, and returns them with the number of characters that they cover. Unless
 // the text is final, this stops at a cluster that more text could change.
 pub fn Joins.split(self, text: [Char], is_final: Bool) -> (List<Cluster>, Int) {
+  claim 0 <= result.1 <= text.size and (result.1 == text.size or not is_final)
+  claim every rest: [Char] {
+    if may_follow(text, rest, is_final) {
+      @clusters_of(text + rest) == result.0 + @clusters_of(text[result.1..] + rest)
+    }
+  }
+
   var clusters = List<Cluster>(), at = 0
   while at < text.size {
+    invariant 0 <= at <= text.size
+    invariant every rest: [Char] {
+      if may_follow(text, rest, is_final) {
+        @clusters_of(text + rest) == clusters + @clusters_of(text[at..] + rest)
+      }
+    }
+
     cluster = @first_cluster(text[at..], is_final) else break
     clusters.push(cluster)
     at += cluster.size
@@ -33,11 +50,32 @@ pub fn Joins.split(self, text: [Char], is_final: Bool) -> (List<Cluster>, Int) {
 }
 
 fn Joins.first_cluster(self, text: [Char], is_final: Bool) -> Cluster? {
+  claim if is_final { result is not none }
+  claim if result is some(cluster) {
+    1 <= cluster.size <= text.size and every rest: [Char] {
+      if may_follow(text, rest, is_final) {
+        cluster == @longest(text + rest, text.size + rest.size)
+      }
+    }
+  }
+
   var longest = Cluster { first: text[0], size: 1, join: none }
   for size in 1..text.size + 1 {
+    invariant longest == @longest(text, size - 1)
+
     letters = text[..size]
     if @rules.get(letters) is some(join) { longest = Cluster { first: text[0], size, join } }
-    if not @prefixes.has(letters) { return longest }
+    if not @prefixes.has(letters) {
+      prove every rest: [Char] {
+        if may_follow(text, rest, is_final) {
+          longest == @longest(text + rest, text.size + rest.size)
+        }
+      } by {
+        @dead_end(text, size, rest, text.size + rest.size)
+      }
+
+      return longest
+    }
   }
 
   if is_final { longest } else { none }
@@ -51,6 +89,13 @@ pub type Joiner {
 pub fn Joiner.new() -> Joiner { Joiner {} }
 
 pub fn Joiner.feed(edit self, joins: Joins, chunk: [Char]) -> List<Cluster> {
+  // Whatever text comes later, these are the clusters that the whole text begins with.
+  claim every rest: [Char] {
+    if may_follow(old @held + chunk, rest, is_final: false) {
+      joins.clusters_of(old @held + chunk + rest) == result + joins.clusters_of(@held + rest)
+    }
+  }
+
   text = @held + chunk
   (clusters, covered) = joins.split(text, is_final: false)
   @held = copy text[covered..]
@@ -58,7 +103,51 @@ pub fn Joiner.feed(edit self, joins: Joins, chunk: [Char]) -> List<Cluster> {
 }
 
 pub fn Joiner.flush(edit self, joins: Joins) -> List<Cluster> {
+  claim result == joins.clusters_of(old @held) and @held.is_empty()
+
   (clusters, _) = joins.split(@held, is_final: true)
   @held.clear()
   clusters
+}
+
+// ## What the claims compare with
+
+// The clusters of a whole text. Every character is in exactly one.
+pub spec fn Joins.clusters_of(self, text: [Char]) -> [Cluster] {
+  claim every cluster in result { cluster.size >= 1 }
+  claim result.sum(cluster => cluster.size) == text.size
+  decreases text.size
+
+  if text.is_empty() { return [] }
+  cluster = @longest(text, text.size)
+  [cluster] + @clusters_of(text[cluster.size..])
+}
+
+// The longest joined form of up to `limit` letters that the text begins with, or else one letter.
+spec fn Joins.longest(self, text: [Char], limit: Int) -> Cluster {
+  require not text.is_empty() and limit <= text.size
+  claim 1 <= result.size <= max(limit, 1)
+  decreases limit
+
+  if limit <= 0 { return Cluster { first: text[0], size: 1, join: none } }
+  join = @rules.get(text[..limit]) else return @longest(text, limit - 1)
+  Cluster { first: text[0], size: limit, join }
+}
+
+spec fn may_follow(text: [Char], rest: [Char], is_final: Bool) -> Bool {
+  if is_final { rest.is_empty() } else { text.size + rest.size <= Size.max_items() }
+}
+
+// After letters that no rule goes on from, nothing more can change the longest joined form.
+proof fn Joins.dead_end(self, text: [Char], size: Int, rest: [Char], limit: Int) {
+  require 1 <= size <= text.size and not @prefixes.has(text[..size])
+  require may_follow(text, rest, is_final: false) and 0 <= limit <= text.size + rest.size
+  claim @longest(text + rest, limit) == @longest(text, min(limit, size))
+  decreases limit
+
+  if limit > 0 {
+    @dead_end(text, size, rest, limit - 1)
+    prove if limit > size { (text + rest)[..limit][..size] == text[..size] }
+    prove if limit <= size { (text + rest)[..limit] == text[..limit] }
+  }
 }
