@@ -17,6 +17,12 @@ pub type Typesetter { pub readonly last: Shape? = none }
 pub fn Typesetter.new() -> Typesetter { Typesetter {} }
 
 pub fn Typesetter.feed(edit self, draft: Font, clusters: [Cluster]) -> List<Shape> {
+  claim result.size == clusters.size and @last == (result.last() else old @last)
+  claim every i, shape in result {
+    stands_for(shape, clusters[i])
+      and follows(draft, if i == 0 { old @last } else { result[i - 1] }, shape)
+  }
+
   var shapes = List<Shape>()
   for cluster in clusters {
     shape = place(draft, @last, cluster)
@@ -47,4 +53,41 @@ fn place(draft: Font, previous: Shape?, cluster: Cluster) -> Shape {
   }
 
   shape
+}
+
+// ## What the claims compare with
+
+spec fn stands_for(shape: Shape, cluster: Cluster) -> Bool {
+  shape.size == cluster.size
+    and shape.join == cluster.join?.rule
+    and if cluster.join is some(join) { shape.form == :glyph(join.glyph) }
+}
+
+spec fn follows(draft: Font, previous: Shape?, shape: Shape) -> Bool {
+  left = previous else return shape.start == 0 and shape.line == 1 and shape.x == 0
+  shape.start == left.start + left.size
+    and shape.kern == draft.kern_between(left.form, shape.form)?.rule
+    and if left.form is :newline {
+      shape.line == left.line + 1 and shape.x == 0
+    } else {
+      shape.line == left.line and shape.x == left.x + advance(draft, left.form, shape.form)
+    }
+}
+
+spec fn advance(draft: Font, first: Form, second: Form) -> Int {
+  draft.width_of(first) + (draft.kern_between(first, second)?.amount else 0)
+}
+
+// Nothing drifts, however long a line is.
+pub proof fn positions_are_exact_sums(draft: Font, line: [Shape], count: Int) {
+  require 0 <= count < line.size and line[0].x == 0
+  require every i in 1..line.size {
+    line[i - 1].form is not :newline and follows(draft, line[i - 1], line[i])
+  }
+
+  claim line[count].x
+    == range_list(0, count).sum(i => advance(draft, line[i].form, line[i + 1].form))
+  decreases count
+
+  if count > 0 { positions_are_exact_sums(draft, line, count - 1) }
 }
