@@ -26,6 +26,7 @@ pub fn Joins.add(edit self, letters: [Char], join: Join) {
 // the text is final, this stops at a cluster that more text could change.
 pub fn Joins.split(self, text: [Char], is_final: Bool) -> (List<Cluster>, Int) {
   claim 0 <= result.1 <= text.size and (result.1 == text.size or not is_final)
+  claim result.0.sum(cluster => cluster.size) == result.1
   claim every rest: [Char] {
     if may_follow(text, rest, is_final) {
       @clusters_of(text + rest) == result.0 + @clusters_of(text[result.1..] + rest)
@@ -34,7 +35,7 @@ pub fn Joins.split(self, text: [Char], is_final: Bool) -> (List<Cluster>, Int) {
 
   var clusters = List<Cluster>(), at = 0
   while at < text.size {
-    invariant 0 <= at <= text.size
+    invariant 0 <= at <= text.size and clusters.sum(cluster => cluster.size) == at
     invariant every rest: [Char] {
       if may_follow(text, rest, is_final) {
         @clusters_of(text + rest) == clusters + @clusters_of(text[at..] + rest)
@@ -89,6 +90,8 @@ pub type Joiner {
 pub fn Joiner.new() -> Joiner { Joiner {} }
 
 pub fn Joiner.feed(edit self, joins: Joins, chunk: [Char]) -> List<Cluster> {
+  claim result.sum(cluster => cluster.size) + @held.size == old @held.size + chunk.size
+
   // Whatever text comes later, these are the clusters that the whole text begins with.
   claim every rest: [Char] {
     if may_follow(old @held + chunk, rest, is_final: false) {

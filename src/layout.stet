@@ -18,6 +18,7 @@ pub fn Typesetter.new() -> Typesetter { Typesetter {} }
 
 pub fn Typesetter.feed(edit self, draft: Font, clusters: [Cluster]) -> List<Shape> {
   claim result.size == clusters.size and @last == (result.last() else old @last)
+  claim @covered() == (old self).covered() + clusters.sum(cluster => cluster.size)
   claim every i, shape in result {
     stands_for(shape, clusters[i])
       and follows(draft, if i == 0 { old @last } else { result[i - 1] }, shape)
@@ -56,6 +57,11 @@ fn place(draft: Font, previous: Shape?, cluster: Cluster) -> Shape {
 }
 
 // ## What the claims compare with
+
+// How many characters have their shapes.
+pub spec fn Typesetter.covered(self) -> Int {
+  if @last is some(shape) { shape.start + shape.size } else { 0 }
+}
 
 spec fn stands_for(shape: Shape, cluster: Cluster) -> Bool {
   shape.size == cluster.size

@@ -2,8 +2,8 @@
 import ./collisions { Detector }
 import ./findings { Findings }
 import ./font { Definition, Font }
-import ./joins { Cluster, Joiner }
-import ./layout { Typesetter }
+import ./joins { Joiner }
+import ./layout { Shape, Typesetter }
 import ./rejection { Rejection }
 import ./replies
 import ./utf8 { Decoder }
@@ -17,7 +17,10 @@ pub type Session {
   typesetter: Typesetter = Typesetter(),
   detector: Detector = Detector(),
   found: Findings = Findings(),
+  text: ProofOnly<List<Char>> = proof_only([]),  // all that has been decoded
 }
+  // No character is lost or counted twice. It has its shape, or it's waiting for a joined form.
+  claim @typesetter.covered() + @joiner.held.size == @text.size
 
 pub fn Session.new() -> Session { Session {} }
 
@@ -34,26 +37,29 @@ pub fn Session.feed(edit self, chunk: [u8], edit out: Text) {
   @has_text = true
   @has_unflushed_text = true
   characters = @decoder.feed(chunk)
-  clusters = @joiner.feed(@draft.joins, characters)
-  @set(clusters, edit out)
+  @text = proof_only(@text + characters)
+  shapes = @typesetter.feed(@draft, @joiner.feed(@draft.joins, characters))
+  @emit(shapes, edit out)
   if @decoder.is_broken { fail Rejection(:encoding, "the text isn't UTF-8") }
 }
 
 // Writes the shapes of the letters that were held back in case a joined form followed, and then
 // the report.
 pub fn Session.flush(edit self, max_collisions: u32, edit out: Text) {
+  claim if succeeds { @typesetter.covered() == (old @text).size }
+
   if not @decoder.partial.is_empty() {
     fail Rejection(:mid_character, "the text stops in the middle of a character")
   }
 
   @has_unflushed_text = false
-  clusters = @joiner.flush(@draft.joins)
-  @set(clusters, edit out)
+  shapes = @typesetter.feed(@draft, @joiner.flush(@draft.joins))
+  @emit(shapes, edit out)
   replies.add_report(edit out, @draft, @found, max_collisions)
 }
 
-fn Session.set(edit self, clusters: [Cluster], edit out: Text) {
-  for shape in @typesetter.feed(@draft, clusters) {
+fn Session.emit(edit self, shapes: [Shape], edit out: Text) {
+  for shape in shapes {
     replies.add_shape(edit out, @draft, shape)
     @found.add_shape(shape)
     for collision in @detector.feed(@draft, shape) { @found.add_collision(collision) }
