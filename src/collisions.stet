@@ -20,6 +20,16 @@ pub data Collision {
 // first, when its origin is `distance` to the right. Ink that only touches doesn't overlap.
 fn overlap(first: [Ink?], second: [Ink?], distance: Int) -> Int? {
   require first.size == second.size
+  claim (result is none)
+    == every band in 0..first.size { not meet(first[band], second[band], distance) }
+
+  claim if result is some(depth) {
+    depth > 0 and every band in 0..first.size {
+      if meet(first[band], second[band], distance) {
+        not meet(first[band], second[band], distance + depth)
+      }
+    }
+  }
 
   var deepest: Int? = none
   for band in 0..first.size {
@@ -32,6 +42,12 @@ fn overlap(first: [Ink?], second: [Ink?], distance: Int) -> Int? {
   }
 
   deepest
+}
+
+// Whether two stretches of ink cover some unit together.
+spec fn meet(first: Ink?, second: Ink?, distance: Int) -> Bool {
+  (some(left), some(right)) = (first, second) else return false
+  max(left.from, distance + right.from) < min(left.to, distance + right.to)
 }
 
 type Neighbor { glyph: GlyphId, start: Int, x: Int, ink_end: Int }
