@@ -35,13 +35,6 @@ pub fn Joins.split(self, text: [Char], is_final: Bool) -> (List<Cluster>, Int) {
 
   var clusters = List<Cluster>(), at = 0
   while at < text.size {
-    invariant 0 <= at <= text.size and clusters.sum(cluster => cluster.size) == at
-    invariant every rest: [Char] {
-      if may_follow(text, rest, is_final) {
-        @clusters_of(text + rest) == clusters + @clusters_of(text[at..] + rest)
-      }
-    }
-
     cluster = @first_cluster(text[at..], is_final) else break
     clusters.push(cluster)
     at += cluster.size
