@@ -14,3 +14,17 @@ SPEC.md is a brief, so these were decided here.
 4. Each position is the exact sum of the widths and the kerning before it on its line, in whole font units.
 5. A report tells the truth: it has every missing character, the most frequent collisions, and just the rules that never applied.
 6. Nobody else's font or text affects my proof.
+
+## Other rules
+- A joined form is kerned as its own glyph, and isn't joined again. Its letters need no glyphs, and aren't missing where they're part of it.
+- A missing character is as wide as the glyph `.notdef`, or 0 if there is none. Nothing is kerned or collides across it.
+- Only a line feed begins a new line, and lines never wrap. A carriage return has no width, and nothing is kerned across it. Neither can have a glyph or be in a join.
+- A shape is compared with the 16 before it on its line that have ink. Ink that only touches doesn't collide.
+- Missing characters and collisions are listed most frequent first, with ties in the order that they were met. Unused rules are in the order that they were defined.
+- A rule that matched but was always overridden is unused.
+- Glyphs and groups have to be defined before they're named, and nothing can be defined twice. A group can gain members, and its rules then cover them too.
+- A flush in the middle of a character is refused.
+- If the text isn't UTF-8, or the input ends inside a character, the proof ends with an error. Letters that were still waiting for a joined form then get no shape, and there's no report.
+- A name has 1 to 63 ASCII letters, digits or `._-`. A width is from 0 to 1,000,000, and kerning and ink are within ±1,000,000. A profile has at most 32 bands, a join 2 to 16 characters, and a command's line 65,536 bytes.
+- A connection has at most 65,536 glyphs, 131,072 characters, 32,768 joins, 262,144 kerning rules and 262,144 different colliding pairs.
+- A client is dropped after 10 minutes of silence between commands, or a minute inside one, or a minute of not reading while the server waits to send. Nothing is saved.

@@ -1,3 +1,84 @@
 # Font Proofing Stream
 
-A TCP server that runs sample text through a draft font's rules. SPEC.md describes it.
+A TCP server that runs sample text through a draft font's rules. You send widths, edge profiles, joins and kerning, and then text. Positioned shapes stream back with the rules that made them, and each flush lists missing characters, the most frequent collisions and unused rules.
+
+## Run it
+
+```sh
+stet build
+tmp/main --listen 127.0.0.1:7070
+```
+
+Then, in another terminal (this uses bash):
+
+```sh
+exec 3<>/dev/tcp/127.0.0.1/7070
+cat >&3 <<'END'
+GLYPH T 600 250..350 0..600
+GLYPH o 500 20..480 -
+GLYPH f 300 50..200 50..380
+GLYPH f_f 560 50..460 50..640
+CHAR T T
+CHAR o o
+CHAR f f
+JOIN f f = f_f
+GROUP SECOND @round o
+KERN T @round -80
+KERN T o -120
+TEXT 3
+TofTEXT 3
+fT!FLUSH
+END
+head -n 22 <&3 | grep -v '^OK'
+```
+
+```
+SHAPE 0 1 1 0 T - -
+SHAPE 1 1 1 480 o - T,o
+SHAPE 2 2 1 980 f_f f,f -
+SHAPE 4 1 1 1540 T - -
+SHAPE 5 1 1 2140 <missing> - -
+MISSING U+0021 1 5
+COLLISION f_f T 1 2 80
+UNUSED kern T,@round
+```
+
+The pair's rule overrode its group's, and `ff` was joined across two chunks. There is no sign-in or encryption, so listen on a network that you trust.
+
+## Commands
+
+Each connection has its own font, which is fixed once there is text. A command is a line, and its reply ends with `OK` or `ERR word detail`. Blank lines and lines that begin with `#` get no reply.
+
+| Command | Meaning |
+|-|-|
+| `GLYPH name width band...` | A glyph and its edge profile, in horizontal bands from the bottom up. A band is `from..to`, where its ink is, or `-` for none. Every profile has the same number of bands, and a glyph such as a space may have no profile. |
+| `CHAR c glyph` | The glyph for a character. Write a character as itself, or like `U+0020`. |
+| `JOIN c c... = glyph` | A joined form for these characters. Text is read from the left, and the longest rule wins. |
+| `GROUP FIRST\|SECOND @name glyph...` | Adds glyphs to a group for that side of a pair. A glyph has at most one group on each side. |
+| `KERN first second amount` | Adjusts the space in a pair. Each side is a glyph or a `@group`. One rule applies: glyph and glyph, or else glyph and group, group and glyph, or group and group. |
+| `TEXT size` | That many bytes of UTF-8 follow the line. A chunk may have any size, and may end anywhere, even inside a character. |
+| `LINE text` | That text and a line feed. |
+| `FLUSH [count]` | Gives any letters that were waiting for a joined form their shapes, and reports on all the text so far, with up to `count` (or 20) collisions. Closing your side of the connection flushes too. |
+
+| Reply | Meaning |
+|-|-|
+| `SHAPE start size line x glyph join kern` | The `size` characters from `start` (counted from 0) are this glyph, at `x` font units on that line (counted from 1). `join` is the rule that formed it, and `kern` the one that spaced it from the shape before, or `-`. The glyph may be `<missing>`, `<newline>` or `<return>`. |
+| `MISSING code count first` | A character with no glyph, how often it came, and where it first did. |
+| `COLLISION left right count first depth` | Two glyphs whose ink overlaps, how often, where they first did, and the furthest that the right one would have to move to clear the bands that overlap. |
+| `UNUSED join\|kern rule` | A rule that has never applied. |
+
+After the errors `syntax`, `undefined`, `duplicate`, `bands`, `too_late`, `mid_character` and `limit`, nothing has changed and you can carry on. The others close the connection: `unknown_command`, `too_long`, `bad_size`, `encoding`, `too_many_collisions`, `cut_short`, `full`, `idle` and `stopping`.
+
+A text can be any length, but read the replies as you go if you send more than 16 MiB. NOTES.md has the other limits and the finer rules.
+
+## What's proved
+
+- **A pair's rule wins.** A rule for two glyphs applies as soon as it's accepted, whatever their groups say, and no later definition undoes it. Any other pair gets the most specific rule that covers it.
+- **Chunks don't matter to joins.** However the characters are divided between two flushes, the joined forms are those of the whole text, taking the longest from the left.
+- **Every character is in exactly one shape.** Each shape begins where the last one ended, and after a flush the shapes cover all the characters that were decoded.
+- **Positions are exact.** Each is the sum of the widths and kerning before it on its line. An overflow is checked at run time, and would take a line of trillions of letters.
+- **Two profiles overlap** just when they cover the same unit in some band.
+
+## What's only tested
+
+Parsing commands, decoding UTF-8, storing joins and groups, finding a character's glyph and width, handing the text from each stage to the next, choosing which shapes to compare, counting and ranking the reports, and writing and sending the replies are only tested. Whole sessions are compared with an independent slow model, on random fonts and texts that are cut at random bytes. Simulated clients check timeouts, shutdown, and that designers don't affect each other. test/server.py runs the built server with a 3 MB book, every quota filled, and eight clients at a time.
