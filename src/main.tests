@@ -52,6 +52,14 @@ test "text that isn't UTF-8 is set as far as it's valid" with scenarios {
   })
 }
 
+test "held letters get their shapes when the text stops being UTF-8" with scenarios {
+  with_server(() => {
+    expect send("ann", "GLYPH f 300\nCHAR f f\nJOIN f i = f\n") == "OK\n".repeat(3)
+    expect send_last("ann", concat(["TEXT 4\nff", [0xFF], "i"])).lines()
+      == ["SHAPE 0 1 1 0 f - -", "SHAPE 1 1 1 300 f - -", "ERR encoding the text isn't UTF-8"]
+  })
+}
+
 test "a line that isn't a command closes the connection" with scenarios {
   with_server(() => {
     expect send_last("ann", "HELLO\nGLYPH a 1\n") == "ERR unknown_command that isn't a command\n"

@@ -40,11 +40,21 @@ pub fn Session.feed(edit self, chunk: [u8], edit out: Text) {
   @text = proof_only(@text + characters)
   shapes = @typesetter.feed(@draft, @joiner.feed(@draft.joins, characters))
   @emit(shapes, edit out)
-  if @decoder.is_broken { fail Rejection(:encoding, "the text isn't UTF-8") }
+  if @decoder.is_broken {
+    @settle(edit out)
+    fail Rejection(:encoding, "the text isn't UTF-8")
+  }
 }
 
-// Writes the shapes of the letters that were held back in case a joined form followed, and then
-// the report.
+// Writes the shapes of the letters that were held back in case a joined form followed.
+pub fn Session.settle(edit self, edit out: Text) {
+  claim @typesetter.covered() == (old @text).size
+
+  shapes = @typesetter.feed(@draft, @joiner.flush(@draft.joins))
+  @emit(shapes, edit out)
+}
+
+// Settles the text, and then writes the report.
 pub fn Session.flush(edit self, max_collisions: u32, edit out: Text) {
   claim if succeeds { @typesetter.covered() == (old @text).size }
 
@@ -53,8 +63,7 @@ pub fn Session.flush(edit self, max_collisions: u32, edit out: Text) {
   }
 
   @has_unflushed_text = false
-  shapes = @typesetter.feed(@draft, @joiner.flush(@draft.joins))
-  @emit(shapes, edit out)
+  @settle(edit out)
   replies.add_report(edit out, @draft, @found, max_collisions)
 }
 

@@ -54,7 +54,12 @@ fn Conversation.serve_commands(edit self, edit connection: listener.Connection) 
 // A client that has stopped sending may still be reading, so the end of its input is a flush.
 fn Conversation.end(edit self, connection: listener.Connection) {
   if @proof.has_unflushed_text {
-    @flush(protocol.default_max_collisions) catch refusal { @out.add(refusal.reply()) }
+    {
+      @proof.settle(edit @out)  // The flush is refused if the text ends inside a character.
+      @flush(protocol.default_max_collisions)
+    } catch refusal {
+      @out.add(refusal.reply())
+    }
   }
 
   if @unread_text > 0 or connection.buffered_size() > 0 {

@@ -36,6 +36,12 @@ def check_end_of_input():
     assert talk(font + b"TEXT 1\n\xc3")[4:] == [
         "ERR mid_character the text stops in the middle of a character"
     ]
+    assert talk(font + b"TEXT 3\nff\xc3")[3:] == [
+        "SHAPE 0 1 1 0 f - -",
+        "OK",
+        "SHAPE 1 1 1 300 f - -",
+        "ERR mid_character the text stops in the middle of a character",
+    ]
 
 
 def text_command(text):
