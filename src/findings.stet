@@ -24,6 +24,7 @@ pub type Findings {
   used: Set<RuleId> = Set(),
   missing: Map<Char, Missing> = Map(),
   pairs: Map<(GlyphId, GlyphId), CollidingPair> = Map(),
+  has_too_many_pairs: Bool = false,
 }
 
 pub fn Findings.new() -> Findings { Findings {} }
@@ -40,7 +41,8 @@ pub fn Findings.add_shape(edit self, shape: Shape) {
 pub fn Findings.add_collision(edit self, collision: Collision) {
   Collision { first, second, start, depth } = collision
   if @pairs.size >= max_colliding_pairs and not @pairs.has((first, second)) {
-    fail Rejection(:too_many_collisions, "more than {max_colliding_pairs} different pairs collide")
+    @has_too_many_pairs = true
+    return
   }
 
   unseen = CollidingPair { first, second, count: 0, first_at: start, worst_depth: depth }
@@ -49,8 +51,13 @@ pub fn Findings.add_collision(edit self, collision: Collision) {
   pair.worst_depth = max(pair.worst_depth, depth)
 }
 
-// Ties stay in the order that they were met.
+// Ties stay in the order that they were met. This fails if some pair went uncounted, since that may
+// have been the most frequent.
 pub fn Findings.most_frequent_collisions(self, max_count: u32) -> List<CollidingPair> {
+  if @has_too_many_pairs {
+    fail Rejection(:too_many_collisions, "more than {max_colliding_pairs} different pairs collide")
+  }
+
   var ranked = @pairs.values()
   ranked.sort_by(pair => -pair.count)
   ranked.truncate(max_count)

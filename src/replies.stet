@@ -11,11 +11,12 @@ pub fn add_shape(edit out: Text, draft: Font, shape: Shape) {
 }
 
 pub fn add_report(edit out: Text, draft: Font, found: Findings, max_collisions: u32) {
+  pairs = found.most_frequent_collisions(max_collisions)  // If this fails, nothing is written.
   for missing in found.missing_characters() {
     out.add("MISSING {spelling.code_of(missing.character)} {missing.count} {missing.first_at}\n")
   }
 
-  for pair in found.most_frequent_collisions(max_collisions) {
+  for pair in pairs {
     out.add("COLLISION {draft.glyphs[pair.first].name} {draft.glyphs[pair.second].name} ")
     out.add("{pair.count} {pair.first_at} {pair.worst_depth}\n")
   }

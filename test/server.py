@@ -120,7 +120,7 @@ def check_quotas():
         "\n".join(commands + [""]).encode()
         + text_command("".join(missing + pairs[:-1]))
         + b"FLUSH 4294967295\n"
-        + text_command(pairs[-1])
+        + text_command(pairs[-1] + letter(0))
     )
 
     def count(word):
@@ -130,7 +130,14 @@ def check_quotas():
     assert count("MISSING") == len(missing)
     assert count("COLLISION") == 262_144
     assert count("UNUSED") == count("UNUSED join") == 32_768
-    assert reply[-1] == "ERR too_many_collisions more than 262144 different pairs collide"
+
+    # The text is set to its end, and just the report is refused.
+    size = len(missing) + 3 * len(pairs) + 1
+    assert count("SHAPE") == size
+    assert reply[-2:] == [
+        f"SHAPE {size - 1} 1 {len(pairs) + 1} 0 {name(0)} - -",
+        "ERR too_many_collisions more than 262144 different pairs collide",
+    ]
 
 
 def check_many_designers():
