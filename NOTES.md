@@ -24,6 +24,7 @@ SPEC.md is a brief, so these were decided here.
 - A rule that matched but was always overridden is unused.
 - Glyphs and groups have to be defined before they're named, and nothing can be defined twice. A group can gain members, and its rules then cover them too.
 - A flush in the middle of a character is refused.
+- Before any error that closes the connection, the letters that were waiting for a joined form get their shapes.
 - If the text isn't UTF-8, or the input ends inside a character, the proof ends with an error. Every whole character before that gets its shape first, but there's no report.
 - A name has 1 to 63 ASCII letters, digits or `._-`. A width is from 0 to 1,000,000, and kerning and ink are within ±1,000,000. A profile has at most 32 bands, a join 2 to 16 characters, and a command's line 65,536 bytes.
 - A connection has at most 65,536 glyphs, 131,072 characters, 32,768 joins, 262,144 kerning rules and 262,144 different colliding pairs. If more pairs collide, the text is still set, but the next flush ends the proof with an error in place of its report.

@@ -109,3 +109,29 @@ test "a shutdown doesn't wait for an idle client" with scenarios {
     expect send_last("ann", "") == "ERR stopping the server is shutting down\n"
   })
 }
+
+test "held letters get their shapes, whatever ends the connection" with scenarios {
+  word = each("unknown_command", "bad_size", "too_long", "idle", "stopping")
+  with_server(() => {
+    expect send("ann", "GLYPH f 300\nCHAR f f\nJOIN f i = f\nTEXT 1\nf") == "OK\n".repeat(4)
+    var last = ""
+    match word {
+      "unknown_command" => last = "HELLO\n"
+      "bad_size" => last = "TEXT x\n"
+      "too_long" => last = "#".repeat(65_537) + "\n"
+      "idle" => wait(11m)
+      else => send_sigterm()
+    }
+
+    expect send_last("ann", last).starts_with("SHAPE 0 1 1 0 f - -\nERR {word} ")
+  })
+}
+
+test "held letters get their shapes when a client stalls inside a chunk" with scenarios {
+  with_server(() => {
+    expect send("ann", "GLYPH f 300\nCHAR f f\nJOIN f i = f\nTEXT 2\nf") == "OK\n".repeat(3)
+    wait(2m)
+    expect send_last("ann", "")
+      == "SHAPE 0 1 1 0 f - -\nERR idle the connection was silent for too long\n"
+  })
+}

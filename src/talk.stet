@@ -34,7 +34,21 @@ type Conversation {
 
 pub fn handle_connection(edit connection: listener.Connection) {
   var conversation = Conversation {}
-  conversation.serve_commands(edit connection) catch :closed { conversation.end(connection) }
+  conversation.serve_commands(edit connection) catch reason {
+    match reason {
+      :closed => conversation.end(connection)
+
+      // The client can still read, so its held letters get their shapes before the goodbye.
+      :idle | :draining | :full => {
+        conversation.proof.settle(edit conversation.out)
+        conversation.send(edit connection)
+        connection.mark_idle()  // Or the listener would take the reply as cut off, and reset.
+        fail reason
+      }
+      :too_long | :stopped(_) | :aborted => fail reason
+    }
+  }
+
   conversation.send(edit connection)
 }
 
@@ -43,6 +57,7 @@ fn Conversation.serve_commands(edit self, edit connection: listener.Connection) 
   loop {
     connection.mark_idle()  // A shutdown doesn't wait for a connection that is between commands.
     @serve_command(edit connection) catch Rejection(refusal) {
+      if refusal.reason.ends_connection { @proof.settle(edit @out) }
       @out.add(refusal.reply())
       if refusal.reason.ends_connection { return }
     }
@@ -53,13 +68,9 @@ fn Conversation.serve_commands(edit self, edit connection: listener.Connection) 
 
 // A client that has stopped sending may still be reading, so the end of its input is a flush.
 fn Conversation.end(edit self, connection: listener.Connection) {
+  @proof.settle(edit @out)  // The flush is refused if the text ends inside a character.
   if @proof.has_unflushed_text {
-    {
-      @proof.settle(edit @out)  // The flush is refused if the text ends inside a character.
-      @flush(protocol.default_max_collisions)
-    } catch refusal {
-      @out.add(refusal.reply())
-    }
+    @flush(protocol.default_max_collisions) catch refusal { @out.add(refusal.reply()) }
   }
 
   if @unread_text > 0 or connection.buffered_size() > 0 {

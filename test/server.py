@@ -149,6 +149,15 @@ def check_many_designers():
         list(pool.map(proof, range(100)))
 
 
+def check_shutdown(server):
+    with socket.create_connection(("127.0.0.1", PORT), timeout=120) as client:
+        reply = client.makefile("rb")
+        client.sendall(b"GLYPH f 300\nCHAR f f\nJOIN f i = f\nTEXT 1\nf")
+        assert reply.read(12) == b"OK\n" * 4
+        server.terminate()
+        assert reply.read() == b"SHAPE 0 1 1 0 f - -\nERR stopping the server is shutting down\n"
+
+
 def main():
     command = [os.environ["PROGRAM"], "--listen", f"127.0.0.1:{PORT}"]
     server = subprocess.Popen(command, stdout=subprocess.PIPE)
@@ -159,7 +168,7 @@ def main():
         check_longest_line()
         check_quotas()
         check_many_designers()
-        server.terminate()
+        check_shutdown(server)
         assert server.wait(10) == 0
     finally:
         server.kill()
