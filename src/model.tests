@@ -1,7 +1,9 @@
 // Compares a session with a slow model of the protocol, on random fonts and texts. The model sees
-// the whole text at once, and calls none of the server's code.
+// all the text between two flushes at once, and calls none of the server's code.
 import random { Rng }
-import ./helpers { session_with }
+import ./helpers { define_all, session_with }
+import ./rejection { Rejection }
+import ./session { Session }
 
 // Each of these letters has a glyph of the same name, and J and K are for joined forms.
 const letters: List<Text> = ["a", "b", "c"]
@@ -29,9 +31,12 @@ fn random_word(edit rng: Rng, choices: [Text], size: Int) -> Text {
 
 fn random_draft(edit rng: Rng) -> Draft {
   var draft = Draft {}
-  for name in glyph_names {
-    var glyph = Glyph { width: rng.below(8), bands: [] }
-    for _ in 0..3 {
+  max_width = [2, 8, 8][rng.below(3)]  // Narrow glyphs pile up, and reach past the 16 before them.
+  for name in glyph_names + [".notdef"] {
+    if name == ".notdef" and rng.below(2) == 0 { continue }
+    var glyph = Glyph { width: rng.below(max_width), bands: [] }
+    band_count = if rng.below(4) == 0 { 0 } else { 3 }
+    for _ in 0..band_count {
       from = rng.below(8) - 3
       glyph.bands.push(if rng.below(3) == 0 { none } else { (from, from + 1 + rng.below(9)) })
     }
@@ -86,10 +91,18 @@ fn Draft.kern_name(self, first: Str, second: Str) -> Text {
   names.first_where(name => @kerns.has(name)) else "-"
 }
 
-fn Draft.shapes(self, text: Str) -> List<Placed> {
+fn Draft.width(self, shape: Placed) -> Int {
+  name: Text = if shape.glyph == "<missing>" { ".notdef" } else { shape.glyph }
+  @glyphs.get(name)?.width else 0
+}
+
+// A passage is the text between two flushes.
+fn Draft.shapes(self, passages: [Text]) -> List<Placed> {
+  text = passages.join("")
+  ends = List.filled_by(passages.size, at => passages[..=at].join("").size)
   var shapes = List<Placed>(), done = "", line_start = 0
-  while done.size < text.size {
-    rest = text[done.size..]
+  while ends.first_where(end => end > done.size) is some(passage_end) {
+    rest = text[done.size..passage_end]
     joined = copy @joins.keys().filter(word => rest.starts_with(word)).max_by(word => word.size)
     covered: Text = joined else rest.first_chars(1)
     glyph: Text = @joins.get(covered) else match covered {
@@ -99,7 +112,7 @@ fn Draft.shapes(self, text: Str) -> List<Placed> {
     }
 
     kern = @kern_name(shapes.last()?.glyph else "none", glyph)
-    x = shapes[line_start..].sum(shape => @glyphs.get(shape.glyph)?.width else 0)
+    x = shapes[line_start..].sum(shape => @width(shape))
       + shapes[line_start..].sum(shape => @kerns.get(shape.kern) else 0)
       + (@kerns.get(kern) else 0)
     shapes.push(Placed {
@@ -119,11 +132,16 @@ fn Draft.shapes(self, text: Str) -> List<Placed> {
   shapes
 }
 
+fn Draft.ink(self, shape: Placed, band: Int) -> (Int, Int)? {
+  bands = (try @glyphs.get(shape.glyph)).bands
+  if bands.is_empty() { none } else { bands[band] }
+}
+
 // The depth in each band where two shapes cover the same unit of the line.
 fn Draft.depths(self, first: Placed, second: Placed) -> List<Int> {
   [0, 1, 2].filter_map(band => {
-    (from, to) = try (try @glyphs.get(first.glyph)).bands[band]
-    (next_from, next_to) = try (try @glyphs.get(second.glyph)).bands[band]
+    (from, to) = try @ink(first, band)
+    (next_from, next_to) = try @ink(second, band)
     for unit in first.x + from..first.x + to {
       if second.x + next_from <= unit < second.x + next_to {
         return first.x + to - second.x - next_from
@@ -174,32 +192,112 @@ fn Draft.report(self, shapes: [Placed], max_collisions: Int) -> Text {
   out
 }
 
-fn Draft.expected(self, text: Str, max_collisions: Int) -> Text {
-  shapes = @shapes(text)
+// The lines for the shapes of the last passage.
+fn Draft.new_lines(self, passages: [Text]) -> Text {
+  start = passages[..passages.size - 1].join("").char_count()
   var out = ""
-  for shape in shapes {
+  for shape in @shapes(passages).filter(shape => shape.start >= start) {
     out.add("SHAPE {shape.start} {shape.text.char_count()} {shape.line} {shape.x} ")
     out.add("{shape.glyph} {shape.join} {shape.kern}\n")
   }
 
-  out + @report(shapes, max_collisions)
+  out
+}
+
+// ## Running a session beside it
+
+// Definitions that have to be refused once `line` is accepted, each with its reason.
+fn mistakes_after(line: Str) -> List<(Text, Text)> {
+  match line.words().list() {
+    ["GLYPH", name, _] => [("GLYPH {name} 99 0..1", "duplicate"), ("CHAR é X", "undefined")]
+    ["GLYPH", name, ..] => [("GLYPH {name} 99", "duplicate"), ("GLYPH X 99 0..1", "bands")]
+    ["CHAR", letter, _] => [("CHAR {letter} K", "duplicate"), ("JOIN {letter} a = X", "undefined")]
+    ["GROUP", side, group, glyph] => [
+      ("GROUP {side} @new K {glyph}", "duplicate"),
+      ("GROUP {side} {group} K X", "undefined"),
+    ]
+    ["KERN", first, second, _] => [
+      ("KERN {first} {second} 99", "duplicate"),
+      ("KERN {first} @new 99", "undefined"),
+      ("KERN @new {second} 99", "undefined"),
+    ]
+    else => [("{line.cut('=').0}= K", "duplicate")]
+  }
+}
+
+fn define_with_mistakes(edit rng: Rng, draft: Draft) -> Session {
+  var proof = session_with("")
+  source = draft.source()
+  for line in source.lines() {
+    define_all(edit proof, line)
+    for (mistake, reason) in mistakes_after(line) {
+      if rng.below(3) == 0 { expect refusal_of(edit proof, mistake) == reason }
+    }
+  }
+
+  proof
+}
+
+fn refusal_of(edit proof: Session, line: Str) -> Text? {
+  define_all(edit proof, line) catch refusal { return refusal.reason.name }
+  none
+}
+
+fn random_passages(edit rng: Rng) -> List<Text> {
+  rare: List<Text> = if rng.below(3) == 0 { [] } else { ["é", "😀", "\n", "\r"] }
+  var passages = List<Text>()
+  for _ in 0..=rng.below(4) {
+    max_size = [4, 60][rng.below(2)]
+    size = rng.below(max_size)
+    passages.push(random_word(edit rng, letters + letters + letters + rare, size))
+  }
+
+  passages
+}
+
+// Cuts the text at random bytes, and tries commands that have to be refused between the chunks.
+fn feed_in_chunks(edit rng: Rng, edit proof: Session, text: Str, edit out: Text) {
+  var sent = 0
+  while sent < text.size {
+    end = min(sent + rng.below(8), text.size)
+    proof.feed(text.bytes[sent..end], edit out)
+    sent = end
+    expect refusal_of(edit proof, "CHAR é a") == "too_late"
+    if text.bytes[..sent].utf8() is none {
+      expect proof.flush(20, edit out) fails Rejection { reason: :mid_character, .. }
+    }
+  }
 }
 
 test "a session agrees with the model, wherever its text is cut" (seed: u64) {
   var rng = random.new(seed)
   draft = random_draft(edit rng)
-  rare: List<Text> = if rng.below(3) == 0 { [] } else { ["é", "😀", "\n", "\r"] }
-  size = rng.below(60)
-  text = random_word(edit rng, letters + letters + letters + rare, size)
-  max_collisions = rng.below(30)
+  passages = random_passages(edit rng)
+  var proof = define_with_mistakes(edit rng, draft)
+  for at, passage in passages {
+    max_collisions = rng.below(30)
+    var out = ""
+    feed_in_chunks(edit rng, edit proof, passage, edit out)
+    proof.flush(u32(max_collisions), edit out)
+    so_far = passages[..=at]
+    expect out == draft.new_lines(so_far) + draft.report(draft.shapes(so_far), max_collisions)
+  }
+}
 
-  var proof = session_with("", draft.source()), out = "", sent = 0
-  while sent < text.size {
-    end = min(sent + rng.below(8), text.size)
-    proof.feed(text.bytes[sent..end], edit out)
-    sent = end
+test "text that stops being UTF-8 is set as if it had ended there" (seed: u64) {
+  var rng = random.new(seed)
+  draft = random_draft(edit rng)
+  text = random_passages(edit rng)[0]
+  faults: List<List<u8>> = [[0xFF], [0x80], [0xC3], [0xC0, 0x80], [0xED, 0xA0, 0x80], [0xF0, 0x9F]]
+  bytes = concat([text, faults[rng.below(faults.size)], "abc"])
+
+  var proof = session_with("", draft.source()), out = ""
+  for chunk in bytes.chunks(1 + rng.below(8)) {
+    proof.feed(chunk, edit out) catch refusal {
+      expect refusal.reason == :encoding and out == draft.new_lines([text])
+      return
+    }
   }
 
-  proof.flush(u32(max_collisions), edit out)
-  expect out == draft.expected(text, max_collisions)
+  panic("the text was accepted")
 }
