@@ -49,6 +49,9 @@ pub type Font {
   group_ids: Map<(Side, Text), GroupId> = Map(),
   pub readonly kerning: Kerning = Kerning(),
 }
+  // A name finds the one glyph that has it.
+  claim every name, id in @glyph_ids { @glyphs.get(Int(id))?.name == name }
+  claim every at, glyph in @glyphs { @glyph_ids.get(glyph.name) is some(id) and Int(id) == at }
 
 pub fn Font.new() -> Font { Font {} }
 
@@ -61,6 +64,8 @@ pub fn Font.form_of(self, character: Char) -> Form {
 }
 
 pub fn Font.width_of(self, form: Form) -> Width {
+  claim result == @defined_width(form)
+
   match form {
     :glyph(id) => @glyphs[id].width
     :missing(_) => if @glyph_ids.get(".notdef") is some(id) { @glyphs[id].width } else { 0 }
@@ -182,5 +187,16 @@ fn already_defined(what: Str) -> Rejection { Rejection(:duplicate, "{what} is al
 fn check_room(count: Int, max_count: Int, what: Str) {
   if count >= max_count {
     fail Rejection(:limit, "a font has at most {max_count} {what}")
+  }
+}
+
+// ## What the claims compare with
+
+// The width that the designer gave, read from the list of glyphs alone.
+pub spec fn Font.defined_width(self, form: Form) -> Int {
+  match form {
+    :glyph(id) => @glyphs.get(Int(id))?.width else 0
+    :missing(_) => @glyphs.first_where(glyph => glyph.name == ".notdef")?.width else 0
+    :newline | :carriage_return => 0
   }
 }

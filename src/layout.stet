@@ -81,7 +81,7 @@ spec fn follows(draft: Font, previous: Shape?, shape: Shape) -> Bool {
 }
 
 spec fn advance(draft: Font, first: Form, second: Form) -> Int {
-  draft.width_of(first) + (draft.kern_between(first, second)?.amount else 0)
+  draft.defined_width(first) + (draft.kern_between(first, second)?.amount else 0)
 }
 
 // Nothing drifts, however long a line is.
