@@ -53,6 +53,9 @@ pub type Font {
   claim every name, id in @glyph_ids { @glyphs.get(Int(id))?.name == name }
   claim every at, glyph in @glyphs { @glyph_ids.get(glyph.name) is some(id) and Int(id) == at }
 
+  // No two groups are taken for each other.
+  claim every at, entry in @group_ids.entry_list() { entry.value.number == at }
+
 pub fn Font.new() -> Font { Font {} }
 
 pub fn Font.form_of(self, character: Char) -> Form {
@@ -81,6 +84,19 @@ pub fn Font.kern_between(self, first: Form, second: Form) -> Kern? {
 // ## Definitions
 
 pub fn Font.define(edit self, take definition: Definition) {
+  // An accepted definition is kept for good, and a refused one changes nothing.
+  claim if succeeds { @has(definition) } else { identical(self, old self) }
+  claim every earlier: Definition {
+    if (old self).has(earlier) { @has(earlier) }
+  }
+
+  // It adds nothing that it doesn't name, and a report's list of rules has each join and kern once.
+  claim adds_only(old self, self, definition)
+  claim if succeeds { lists_rule(old self, self, definition) }
+
+  // A valid definition is always accepted.
+  claim succeeds == (old self).allows(definition)
+
   // A rule for two glyphs takes effect at once, whatever rules their groups have.
   claim if succeeds and old definition is :kern(first, second, amount) {
     if not first.starts_with("@") and not second.starts_with("@") {
@@ -150,9 +166,17 @@ fn Font.add_to_group(edit self, side: Side, name: Text, member_names: [Text]) {
     fail Rejection(:duplicate, "{@glyphs[taken].name} is already in a {side.name} group")
   }
 
+  prove every at, member in member_names {
+    @glyph_ids.get(member) == members[at] and not @kerning.groups.has((side, members[at]))
+  }
+
   new_group = GroupId { number: @group_ids.size }
   group = @group_ids.get_or_insert((side, name), new_group)
-  for member in members { @kerning.add_member(side, group, member) }
+  for at, member in members {
+    invariant every done in 0..at { @kerning.groups.get((side, members[done])) == group }
+
+    @kerning.add_member(side, group, member)
+  }
 }
 
 fn Font.add_kern(edit self, first_name: Text, second_name: Text, amount: Offset) {
@@ -198,5 +222,92 @@ pub spec fn Font.defined_width(self, form: Form) -> Int {
     :glyph(id) => @glyphs.get(Int(id))?.width else 0
     :missing(_) => @glyphs.first_where(glyph => glyph.name == ".notdef")?.width else 0
     :newline | :carriage_return => 0
+  }
+}
+
+// Whether the font does what this definition says.
+pub spec fn Font.has(self, definition: Definition) -> Bool {
+  match definition {
+    :glyph(glyph) => @glyph_ids.get(glyph.name) is some(id) and @glyphs.get(Int(id)) == glyph
+    :character(character, glyph) =>
+      @glyph_ids.get(glyph) is some(id) and @characters.get(character) == id
+    :join(letters, glyph) =>
+      @glyph_ids.get(glyph) is some(id) and @joins.rules.get(letters)?.glyph == id
+    :group(side, name, members) => @group_ids.get((side, name)) is some(group)
+      and every member in members {
+        @glyph_ids.get(member) is some(id) and @kerning.groups.get((side, id)) == group
+      }
+    :kern(first, second, amount) =>
+      @pair_named(first, second) is some(pair) and @kerning.rules.get(pair)?.amount == amount
+  }
+}
+
+pub spec fn Font.allows(self, definition: Definition) -> Bool {
+  match definition {
+    :glyph(glyph) => not @glyph_ids.has(glyph.name)
+      and @glyphs.size < max_glyphs
+      and (glyph.profile.is_empty() or @band_count is none or @band_count == glyph.profile.size)
+    :character(character, glyph) =>
+      @glyph_ids.has(glyph) and not @characters.has(character) and @characters.size < max_characters
+    :join(letters, glyph) =>
+      @glyph_ids.has(glyph) and not @joins.rules.has(letters) and @joins.rules.size < max_joins
+    :group(side, _, members) => every member in members {
+      @glyph_ids.get(member) is some(id) and not @kerning.groups.has((side, id))
+    }
+    :kern(first, second, _) => @pair_named(first, second) is some(pair)
+      and not @kerning.rules.has(pair)
+      and @kerning.rules.size < max_kerns
+  }
+}
+
+spec fn adds_only(before: Font, after: Font, definition: Definition) -> Bool {
+  keeps_characters = every character: Char {
+    after.characters.get(character) == before.characters.get(character)
+      or (definition is :character(named, _) and named == character)
+  }
+
+  keeps_joins = every letters: List<Char> {
+    after.joins.rules.get(letters) == before.joins.rules.get(letters)
+      or (definition is :join(named, _) and named == letters)
+  }
+
+  keeps_kerns = every pair: (Target, Target) {
+    after.kerning.rules.get(pair) == before.kerning.rules.get(pair)
+      or (definition is :kern(first, second, _) and before.pair_named(first, second) == pair)
+  }
+
+  keeps_groups = every member: (Side, GlyphId) {
+    after.kerning.groups.get(member) == before.kerning.groups.get(member)
+      or (definition is :group(side, _, names)
+        and side == member.0
+        and any name in names { before.glyph_ids.get(name) == member.1 })
+  }
+
+  keeps_characters and keeps_joins and keeps_kerns and keeps_groups
+}
+
+spec fn lists_rule(before: Font, after: Font, definition: Definition) -> Bool {
+  match definition {
+    :join(letters, _) => gains_rule(before, after, :join, after.joins.rules.get(letters)?.rule)
+    :kern(first, second, _) => before.pair_named(first, second) is some(pair)
+      and gains_rule(before, after, :kern, after.kerning.rules.get(pair)?.rule)
+    :glyph(_) | :character(_, _) | :group(_, _, _) => after.rules == before.rules
+  }
+}
+
+spec fn gains_rule(before: Font, after: Font, kind: RuleKind, id: RuleId?) -> Bool {
+  (some(new_id), some(rule)) = (id, after.rules.last()) else return false
+  after.rules == before.rules + [rule] and rule.kind == kind and Int(new_id) == before.rules.size
+}
+
+spec fn Font.pair_named(self, first: Text, second: Text) -> (Target, Target)? {
+  (try @meaning_of(:first, first), try @meaning_of(:second, second))
+}
+
+spec fn Font.meaning_of(self, side: Side, name: Text) -> Target? {
+  if name.starts_with("@") {
+    :group(try @group_ids.get((side, name)))
+  } else {
+    :glyph(try @glyph_ids.get(name))
   }
 }

@@ -18,6 +18,11 @@ pub type Joins {
 pub fn Joins.new() -> Joins { Joins {} }
 
 pub fn Joins.add(edit self, letters: [Char], join: Join) {
+  claim @rules.get(letters) == join
+  claim every other: List<Char> {
+    other == letters or @rules.get(other) == (old @rules).get(other)
+  }
+
   for size in 1..letters.size { @prefixes.add(letters[..size]) }
   @rules[letters] = join
 }

@@ -22,9 +22,18 @@ pub type Session {
   // No character is lost or counted twice. It has its shape, or it's waiting for a joined form.
   claim @typesetter.covered() + @joiner.held.size == @text.size
 
+  // Only a definition changes the font.
+  claim every method except [define] { identical(@draft, old @draft) }
+
 pub fn Session.new() -> Session { Session {} }
 
 pub fn Session.define(edit self, take definition: Definition) {
+  claim succeeds == (not old @has_text and (old @draft).allows(definition))
+  claim if succeeds { @draft.has(definition) } else { identical(self, old self) }
+  claim every earlier: Definition {
+    if (old @draft).has(earlier) { @draft.has(earlier) }
+  }
+
   if @has_text {
     fail Rejection(:too_late, "the font can't change once there is text")
   }
