@@ -31,8 +31,12 @@ fn overlap(first: [Ink?], second: [Ink?], distance: Int) -> Int? {
     }
   }
 
+  claim (result else 0) == depth_in(first, second, distance, first.size)
+
   var deepest: Int? = none
   for band in 0..first.size {
+    invariant (deepest else 0) == depth_in(first, second, distance, band)
+
     left = first[band] else continue
     right = second[band] else continue
     if distance + right.from < left.to and left.from < distance + right.to {
@@ -44,22 +48,25 @@ fn overlap(first: [Ink?], second: [Ink?], distance: Int) -> Int? {
   deepest
 }
 
-// Whether two stretches of ink cover some unit together.
-spec fn meet(first: Ink?, second: Ink?, distance: Int) -> Bool {
-  (some(left), some(right)) = (first, second) else return false
-  max(left.from, distance + right.from) < min(left.to, distance + right.to)
-}
-
 type Neighbor { glyph: GlyphId, start: Int, x: Int, ink_end: Int }
 
 pub type Detector {
   window: Deque<Neighbor> = Deque(),  // the line's latest shapes that have ink, oldest first
+  pub readonly shapes: ProofOnly<List<Shape>> = proof_only([]),  // all that it has been fed
 }
 
 pub fn Detector.new() -> Detector { Detector {} }
 
 // Returns this shape's collisions with those before it.
 pub fn Detector.feed(edit self, draft: Font, shape: Shape) -> List<Collision> {
+  proved require @is_for(draft)
+  claim @is_for(draft) and @shapes == old @shapes + [shape]
+  claim result == collisions_with(draft, old @shapes, shape)
+
+  spec neighbors = neighbors_after(draft, @shapes)
+  proof next_neighbors(draft, @shapes, shape)
+  @shapes = proof_only(@shapes + [shape])
+
   // Nobody knows how wide a missing character will be, so nothing collides across one.
   if shape.form is :newline | :missing(_) { @window.clear() }
   :glyph(glyph) = shape.form else return []
@@ -67,7 +74,10 @@ pub fn Detector.feed(edit self, draft: Font, shape: Shape) -> List<Collision> {
   extent = extent_of(profile) else return []
 
   var found = List<Collision>()
-  for neighbor in @window {
+  for at, neighbor in @window {
+    invariant found == neighbors[..at].flat_map(left => collision_of(draft, left, shape))
+
+    prove describes(draft, neighbor, neighbors[at])
     if neighbor.ink_end <= shape.x + extent.from { continue }  // Most are too far away to look at.
     depth =
       overlap(draft.glyphs[neighbor.glyph].profile, profile, shape.x - neighbor.x) else continue
@@ -87,6 +97,13 @@ pub fn Detector.feed(edit self, draft: Font, shape: Shape) -> List<Collision> {
 
 // The ink of all the bands together.
 fn extent_of(profile: [Ink?]) -> Ink? {
+  claim (result is not none) == profile.any(band => band is not none)
+  claim every band in profile {
+    if band is some(ink) {
+      result is some(whole) and whole.from <= ink.from and ink.to <= whole.to
+    }
+  }
+
   var extent: Ink? = none
   for band in profile {
     ink = band else continue
@@ -95,4 +112,100 @@ fn extent_of(profile: [Ink?]) -> Ink? {
   }
 
   extent
+}
+
+// ## What the claims compare with
+
+// Every collision among these shapes, in the order that they're met.
+pub spec fn collisions_in(draft: Font, shapes: [Shape]) -> [Collision] {
+  last = shapes.last() else return []
+  earlier = shapes[..shapes.size - 1]
+  collisions_in(draft, earlier) + collisions_with(draft, earlier, last)
+}
+
+pub spec fn collisions_with(draft: Font, earlier: [Shape], shape: Shape) -> [Collision] {
+  neighbors_after(draft, earlier).flat_map(left => collision_of(draft, left, shape))
+}
+
+// The shapes that the next one is compared with. The 16 is NOTES.md's, and not the code's.
+spec fn neighbors_after(draft: Font, shapes: [Shape]) -> [Shape] {
+  run = inked_run(draft, shapes)
+  run[max(run.size - 16, 0)..]
+}
+
+// The shapes that have ink, since the last line feed or missing character.
+spec fn inked_run(draft: Font, shapes: [Shape]) -> [Shape] {
+  last = shapes.last() else return []
+  if last.form is :newline | :missing(_) { return [] }
+  earlier = inked_run(draft, shapes[..shapes.size - 1])
+  if has_ink(draft, last) { earlier + [last] } else { earlier }
+}
+
+spec fn has_ink(draft: Font, shape: Shape) -> Bool {
+  shape.form is :glyph(glyph) and profile_of(draft, glyph).any(band => band is not none)
+}
+
+spec fn profile_of(draft: Font, id: GlyphId) -> [Ink?] {
+  glyph = draft.glyphs.get(Int(id)) else return []
+  glyph.profile
+}
+
+// This is empty if the two don't collide.
+spec fn collision_of(draft: Font, left: Shape, right: Shape) -> [Collision] {
+  (:glyph(first), :glyph(second)) = (left.form, right.form) else return []
+  bands = profile_of(draft, first)
+  depth = depth_in(bands, profile_of(draft, second), right.x - left.x, bands.size)
+  if depth == 0 { [] } else { [Collision { first, second, start: left.start, depth }] }
+}
+
+// The deepest overlap in the lowest `count` bands, or 0 if there is none.
+spec fn depth_in(first: [Ink?], second: [Ink?], distance: Int, count: Int) -> Int {
+  claim 0 <= result <= 4 * font.max_units
+  claim (result == 0) == every band in 0..min(count, min(first.size, second.size)) {
+    not meet(first[band], second[band], distance)
+  }
+
+  decreases count
+
+  if count <= 0 { return 0 }
+  below = depth_in(first, second, distance, count - 1)
+  if count > first.size or count > second.size { return below }
+  (some(left), some(right)) = (first[count - 1], second[count - 1]) else return below
+  if meet(left, right, distance) { max(below, left.to - distance - right.from) } else { below }
+}
+
+// Whether two stretches of ink cover some unit together.
+spec fn meet(first: Ink?, second: Ink?, distance: Int) -> Bool {
+  (some(left), some(right)) = (first, second) else return false
+  max(left.from, distance + right.from) < min(left.to, distance + right.to)
+}
+
+// Whether the window holds the right shapes, as this font draws them.
+pub spec fn Detector.is_for(self, draft: Font) -> Bool {
+  neighbors = neighbors_after(draft, @shapes)
+  @window.size == neighbors.size
+    and every at in 0..neighbors.size { describes(draft, @window.items()[at], neighbors[at]) }
+}
+
+spec fn describes(draft: Font, neighbor: Neighbor, shape: Shape) -> Bool {
+  shape.form == :glyph(neighbor.glyph)
+    and shape.start == neighbor.start
+    and shape.x == neighbor.x
+    and every band in profile_of(draft, neighbor.glyph) {
+      if band is some(ink) { shape.x + ink.to <= neighbor.ink_end }
+    }
+}
+
+proof fn next_neighbors(draft: Font, shapes: [Shape], shape: Shape) {
+  spec before = neighbors_after(draft, shapes)
+  claim neighbors_after(draft, shapes + [shape])
+    == if shape.form is :newline | :missing(_) {
+      []
+    } else if not has_ink(draft, shape) {
+      before
+    } else if before.size == 16 {
+      before[1..] + [shape]
+    } else {
+      before + [shape]
+    }
 }

@@ -22,6 +22,9 @@ pub type Session {
   // No character is lost or counted twice. It has its shape, or it's waiting for a joined form.
   claim @typesetter.covered() + @joiner.held.size == @text.size
 
+  claim @detector.is_for(@draft)
+  claim @has_text or (@joiner.held.is_empty() and @detector.shapes.is_empty())
+
   // Only a definition changes the font.
   claim every method except [define] { identical(@draft, old @draft) }
 
@@ -48,7 +51,7 @@ pub fn Session.feed(edit self, chunk: [u8], edit out: Text) {
   characters = @decoder.feed(chunk)
   @text = proof_only(@text + characters)
   shapes = @typesetter.feed(@draft, @joiner.feed(@draft.joins, characters))
-  @emit(shapes, edit out)
+  emit(@draft, shapes, edit @detector, edit @found, edit out)
   if @decoder.is_broken {
     @settle(edit out)
     fail Rejection(:encoding, "the text isn't UTF-8")
@@ -60,7 +63,7 @@ pub fn Session.settle(edit self, edit out: Text) {
   claim @typesetter.covered() == (old @text).size
 
   shapes = @typesetter.feed(@draft, @joiner.flush(@draft.joins))
-  @emit(shapes, edit out)
+  emit(@draft, shapes, edit @detector, edit @found, edit out)
 }
 
 // Settles the text, and then writes the report.
@@ -76,10 +79,19 @@ pub fn Session.flush(edit self, max_collisions: u32, edit out: Text) {
   replies.add_report(edit out, @draft, @found, max_collisions)
 }
 
-fn Session.emit(edit self, shapes: [Shape], edit out: Text) {
+fn emit(
+  draft: Font,
+  shapes: [Shape],
+  edit detector: Detector,
+  edit found: Findings,
+  edit out: Text,
+) {
+  proved require detector.is_for(draft)
+  claim detector.is_for(draft) and detector.shapes == old detector.shapes + shapes
+
   for shape in shapes {
-    replies.add_shape(edit out, @draft, shape)
-    @found.add_shape(shape)
-    for collision in @detector.feed(@draft, shape) { @found.add_collision(collision) }
+    replies.add_shape(edit out, draft, shape)
+    found.add_shape(shape)
+    for collision in detector.feed(draft, shape) { found.add_collision(collision) }
   }
 }
