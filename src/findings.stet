@@ -25,11 +25,31 @@ pub type Findings {
   missing: Map<Char, Missing> = Map(),
   pairs: Map<(GlyphId, GlyphId), CollidingPair> = Map(),
   has_too_many_pairs: Bool = false,
+  pub readonly shapes: ProofOnly<List<Shape>> = proof_only([]),
+  pub readonly collisions: ProofOnly<List<Collision>> = proof_only([]),
 }
+  claim every rule: RuleId { @used.has(rule) == has_applied(@shapes, rule) }
+  claim every character: Char { @missing.has(character) == is_missing(@shapes, character) }
+  claim every character, missing in @missing {
+    missing.character == character and missing.is_true_of(@shapes)
+  }
+
+  claim @has_too_many_pairs == (count_pairs(@collisions) > max_colliding_pairs)
+  claim @has_too_many_pairs or @pairs.size == count_pairs(@collisions)
+  claim @has_too_many_pairs or every key: (GlyphId, GlyphId) {
+    if @pairs.get(key) is some(pair) {
+      (pair.first, pair.second) == key and pair.is_true_of(@collisions)
+    } else {
+      collisions_of(@collisions, key.0, key.1).is_empty()
+    }
+  }
 
 pub fn Findings.new() -> Findings { Findings {} }
 
 pub fn Findings.add_shape(edit self, shape: Shape) {
+  claim @shapes == old @shapes + [shape] and @collisions == old @collisions
+
+  @shapes = proof_only(@shapes + [shape])
   if shape.join is some(rule) { @used.add(rule) }
   if shape.kern is some(rule) { @used.add(rule) }
   if shape.form is :missing(character) {
@@ -39,6 +59,9 @@ pub fn Findings.add_shape(edit self, shape: Shape) {
 }
 
 pub fn Findings.add_collision(edit self, collision: Collision) {
+  claim @collisions == old @collisions + [collision] and @shapes == old @shapes
+
+  @collisions = proof_only(@collisions + [collision])
   Collision { first, second, start, depth } = collision
   if @pairs.size >= max_colliding_pairs and not @pairs.has((first, second)) {
     @has_too_many_pairs = true
@@ -54,27 +77,128 @@ pub fn Findings.add_collision(edit self, collision: Collision) {
 // Ties stay in the order that they were met. This fails if some pair went uncounted, since that may
 // have been the most frequent.
 pub fn Findings.most_frequent_collisions(self, max_count: u32) -> List<CollidingPair> {
+  claim fails == (count_pairs(@collisions) > 262_144)
+  claim if succeeds { are_most_frequent(result, @collisions, max_count) }
+
   if @has_too_many_pairs {
     fail Rejection(:too_many_collisions, "more than {max_colliding_pairs} different pairs collide")
   }
 
   var ranked = @pairs.values()
   ranked.sort_by(pair => -pair.count)
+  prove every one in @collisions {
+    @pairs.get((one.first, one.second)) is some(pair) and ranked.has(pair)
+  }
+
+  prove are_most_frequent(ranked, @collisions, ranked.size + 1)
+  proof first_are_most_frequent(ranked, @collisions, max_count)
   ranked.truncate(max_count)
   ranked
 }
 
 // The most frequent come first, and ties stay in the order that they were met.
 pub fn Findings.missing_characters(self) -> List<Missing> {
+  claim are_all_missing(result, @shapes)
+
   @missing.values().sorted_by(missing => -missing.count)
 }
 
 // These are in the order that they were defined.
 pub fn Findings.unused_rules(self, draft: Font) -> List<RuleId> {
+  claim are_unused(result, draft, @shapes)
+
   var unused = List<RuleId>()
   for rule: RuleId, _ in draft.rules {
     if not @used.has(rule) { unused.push(rule) }
   }
 
   unused
+}
+
+// ## What the claims compare with
+
+// Each missing character is listed once, the most frequent first.
+pub spec fn are_all_missing(listed: [Missing], shapes: [Shape]) -> Bool {
+  are_true = every missing in listed { missing.is_true_of(shapes) }
+  are_complete = every shape in shapes {
+    if shape.form is :missing(character) {
+      any missing in listed { missing.character == character }
+    }
+  }
+
+  are_ranked = every j in 0..listed.size {
+    every i in 0..j {
+      listed[i].character != listed[j].character and listed[i].count >= listed[j].count
+    }
+  }
+
+  are_true and are_complete and are_ranked
+}
+
+spec fn Missing.is_true_of(self, shapes: [Shape]) -> Bool {
+  places = places_of(shapes, @character)
+  @count == places.size and places.first()?.start == @first_at
+}
+
+spec fn is_missing(shapes: [Shape], character: Char) -> Bool {
+  not places_of(shapes, character).is_empty()
+}
+
+spec fn places_of(shapes: [Shape], character: Char) -> [Shape] {
+  shapes.filter(shape => shape.form == :missing(character))
+}
+
+// A pair is only left out if the list is full of pairs that collided at least as often.
+pub spec fn are_most_frequent(listed: [CollidingPair], all: [Collision], max_count: Int) -> Bool {
+  are_true = every pair in listed { pair.is_true_of(all) }
+  are_complete = every one in all {
+    count = collisions_of(all, one.first, one.second).size
+    (any pair in listed { pair.first == one.first and pair.second == one.second })
+      or (listed.size == max_count and every pair in listed { pair.count >= count })
+  }
+
+  are_ranked = every j in 0..listed.size {
+    every i in 0..j {
+      (listed[i].first, listed[i].second) != (listed[j].first, listed[j].second)
+        and listed[i].count >= listed[j].count
+    }
+  }
+
+  listed.size <= max_count and are_true and are_complete and are_ranked
+}
+
+spec fn CollidingPair.is_true_of(self, all: [Collision]) -> Bool {
+  own = collisions_of(all, @first, @second)
+  @count == own.size
+    and own.first()?.start == @first_at
+    and (any one in own { one.depth == @worst_depth })
+    and every one in own { one.depth <= @worst_depth }
+}
+
+spec fn collisions_of(all: [Collision], first: GlyphId, second: GlyphId) -> [Collision] {
+  all.filter(one => one.first == first and one.second == second)
+}
+
+// How many different pairs collide.
+pub spec fn count_pairs(all: [Collision]) -> Int {
+  last = all.last() else return 0
+  earlier = all[..all.size - 1]
+  count_pairs(earlier)
+    + if collisions_of(earlier, last.first, last.second).is_empty() { 1 } else { 0 }
+}
+
+proof fn first_are_most_frequent(ranked: [CollidingPair], all: [Collision], count: Int) {
+  require count >= 0 and are_most_frequent(ranked, all, ranked.size + 1)
+  claim are_most_frequent(ranked[..min(count, ranked.size)], all, count)
+}
+
+// Just the font's rules that no shape names are listed, in the order that they were defined.
+pub spec fn are_unused(listed: [RuleId], draft: Font, shapes: [Shape]) -> Bool {
+  (every i in 1..listed.size { listed[i - 1] < listed[i] }) and every rule: RuleId {
+    listed.has(rule) == (Int(rule) < draft.rules.size and not has_applied(shapes, rule))
+  }
+}
+
+spec fn has_applied(shapes: [Shape], rule: RuleId) -> Bool {
+  any shape in shapes { shape.join == rule or shape.kern == rule }
 }
