@@ -44,6 +44,19 @@ pub type Findings {
     }
   }
 
+  // The maps are in the order that their keys were met, which settles ties.
+  claim every j, later in @missing.entry_list() {
+    every i in 0..j {
+      met_at(@shapes, @missing.entry_list()[i].value) < met_at(@shapes, later.value)
+    }
+  }
+
+  claim @has_too_many_pairs or every j, later in @pairs.entry_list() {
+    every i in 0..j {
+      collided_at(@collisions, @pairs.entry_list()[i].value) < collided_at(@collisions, later.value)
+    }
+  }
+
 pub fn Findings.new() -> Findings { Findings {} }
 
 pub fn Findings.add_shape(edit self, shape: Shape) {
@@ -128,7 +141,10 @@ pub spec fn are_all_missing(listed: [Missing], shapes: [Shape]) -> Bool {
 
   are_ranked = every j in 0..listed.size {
     every i in 0..j {
-      listed[i].character != listed[j].character and listed[i].count >= listed[j].count
+      listed[i].character != listed[j].character
+        and listed[i].count >= listed[j].count
+        and (listed[i].count > listed[j].count
+          or met_at(shapes, listed[i]) < met_at(shapes, listed[j]))
     }
   }
 
@@ -142,6 +158,10 @@ spec fn Missing.is_true_of(self, shapes: [Shape]) -> Bool {
 
 spec fn is_missing(shapes: [Shape], character: Char) -> Bool {
   not places_of(shapes, character).is_empty()
+}
+
+spec fn met_at(shapes: [Shape], missing: Missing) -> Int {
+  shapes.find_where(shape => shape.form == :missing(missing.character)) else shapes.size
 }
 
 spec fn places_of(shapes: [Shape], character: Char) -> [Shape] {
@@ -161,6 +181,8 @@ pub spec fn are_most_frequent(listed: [CollidingPair], all: [Collision], max_cou
     every i in 0..j {
       (listed[i].first, listed[i].second) != (listed[j].first, listed[j].second)
         and listed[i].count >= listed[j].count
+        and (listed[i].count > listed[j].count
+          or collided_at(all, listed[i]) < collided_at(all, listed[j]))
     }
   }
 
@@ -173,6 +195,10 @@ spec fn CollidingPair.is_true_of(self, all: [Collision]) -> Bool {
     and own.first()?.start == @first_at
     and (any one in own { one.depth == @worst_depth })
     and every one in own { one.depth <= @worst_depth }
+}
+
+spec fn collided_at(all: [Collision], pair: CollidingPair) -> Int {
+  all.find_where(one => one.first == pair.first and one.second == pair.second) else all.size
 }
 
 spec fn collisions_of(all: [Collision], first: GlyphId, second: GlyphId) -> [Collision] {
