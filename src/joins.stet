@@ -32,9 +32,9 @@ pub fn Joins.add(edit self, letters: [Char], join: Join) {
 pub fn Joins.split(self, text: [Char], is_final: Bool) -> (List<Cluster>, Int) {
   claim 0 <= result.1 <= text.size and (result.1 == text.size or not is_final)
   claim result.0.sum(cluster => cluster.size) == result.1
-  claim every rest: [Char] {
-    if may_follow(text, rest, is_final) {
-      @clusters_of(text + rest) == result.0 + @clusters_of(text[result.1..] + rest)
+  claim every rest: MoreText {
+    if rest.may_follow(is_final) {
+      @clusters_of(text + rest.text) == result.0 + @clusters_of(text[result.1..] + rest.text)
     }
   }
 
@@ -51,9 +51,9 @@ pub fn Joins.split(self, text: [Char], is_final: Bool) -> (List<Cluster>, Int) {
 fn Joins.first_cluster(self, text: [Char], is_final: Bool) -> Cluster? {
   claim if is_final { result is not none }
   claim if result is some(cluster) {
-    1 <= cluster.size <= text.size and every rest: [Char] {
-      if may_follow(text, rest, is_final) {
-        cluster == @longest(text + rest, text.size + rest.size)
+    1 <= cluster.size <= text.size and every rest: MoreText {
+      if rest.may_follow(is_final) {
+        cluster == @longest(text + rest.text, text.size + rest.text.size)
       }
     }
   }
@@ -65,12 +65,12 @@ fn Joins.first_cluster(self, text: [Char], is_final: Bool) -> Cluster? {
     letters = text[..size]
     if @rules.get(letters) is some(join) { longest = Cluster { first: text[0], size, join } }
     if not @prefixes.has(letters) {
-      prove every rest: [Char] {
-        if may_follow(text, rest, is_final) {
-          longest == @longest(text + rest, text.size + rest.size)
+      prove every rest: MoreText {
+        if rest.may_follow(is_final) {
+          longest == @longest(text + rest.text, text.size + rest.text.size)
         }
       } by {
-        @dead_end(text, size, rest, text.size + rest.size)
+        @dead_end(text, size, rest.text, text.size + rest.text.size)
       }
 
       return longest
@@ -83,31 +83,57 @@ fn Joins.first_cluster(self, text: [Char], is_final: Bool) -> Cluster? {
 // Finds the clusters in a text that arrives in chunks.
 pub type Joiner {
   pub readonly held: List<Char> = [],  // the end of the text, if a joined form may begin there
+
+  // A passage is the text between two flushes.
+  pub readonly passages: ProofOnly<List<List<Char>>> = proof_only([]),
+  pub readonly unflushed: ProofOnly<List<Char>> = proof_only([]),
+  pub readonly clusters: ProofOnly<List<Cluster>> = proof_only([]),  // all that it has returned
 }
 
 pub fn Joiner.new() -> Joiner { Joiner {} }
 
 pub fn Joiner.feed(edit self, joins: Joins, chunk: [Char]) -> List<Cluster> {
+  claim if (old self).is_for(joins) { @is_for(joins) }
+  claim @passages == old @passages and @unflushed == old @unflushed + chunk
+  claim @clusters == old @clusters + result
   claim result.sum(cluster => cluster.size) + @held.size == old @held.size + chunk.size
 
   // Whatever text comes later, these are the clusters that the whole text begins with.
-  claim every rest: [Char] {
-    if may_follow(old @held + chunk, rest, is_final: false) {
-      joins.clusters_of(old @held + chunk + rest) == result + joins.clusters_of(@held + rest)
-    }
+  claim every rest: MoreText {
+    joins.clusters_of(old @held + chunk + rest.text)
+      == result + joins.clusters_of(@held + rest.text)
   }
 
   text = @held + chunk
   (clusters, covered) = joins.split(text, is_final: false)
+  spec before = self
   @held = copy text[covered..]
+  @unflushed = proof_only(@unflushed + chunk)
+  @clusters = proof_only(@clusters + clusters)
+  prove every rest: MoreText {
+    if before.is_for(joins) { @leads_to(joins, rest) }
+  } by {
+    prove if before.is_for(joins) { before.leads_to(joins, MoreText { text: chunk + rest.text }) }
+  }
+
   clusters
 }
 
 pub fn Joiner.flush(edit self, joins: Joins) -> List<Cluster> {
   claim result == joins.clusters_of(old @held) and @held.is_empty()
+  claim if (old self).is_for(joins) {
+    @is_for(joins) and @clusters == joins.clusters_of_all(@passages)
+  }
+
+  claim @passages == old @passages + [old @unflushed] and @unflushed.is_empty()
+  claim @clusters == old @clusters + result
 
   (clusters, _) = joins.split(@held, is_final: true)
+  prove if @is_for(joins) { @leads_to(joins, MoreText { text: [] }) }
   @held.clear()
+  @passages = proof_only(@passages + [@unflushed])
+  @unflushed = proof_only([])
+  @clusters = proof_only(@clusters + clusters)
   clusters
 }
 
@@ -124,6 +150,23 @@ pub spec fn Joins.clusters_of(self, text: [Char]) -> [Cluster] {
   [cluster] + @clusters_of(text[cluster.size..])
 }
 
+pub spec fn whole_text(passages: [List<Char>]) -> [Char] { passages.flat_map(passage => passage) }
+
+// No joined form spans a flush.
+pub spec fn Joins.clusters_of_all(self, passages: [List<Char>]) -> [Cluster] {
+  passages.flat_map(passage => @clusters_of(passage))
+}
+
+// Whether the clusters so far are right for these rules, whatever text comes next.
+pub spec fn Joiner.is_for(self, joins: Joins) -> Bool {
+  every rest: MoreText { @leads_to(joins, rest) }
+}
+
+spec fn Joiner.leads_to(self, joins: Joins, rest: MoreText) -> Bool {
+  joins.clusters_of_all(@passages) + joins.clusters_of(@unflushed + rest.text)
+    == @clusters + joins.clusters_of(@held + rest.text)
+}
+
 // The longest joined form of up to `limit` letters that the text begins with, or else one letter.
 spec fn Joins.longest(self, text: [Char], limit: Int) -> Cluster {
   require not text.is_empty() and limit <= text.size
@@ -131,18 +174,20 @@ spec fn Joins.longest(self, text: [Char], limit: Int) -> Cluster {
   decreases limit
 
   if limit <= 0 { return Cluster { first: text[0], size: 1, join: none } }
+  if limit > Size.max_items() { return @longest(text, limit - 1) }  // No rule can be that long.
   join = @rules.get(text[..limit]) else return @longest(text, limit - 1)
   Cluster { first: text[0], size: limit, join }
 }
 
-spec fn may_follow(text: [Char], rest: [Char], is_final: Bool) -> Bool {
-  if is_final { rest.is_empty() } else { text.size + rest.size <= Size.max_items() }
-}
+// Text that may come later. Unlike a list in the code, it can be any length.
+spec data MoreText { text: List<Char> }
+
+spec fn MoreText.may_follow(self, is_final: Bool) -> Bool { not is_final or @text.is_empty() }
 
 // After letters that no rule goes on from, nothing more can change the longest joined form.
 proof fn Joins.dead_end(self, text: [Char], size: Int, rest: [Char], limit: Int) {
   require 1 <= size <= text.size and not @prefixes.has(text[..size])
-  require may_follow(text, rest, is_final: false) and 0 <= limit <= text.size + rest.size
+  require 0 <= limit <= text.size + rest.size
   claim @longest(text + rest, limit) == @longest(text, min(limit, size))
   decreases limit
 

@@ -63,6 +63,14 @@ pub spec fn Typesetter.covered(self) -> Int {
   if @last is some(shape) { shape.start + shape.size } else { 0 }
 }
 
+// Whether these are the shapes of these clusters, from the start of the text.
+pub spec fn is_setting(draft: Font, clusters: [Cluster], shapes: [Shape]) -> Bool {
+  shapes.size == clusters.size and every i, shape in shapes {
+    stands_for(shape, clusters[i])
+      and follows(draft, if i == 0 { none } else { shapes[i - 1] }, shape)
+  }
+}
+
 spec fn stands_for(shape: Shape, cluster: Cluster) -> Bool {
   shape.size == cluster.size
     and shape.join == cluster.join?.rule

@@ -2,8 +2,8 @@
 import ./collisions { Detector }
 import ./findings { Findings }
 import ./font { Definition, Font }
-import ./joins { Joiner }
-import ./layout { Shape, Typesetter }
+import ./joins { Joiner, whole_text }
+import ./layout { Shape, Typesetter, is_setting }
 import ./rejection { Rejection }
 import ./replies
 import ./utf8 { Decoder }
@@ -17,13 +17,23 @@ pub type Session {
   typesetter: Typesetter = Typesetter(),
   detector: Detector = Detector(),
   found: Findings = Findings(),
-  text: ProofOnly<List<Char>> = proof_only([]),  // all that has been decoded
 }
   // No character is lost or counted twice. It has its shape, or it's waiting for a joined form.
-  claim @typesetter.covered() + @joiner.held.size == @text.size
+  claim @typesetter.covered() + @joiner.held.size == @decoder.text.size
 
-  claim @detector.is_for(@draft)
-  claim @has_text or (@joiner.held.is_empty() and @detector.shapes.is_empty())
+  // Each stage has been given just what the one before it returned.
+  claim whole_text(@joiner.passages) + @joiner.unflushed == @decoder.text
+  claim @joiner.is_for(@draft.joins)
+  claim is_setting(@draft, @joiner.clusters, @found.shapes)
+  claim @typesetter.last == @found.shapes.last()
+  claim @detector.shapes == @found.shapes and @detector.is_for(@draft)
+
+  // While the font can still change, nothing has been set in it.
+  claim @has_text
+    or (@joiner.held.is_empty()
+      and @joiner.unflushed.is_empty()
+      and @joiner.clusters.is_empty()
+      and every passage in @joiner.passages { passage.is_empty() })
 
   // Only a definition changes the font.
   claim every method except [define] { identical(@draft, old @draft) }
@@ -46,10 +56,15 @@ pub fn Session.define(edit self, take definition: Definition) {
 
 // Writes the shapes that this chunk of text settles, even if it then fails.
 pub fn Session.feed(edit self, chunk: [u8], edit out: Text) {
+  claim @decoder.received == old @decoder.received + chunk
+  claim if succeeds { @joiner.passages == old @joiner.passages }
+  claim if fails {
+    utf8.is_invalid(@decoder.received) and @is_settled_after(old @joiner.passages)
+  }
+
   @has_text = true
   @has_unflushed_text = true
   characters = @decoder.feed(chunk)
-  @text = proof_only(@text + characters)
   shapes = @typesetter.feed(@draft, @joiner.feed(@draft.joins, characters))
   emit(@draft, shapes, edit @detector, edit @found, edit out)
   if @decoder.is_broken {
@@ -60,7 +75,8 @@ pub fn Session.feed(edit self, chunk: [u8], edit out: Text) {
 
 // Writes the shapes of the letters that were held back in case a joined form followed.
 pub fn Session.settle(edit self, edit out: Text) {
-  claim @typesetter.covered() == (old @text).size
+  claim @typesetter.covered() == (old @decoder.text).size
+  claim identical(@decoder, old @decoder) and @is_settled_after(old @joiner.passages)
 
   shapes = @typesetter.feed(@draft, @joiner.flush(@draft.joins))
   emit(@draft, shapes, edit @detector, edit @found, edit out)
@@ -68,7 +84,9 @@ pub fn Session.settle(edit self, edit out: Text) {
 
 // Settles the text, and then writes the report.
 pub fn Session.flush(edit self, max_collisions: u32, edit out: Text) {
-  claim if succeeds { @typesetter.covered() == (old @text).size }
+  claim if succeeds { @typesetter.covered() == (old @decoder.text).size }
+  claim identical(@decoder, old @decoder)
+  claim if succeeds { @is_settled_after(old @joiner.passages) }
 
   if not @decoder.partial.is_empty() {
     fail Rejection(:mid_character, "the text stops in the middle of a character")
@@ -88,10 +106,21 @@ fn emit(
 ) {
   proved require detector.is_for(draft)
   claim detector.is_for(draft) and detector.shapes == old detector.shapes + shapes
+  claim found.shapes == old found.shapes + shapes
 
   for shape in shapes {
     replies.add_shape(edit out, draft, shape)
     found.add_shape(shape)
     for collision in detector.feed(draft, shape) { found.add_collision(collision) }
   }
+}
+
+// ## What the claims compare with
+
+// Whether the text after these passages has been set as one more, whatever chunks it came in.
+spec fn Session.is_settled_after(self, earlier: [List<Char>]) -> Bool {
+  passage = @joiner.passages.last() else return false
+  @joiner.passages == earlier + [passage]
+    and utf8.codes_of(whole_text(earlier) + passage) == utf8_chars(@decoder.received)
+    and is_setting(@draft, @draft.joins.clusters_of_all(@joiner.passages), @found.shapes)
 }
