@@ -59,6 +59,8 @@ pub type Font {
 pub fn Font.new() -> Font { Font {} }
 
 pub fn Font.form_of(self, character: Char) -> Form {
+  claim @draws(character, result)
+
   match character {
     '\n' => :newline
     '\r' => :carriage_return
@@ -77,6 +79,13 @@ pub fn Font.width_of(self, form: Form) -> Width {
 }
 
 pub fn Font.kern_between(self, first: Form, second: Form) -> Kern? {
+  claim result
+    == if (first, second) is (:glyph(left), :glyph(right)) {
+      @kerning.between(left, right)
+    } else {
+      none
+    }
+
   (:glyph(first_id), :glyph(second_id)) = (first, second) else return none
   @kerning.between(first_id, second_id)
 }
@@ -222,6 +231,17 @@ pub spec fn Font.defined_width(self, form: Form) -> Int {
     :glyph(id) => @glyphs.get(Int(id))?.width else 0
     :missing(_) => @glyphs.first_where(glyph => glyph.name == ".notdef")?.width else 0
     :newline | :carriage_return => 0
+  }
+}
+
+// Whether this is the form of a character that isn't joined.
+pub spec fn Font.draws(self, character: Char, form: Form) -> Bool {
+  is_ending = character is '\n' | '\r'
+  match form {
+    :newline => character == '\n'
+    :carriage_return => character == '\r'
+    :glyph(id) => not is_ending and @characters.get(character) == id
+    :missing(named) => not is_ending and named == character and not @characters.has(character)
   }
 }
 

@@ -170,7 +170,7 @@ spec fn Joiner.leads_to(self, joins: Joins, rest: MoreText) -> Bool {
 // The longest joined form of up to `limit` letters that the text begins with, or else one letter.
 spec fn Joins.longest(self, text: [Char], limit: Int) -> Cluster {
   require not text.is_empty() and limit <= text.size
-  claim 1 <= result.size <= max(limit, 1)
+  claim 1 <= result.size <= max(limit, 1) and @fits(text, 0, result)
   decreases limit
 
   if limit <= 0 { return Cluster { first: text[0], size: 1, join: none } }
@@ -196,4 +196,51 @@ proof fn Joins.dead_end(self, text: [Char], size: Int, rest: [Char], limit: Int)
     prove if limit > size { (text + rest)[..limit][..size] == text[..size] }
     prove if limit <= size { (text + rest)[..limit] == text[..limit] }
   }
+}
+
+// Whether each cluster fits the characters at its place, and together they cover the text.
+pub spec fn Joins.divides(self, text: [Char], clusters: [Cluster]) -> Bool {
+  clusters.sum(cluster => cluster.size) == text.size and every i in 0..clusters.size {
+    @fits(text, clusters[..i].sum(cluster => cluster.size), clusters[i])
+  }
+}
+
+spec fn Joins.fits(self, text: [Char], start: Int, cluster: Cluster) -> Bool {
+  end = start + cluster.size
+  0 <= start < end <= text.size
+    and cluster.first == text[start]
+    and if cluster.join is none {
+      cluster.size == 1
+    } else {
+      @rules.get(text[start..end]) == cluster.join
+    }
+}
+
+pub proof fn Joins.divides_passages(self, passages: [List<Char>]) {
+  claim @divides(whole_text(passages), @clusters_of_all(passages))
+  decreases passages.size
+
+  if passages.last() is some(last) {
+    earlier = passages[..passages.size - 1]
+    @divides_passages(earlier)
+    @divides_passage(last)
+    @divides_both(whole_text(earlier), @clusters_of_all(earlier), last, @clusters_of(last))
+  }
+}
+
+proof fn Joins.divides_passage(self, text: [Char]) {
+  claim @divides(text, @clusters_of(text))
+  decreases text.size
+
+  if not text.is_empty() {
+    first = @longest(text, text.size)
+    rest = text[first.size..]
+    @divides_passage(rest)
+    @divides_both(text[..first.size], [first], rest, @clusters_of(rest))
+  }
+}
+
+proof fn Joins.divides_both(self, head: [Char], first: [Cluster], tail: [Char], second: [Cluster]) {
+  require @divides(head, first) and @divides(tail, second)
+  claim @divides(head + tail, first + second)
 }

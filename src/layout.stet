@@ -20,7 +20,7 @@ pub fn Typesetter.feed(edit self, draft: Font, clusters: [Cluster]) -> List<Shap
   claim result.size == clusters.size and @last == (result.last() else old @last)
   claim @covered() == (old self).covered() + clusters.sum(cluster => cluster.size)
   claim every i, shape in result {
-    stands_for(shape, clusters[i])
+    stands_for(draft, shape, clusters[i])
       and follows(draft, if i == 0 { old @last } else { result[i - 1] }, shape)
   }
 
@@ -59,26 +59,29 @@ fn place(draft: Font, previous: Shape?, cluster: Cluster) -> Shape {
 // ## What the claims compare with
 
 // How many characters have their shapes.
-pub spec fn Typesetter.covered(self) -> Int {
-  if @last is some(shape) { shape.start + shape.size } else { 0 }
-}
+pub spec fn Typesetter.covered(self) -> Int { end_of(@last) }
 
 // Whether these are the shapes of these clusters, from the start of the text.
 pub spec fn is_setting(draft: Font, clusters: [Cluster], shapes: [Shape]) -> Bool {
   shapes.size == clusters.size and every i, shape in shapes {
-    stands_for(shape, clusters[i])
+    stands_for(draft, shape, clusters[i])
       and follows(draft, if i == 0 { none } else { shapes[i - 1] }, shape)
   }
 }
 
-spec fn stands_for(shape: Shape, cluster: Cluster) -> Bool {
+spec fn stands_for(draft: Font, shape: Shape, cluster: Cluster) -> Bool {
   shape.size == cluster.size
     and shape.join == cluster.join?.rule
-    and if cluster.join is some(join) { shape.form == :glyph(join.glyph) }
+    and if cluster.join is some(join) {
+      shape.form == :glyph(join.glyph)
+    } else {
+      draft.draws(cluster.first, shape.form)
+    }
 }
 
 spec fn follows(draft: Font, previous: Shape?, shape: Shape) -> Bool {
-  left = previous else return shape.start == 0 and shape.line == 1 and shape.x == 0
+  left = previous
+    else return shape.start == 0 and shape.line == 1 and shape.x == 0 and shape.kern is none
   shape.start == left.start + left.size
     and shape.kern == draft.kern_between(left.form, shape.form)?.rule
     and if left.form is :newline {
@@ -90,6 +93,34 @@ spec fn follows(draft: Font, previous: Shape?, shape: Shape) -> Bool {
 
 spec fn advance(draft: Font, first: Form, second: Form) -> Int {
   draft.defined_width(first) + (draft.kern_between(first, second)?.amount else 0)
+}
+
+// Whether each character of the text is in exactly one shape, in order, and that shape shows it.
+pub spec fn spells(draft: Font, shapes: [Shape], text: [Char]) -> Bool {
+  end_of(shapes.last()) == text.size and every i, shape in shapes {
+    shape.start == end_of(shapes.get(i - 1)) and shows(draft, shape, text)
+  }
+}
+
+spec fn shows(draft: Font, shape: Shape, text: [Char]) -> Bool {
+  end = shape.start + shape.size
+  if not 0 <= shape.start < end <= text.size { return false }
+  rule = shape.join else return shape.size == 1 and draft.draws(text[shape.start], shape.form)
+  join = draft.joins.rules.get(text[shape.start..end]) else return false
+  join.rule == rule and shape.form == :glyph(join.glyph)
+}
+
+spec fn end_of(last: Shape?) -> Int {
+  if last is some(shape) { shape.start + shape.size } else { 0 }
+}
+
+pub proof fn setting_spells(draft: Font, clusters: [Cluster], shapes: [Shape], text: [Char]) {
+  require is_setting(draft, clusters, shapes) and draft.joins.divides(text, clusters)
+  claim spells(draft, shapes, text)
+
+  prove every i in 0..shapes.size {
+    shapes[i].start == clusters[..i].sum(cluster => cluster.size)
+  }
 }
 
 // Nothing drifts, however long a line is.

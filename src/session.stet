@@ -80,6 +80,10 @@ pub fn Session.settle(edit self, edit out: Text) {
 
   shapes = @typesetter.feed(@draft, @joiner.flush(@draft.joins))
   emit(@draft, shapes, edit @detector, edit @found, edit out)
+  proof {
+    @draft.joins.divides_passages(@joiner.passages)
+    layout.setting_spells(@draft, @joiner.clusters, @found.shapes, whole_text(@joiner.passages))
+  }
 }
 
 // Settles the text, and then writes the report.
@@ -123,4 +127,5 @@ spec fn Session.is_settled_after(self, earlier: [List<Char>]) -> Bool {
   @joiner.passages == earlier + [passage]
     and utf8.codes_of(whole_text(earlier) + passage) == utf8_chars(@decoder.received)
     and is_setting(@draft, @draft.joins.clusters_of_all(@joiner.passages), @found.shapes)
+    and layout.spells(@draft, @found.shapes, whole_text(earlier) + passage)
 }
