@@ -1,10 +1,12 @@
 // Writes the lines that tell a designer what became of their text.
 import ./findings { Findings }
-import ./font { Font, Form, RuleId }
+import ./font { Font, Form, GlyphId, RuleId }
 import ./layout { Shape }
 import ./spelling
 
 pub fn add_shape(edit out: Text, draft: Font, shape: Shape) {
+  claim out == old out + shape_line(draft, shape)
+
   out.add("SHAPE {shape.start} {shape.size} {shape.line} {shape.x} ")
   out.add("{name_of(draft, shape.form)} ")
   out.add("{rule_name(draft, shape.join)} {rule_name(draft, shape.kern)}\n")
@@ -37,4 +39,40 @@ fn name_of(draft: Font, form: Form) -> Str {
     :newline => "<newline>"
     :carriage_return => "<return>"
   }
+}
+
+// ## What the claims compare with
+
+pub spec fn shape_lines(draft: Font, shapes: [Shape]) -> [u8] {
+  shapes.flat_map(shape => shape_line(draft, shape))
+}
+
+spec fn shape_line(draft: Font, shape: Shape) -> [u8] {
+  "SHAPE {shape.start} {shape.size} {shape.line} {shape.x} "
+    + form_word(draft, shape.form)
+    + " "
+    + rule_word(draft, shape.join)
+    + " "
+    + rule_word(draft, shape.kern)
+    + "\n"
+}
+
+spec fn form_word(draft: Font, form: Form) -> [u8] {
+  match form {
+    :glyph(id) => glyph_word(draft, id)
+    :missing(_) => "<missing>"
+    :newline => "<newline>"
+    :carriage_return => "<return>"
+  }
+}
+
+spec fn glyph_word(draft: Font, id: GlyphId) -> [u8] {
+  glyph = draft.glyphs.get(Int(id)) else return []
+  glyph.name
+}
+
+spec fn rule_word(draft: Font, id: RuleId?) -> [u8] {
+  applied = id else return "-"
+  rule = draft.rules.get(Int(applied)) else return []
+  rule.name
 }

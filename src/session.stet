@@ -35,6 +35,9 @@ pub type Session {
       and @joiner.clusters.is_empty()
       and every passage in @joiner.passages { passage.is_empty() })
 
+  // A shape is never taken back.
+  claim every method { (old @found.shapes).is_prefix_of(@found.shapes) }
+
   // Only a definition changes the font.
   claim every method except [define] { identical(@draft, old @draft) }
 
@@ -56,6 +59,7 @@ pub fn Session.define(edit self, take definition: Definition) {
 
 // Writes the shapes that this chunk of text settles, even if it then fails.
 pub fn Session.feed(edit self, chunk: [u8], edit out: Text) {
+  claim out == old out + @lines_since(old self)
   claim @decoder.received == old @decoder.received + chunk
   claim if succeeds { @joiner.passages == old @joiner.passages }
   claim if fails {
@@ -68,13 +72,16 @@ pub fn Session.feed(edit self, chunk: [u8], edit out: Text) {
   shapes = @typesetter.feed(@draft, @joiner.feed(@draft.joins, characters))
   emit(@draft, shapes, edit @detector, edit @found, edit out)
   if @decoder.is_broken {
+    spec set = @found.shapes.size
     @settle(edit out)
+    prove @found.shapes[set - shapes.size..] == shapes + @found.shapes[set..]
     fail Rejection(:encoding, "the text isn't UTF-8")
   }
 }
 
 // Writes the shapes of the letters that were held back in case a joined form followed.
 pub fn Session.settle(edit self, edit out: Text) {
+  claim out == old out + @lines_since(old self)
   claim @typesetter.covered() == (old @decoder.text).size
   claim identical(@decoder, old @decoder) and @is_settled_after(old @joiner.passages)
 
@@ -111,6 +118,7 @@ fn emit(
   proved require detector.is_for(draft)
   claim detector.is_for(draft) and detector.shapes == old detector.shapes + shapes
   claim found.shapes == old found.shapes + shapes
+  claim out == old out + replies.shape_lines(draft, shapes)
 
   for shape in shapes {
     replies.add_shape(edit out, draft, shape)
@@ -128,4 +136,11 @@ spec fn Session.is_settled_after(self, earlier: [List<Char>]) -> Bool {
     and utf8.codes_of(whole_text(earlier) + passage) == utf8_chars(@decoder.received)
     and is_setting(@draft, @draft.joins.clusters_of_all(@joiner.passages), @found.shapes)
     and layout.spells(@draft, @found.shapes, whole_text(earlier) + passage)
+}
+
+// One line for each shape that has been set since then.
+spec fn Session.lines_since(self, before: Session) -> [u8] {
+  require before.found.shapes.size <= @found.shapes.size
+
+  replies.shape_lines(@draft, @found.shapes[before.found.shapes.size..])
 }
