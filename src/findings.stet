@@ -1,5 +1,5 @@
 // What a proof has found so far, which each flush reports.
-import ./collisions { Collision }
+import ./collisions { Collision, collisions_in }
 import ./font { Font, GlyphId, RuleId }
 import ./layout { Shape }
 import ./rejection { Rejection }
@@ -19,6 +19,8 @@ pub data CollidingPair {
   first_at: Int,
   worst_depth: Int,
 }
+
+pub data Report { missing: List<Missing>, pairs: List<CollidingPair>, unused: List<RuleId> }
 
 pub type Findings {
   used: Set<RuleId> = Set(),
@@ -87,9 +89,21 @@ pub fn Findings.add_collision(edit self, collision: Collision) {
   pair.worst_depth = max(pair.worst_depth, depth)
 }
 
+pub fn Findings.report(self, draft: Font, max_collisions: u32) -> Report {
+  proved require @collisions == collisions_in(draft, @shapes)
+  claim succeeds == can_report(draft, @shapes)
+  claim if succeeds { result.is_true_of(draft, @shapes, max_collisions) }
+
+  Report {
+    pairs: @most_frequent_collisions(max_collisions),
+    missing: @missing_characters(),
+    unused: @unused_rules(draft),
+  }
+}
+
 // Ties stay in the order that they were met. This fails if some pair went uncounted, since that may
 // have been the most frequent.
-pub fn Findings.most_frequent_collisions(self, max_count: u32) -> List<CollidingPair> {
+fn Findings.most_frequent_collisions(self, max_count: u32) -> List<CollidingPair> {
   claim fails == (count_pairs(@collisions) > 262_144)
   claim if succeeds { are_most_frequent(result, @collisions, max_count) }
 
@@ -110,14 +124,14 @@ pub fn Findings.most_frequent_collisions(self, max_count: u32) -> List<Colliding
 }
 
 // The most frequent come first, and ties stay in the order that they were met.
-pub fn Findings.missing_characters(self) -> List<Missing> {
+fn Findings.missing_characters(self) -> List<Missing> {
   claim are_all_missing(result, @shapes)
 
   @missing.values().sorted_by(missing => -missing.count)
 }
 
 // These are in the order that they were defined.
-pub fn Findings.unused_rules(self, draft: Font) -> List<RuleId> {
+fn Findings.unused_rules(self, draft: Font) -> List<RuleId> {
   claim are_unused(result, draft, @shapes)
 
   var unused = List<RuleId>()
@@ -130,8 +144,18 @@ pub fn Findings.unused_rules(self, draft: Font) -> List<RuleId> {
 
 // ## What the claims compare with
 
+pub spec fn Report.is_true_of(self, draft: Font, shapes: [Shape], max_collisions: Int) -> Bool {
+  are_all_missing(@missing, shapes)
+    and are_most_frequent(@pairs, collisions_in(draft, shapes), max_collisions)
+    and are_unused(@unused, draft, shapes)
+}
+
+pub spec fn can_report(draft: Font, shapes: [Shape]) -> Bool {
+  count_pairs(collisions_in(draft, shapes)) <= 262_144
+}
+
 // Each missing character is listed once, the most frequent first.
-pub spec fn are_all_missing(listed: [Missing], shapes: [Shape]) -> Bool {
+spec fn are_all_missing(listed: [Missing], shapes: [Shape]) -> Bool {
   are_true = every missing in listed { missing.is_true_of(shapes) }
   are_complete = every shape in shapes {
     if shape.form is :missing(character) {
@@ -169,7 +193,7 @@ spec fn places_of(shapes: [Shape], character: Char) -> [Shape] {
 }
 
 // A pair is only left out if the list is full of pairs that collided at least as often.
-pub spec fn are_most_frequent(listed: [CollidingPair], all: [Collision], max_count: Int) -> Bool {
+spec fn are_most_frequent(listed: [CollidingPair], all: [Collision], max_count: Int) -> Bool {
   are_true = every pair in listed { pair.is_true_of(all) }
   are_complete = every one in all {
     count = collisions_of(all, one.first, one.second).size
@@ -206,7 +230,7 @@ spec fn collisions_of(all: [Collision], first: GlyphId, second: GlyphId) -> [Col
 }
 
 // How many different pairs collide.
-pub spec fn count_pairs(all: [Collision]) -> Int {
+spec fn count_pairs(all: [Collision]) -> Int {
   last = all.last() else return 0
   earlier = all[..all.size - 1]
   count_pairs(earlier)
@@ -219,7 +243,7 @@ proof fn first_are_most_frequent(ranked: [CollidingPair], all: [Collision], coun
 }
 
 // Just the font's rules that no shape names are listed, in the order that they were defined.
-pub spec fn are_unused(listed: [RuleId], draft: Font, shapes: [Shape]) -> Bool {
+spec fn are_unused(listed: [RuleId], draft: Font, shapes: [Shape]) -> Bool {
   (every i in 1..listed.size { listed[i - 1] < listed[i] }) and every rule: RuleId {
     listed.has(rule) == (Int(rule) < draft.rules.size and not has_applied(shapes, rule))
   }

@@ -1,5 +1,5 @@
 // Writes the lines that tell a designer what became of their text.
-import ./findings { Findings }
+import ./findings { CollidingPair, Missing, Report }
 import ./font { Font, Form, GlyphId, RuleId }
 import ./layout { Shape }
 import ./spelling
@@ -12,18 +12,27 @@ pub fn add_shape(edit out: Text, draft: Font, shape: Shape) {
   out.add("{rule_name(draft, shape.join)} {rule_name(draft, shape.kern)}\n")
 }
 
-pub fn add_report(edit out: Text, draft: Font, found: Findings, max_collisions: u32) {
-  pairs = found.most_frequent_collisions(max_collisions)  // If this fails, nothing is written.
-  for missing in found.missing_characters() {
+pub fn add_report(edit out: Text, draft: Font, report: Report) {
+  claim out == old out + report_lines(draft, report)
+
+  for at, missing in report.missing {
+    invariant out == old out + report.missing[..at].flat_map(done => missing_line(done))
+
     out.add("MISSING {spelling.code_of(missing.character)} {missing.count} {missing.first_at}\n")
   }
 
-  for pair in pairs {
+  spec before_pairs = out
+  for at, pair in report.pairs {
+    invariant out == before_pairs + report.pairs[..at].flat_map(done => collision_line(draft, done))
+
     out.add("COLLISION {draft.glyphs[pair.first].name} {draft.glyphs[pair.second].name} ")
     out.add("{pair.count} {pair.first_at} {pair.worst_depth}\n")
   }
 
-  for id in found.unused_rules(draft) {
+  spec before_unused = out
+  for at, id in report.unused {
+    invariant out == before_unused + report.unused[..at].flat_map(done => unused_line(draft, done))
+
     rule = draft.rules[id]
     out.add("UNUSED {rule.kind.name} {rule.name}\n")
   }
@@ -55,6 +64,29 @@ spec fn shape_line(draft: Font, shape: Shape) -> [u8] {
     + " "
     + rule_word(draft, shape.kern)
     + "\n"
+}
+
+pub spec fn report_lines(draft: Font, report: Report) -> [u8] {
+  report.missing.flat_map(missing => missing_line(missing))
+    + report.pairs.flat_map(pair => collision_line(draft, pair))
+    + report.unused.flat_map(id => unused_line(draft, id))
+}
+
+spec fn missing_line(missing: Missing) -> [u8] {
+  "MISSING {spelling.code_of(missing.character)} {missing.count} {missing.first_at}\n"
+}
+
+spec fn collision_line(draft: Font, pair: CollidingPair) -> [u8] {
+  "COLLISION "
+    + glyph_word(draft, pair.first)
+    + " "
+    + glyph_word(draft, pair.second)
+    + " {pair.count} {pair.first_at} {pair.worst_depth}\n"
+}
+
+spec fn unused_line(draft: Font, id: RuleId) -> [u8] {
+  rule = draft.rules.get(Int(id)) else return []
+  "UNUSED {rule.kind.name} {rule.name}\n"
 }
 
 spec fn form_word(draft: Font, form: Form) -> [u8] {

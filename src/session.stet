@@ -1,6 +1,6 @@
 // One designer's font, and the proof that's made with it. Nothing here waits.
-import ./collisions { Detector }
-import ./findings { Findings }
+import ./collisions { Detector, collisions_in }
+import ./findings { Findings, Report }
 import ./font { Definition, Font }
 import ./joins { Joiner, whole_text }
 import ./layout { Shape, Typesetter, is_setting }
@@ -27,6 +27,7 @@ pub type Session {
   claim is_setting(@draft, @joiner.clusters, @found.shapes)
   claim @typesetter.last == @found.shapes.last()
   claim @detector.shapes == @found.shapes and @detector.is_for(@draft)
+  claim @found.collisions == collisions_in(@draft, @found.shapes)
 
   // While the font can still change, nothing has been set in it.
   claim @has_text
@@ -99,13 +100,26 @@ pub fn Session.flush(edit self, max_collisions: u32, edit out: Text) {
   claim identical(@decoder, old @decoder)
   claim if succeeds { @is_settled_after(old @joiner.passages) }
 
+  // It's only refused inside a character, which changes nothing, or if too many pairs collided.
+  claim if is_utf8(@decoder.received) { succeeds == findings.can_report(@draft, @found.shapes) }
+  claim if not @decoder.partial.is_empty() { fails and identical(self, old self) }
+  claim if fails { out == old out + @lines_since(old self) }
+
+  // The report that's written is true of all the shapes written so far.
+  claim if succeeds {
+    any report: Report {
+      report.is_true_of(@draft, @found.shapes, max_collisions)
+        and out == old out + @lines_since(old self) + replies.report_lines(@draft, report)
+    }
+  }
+
   if not @decoder.partial.is_empty() {
     fail Rejection(:mid_character, "the text stops in the middle of a character")
   }
 
   @has_unflushed_text = false
   @settle(edit out)
-  replies.add_report(edit out, @draft, @found, max_collisions)
+  replies.add_report(edit out, @draft, @found.report(@draft, max_collisions))
 }
 
 fn emit(
@@ -116,6 +130,8 @@ fn emit(
   edit out: Text,
 ) {
   proved require detector.is_for(draft)
+  proved require found.collisions == collisions_in(draft, detector.shapes)
+  claim found.collisions == collisions_in(draft, detector.shapes)
   claim detector.is_for(draft) and detector.shapes == old detector.shapes + shapes
   claim found.shapes == old found.shapes + shapes
   claim out == old out + replies.shape_lines(draft, shapes)
