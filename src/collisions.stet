@@ -209,3 +209,31 @@ proof fn next_neighbors(draft: Font, shapes: [Shape], shape: Shape) {
       before + [shape]
     }
 }
+
+// Two glyphs side by side never overlap unnoticed, wherever they are in the text.
+pub proof fn adjacent_overlap_is_found(draft: Font, shapes: [Shape], at: Int, band: Int) {
+  require 1 <= at < shapes.size
+
+  spec left = shapes[at - 1]
+  spec right = shapes[at]
+  claim if (left.form, right.form) is (:glyph(first), :glyph(second)) {
+    if meet(ink_of(draft, first, band), ink_of(draft, second, band), right.x - left.x) {
+      any one in collisions_in(draft, shapes) {
+        one.first == first and one.second == second and one.start == left.start
+      }
+    }
+  }
+
+  decreases shapes.size
+
+  if at < shapes.size - 1 {
+    adjacent_overlap_is_found(draft, shapes[..shapes.size - 1], at, band)
+  } else {
+    prove if has_ink(draft, left) { neighbors_after(draft, shapes[..at]).last() == left }
+  }
+}
+
+spec fn ink_of(draft: Font, glyph: GlyphId, band: Int) -> Ink? {
+  profile = profile_of(draft, glyph)
+  if 0 <= band < profile.size { profile[band] } else { none }
+}

@@ -252,3 +252,10 @@ spec fn are_unused(listed: [RuleId], draft: Font, shapes: [Shape]) -> Bool {
 spec fn has_applied(shapes: [Shape], rule: RuleId) -> Bool {
   any shape in shapes { shape.join == rule or shape.kern == rule }
 }
+
+// A designer who looks up a MISSING line finds that character there, and no glyph for it.
+pub proof fn missing_is_in_the_text(draft: Font, shapes: [Shape], text: [Char], missing: Missing) {
+  require layout.spells(draft, shapes, text) and missing.is_true_of(shapes)
+  claim text.get(missing.first_at) == missing.character
+  claim every glyph: Text { not draft.has(:character(missing.character, glyph)) }
+}

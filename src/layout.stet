@@ -1,5 +1,5 @@
 // Sets text in a font, by giving each cluster of characters a shape and a position.
-import ./font { Font, Form, RuleId }
+import ./font { Font, Form, Glyph, Offset, RuleId }
 import ./joins { Cluster }
 
 pub data Shape {
@@ -135,4 +135,35 @@ pub proof fn positions_are_exact_sums(draft: Font, line: [Shape], count: Int) {
   decreases count
 
   if count > 0 { positions_are_exact_sums(draft, line, count - 1) }
+}
+
+// The claims leave nothing about a shape open.
+pub proof fn only_one_setting(draft: Font, clusters: [Cluster], one: [Shape], other: [Shape]) {
+  require is_setting(draft, clusters, one) and is_setting(draft, clusters, other)
+  claim one == other
+
+  prove every i in 0..one.size { one[i] == other[i] }
+}
+
+// Whatever else is in the font, a kerned pair is as far apart as its GLYPH and KERN lines say.
+pub proof fn pair_is_spaced_as_defined(
+  draft: Font,
+  clusters: [Cluster],
+  shapes: [Shape],
+  first: Glyph,
+  second: Glyph,
+  amount: Offset,
+) {
+  require is_setting(draft, clusters, shapes)
+  require not first.name.starts_with("@") and not second.name.starts_with("@")
+  require draft.has(:glyph(first)) and draft.has(:kern(first.name, second.name, amount))
+  claim every i in 1..shapes.size {
+    if is_named(draft, shapes[i - 1], first.name) and is_named(draft, shapes[i], second.name) {
+      shapes[i].x == shapes[i - 1].x + first.width + amount
+    }
+  }
+}
+
+spec fn is_named(draft: Font, shape: Shape, name: Text) -> Bool {
+  shape.form is :glyph(id) and draft.glyphs.get(Int(id))?.name == name
 }

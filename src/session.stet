@@ -62,6 +62,7 @@ pub fn Session.define(edit self, take definition: Definition) {
 pub fn Session.feed(edit self, chunk: [u8], edit out: Text) {
   claim out == old out + @lines_since(old self)
   claim @decoder.received == old @decoder.received + chunk
+  claim fails == @decoder.is_broken
   claim if succeeds { @joiner.passages == old @joiner.passages }
   claim if fails {
     utf8.is_invalid(@decoder.received) and @is_settled_after(old @joiner.passages)
@@ -159,4 +160,18 @@ spec fn Session.lines_since(self, before: Session) -> [u8] {
   require before.found.shapes.size <= @found.shapes.size
 
   replies.shape_lines(@draft, @found.shapes[before.found.shapes.size..])
+}
+
+// Two designers with the same font, text and flushes get the same shapes, however they cut it.
+pub proof fn chunks_never_matter(one: Session, other: Session, earlier: [List<Char>]) {
+  require identical(one.draft, other.draft) and one.decoder.received == other.decoder.received
+  require one.is_settled_after(earlier) and other.is_settled_after(earlier)
+  claim one.found.shapes == other.found.shapes
+
+  mine = one.joiner.passages[earlier.size]
+  theirs = other.joiner.passages[earlier.size]
+  utf8.same_codes(whole_text(earlier) + mine, whole_text(earlier) + theirs)
+  prove mine == theirs
+  clusters = one.draft.joins.clusters_of_all(one.joiner.passages)
+  layout.only_one_setting(one.draft, clusters, one.found.shapes, other.found.shapes)
 }

@@ -14,6 +14,9 @@ pub type Decoder {
   claim is_utf8(@received) == (not @is_broken and @partial.is_empty())
   claim if @is_broken { is_invalid(@received) }
 
+  // A fault is noticed within a character's length.
+  claim @partial.size <= 3
+
   claim is_utf8(@decoded) and codes_of(@text) == utf8_chars(@decoded)
   claim @is_broken or @received == @decoded + @partial
 
@@ -61,6 +64,11 @@ pub fn Decoder.feed(edit self, chunk: [u8]) -> List<Char> {
 }
 
 pub spec fn codes_of(text: [Char]) -> [Int] { text.map(character => Int(character)) }
+
+pub proof fn same_codes(one: [Char], other: [Char]) {
+  require codes_of(one) == codes_of(other)
+  claim one == other
+}
 
 // Whether no bytes that follow these could make them UTF-8.
 pub spec fn is_invalid(bytes: [u8]) -> Bool {
