@@ -1,6 +1,8 @@
 // These tests run the real main on a simulated network and clock.
+import random
 import tasks
 import server/scenarios { checkpoint, send_sigterm, wait, write_bytes }
+import ./model { random_conversation }
 
 fn with_server(scenario: fn()) {
   scenarios.run(main, settings: ["--listen", "127.0.0.1:8090"], scenario)
@@ -86,6 +88,33 @@ test "designers who proof at the same time don't affect each other" with scenari
         "OK",
       ]
     }
+  })
+}
+
+test "designers at once each get the model's replies, however their packets are cut" (seed: u64)
+    with scenarios {
+  var rng = random.new(seed)
+  conversations = List.filled_by(3, _ => random_conversation(edit rng))
+  packet_size = 20 + rng.below(200)
+  with_server(() => {
+    replies = tasks.map_index(3, i => {
+      conversations[i].0.chunks(packet_size).map(packet => send("designer-{i}", packet)).join("")
+    })
+
+    for i, reply in replies {
+      expect reply.replace("OK\n", "").replace("ERR syntax expected KERN first second amount\n", "")
+        == conversations[i].1
+    }
+  })
+}
+
+test "a joined form is found across the pieces that a long line is set in" with scenarios {
+  start = each(4094, 4095)  // The first piece ends inside the é, or just before it.
+  with_server(() => {
+    expect send("ann", "GLYPH fe 300\nJOIN f é = fe\n") == "OK\nOK\n"
+    lines = send("ann", "LINE " + "a".repeat(start) + "fé\n").lines().map(line => copy line)
+    expect lines[start..]
+      == ["SHAPE {start} 2 1 0 fe f,é -", "SHAPE {start + 2} 1 1 300 <newline> - -", "OK"]
   })
 }
 

@@ -301,3 +301,25 @@ test "text that stops being UTF-8 is set as if it had ended there" (seed: u64) {
 
   panic("the text was accepted")
 }
+
+// ## A whole connection, for src/main.tests
+
+// A random font and text as commands, with the replies that they should get, less the OKs.
+pub fn random_conversation(edit rng: Rng) -> (List<u8>, Text) {
+  draft = random_draft(edit rng)
+  passages = random_passages(edit rng)
+  var request = draft.source().into_bytes(), expected = ""
+  for at, passage in passages {
+    for chunk in passage.bytes.chunks(1 + rng.below(8)) {
+      request.append(concat(["TEXT {chunk.size}\n", chunk]))
+      if rng.below(4) == 0 { request.extend("KERN a b\n") }  // A mistake mustn't break a join.
+    }
+
+    max_collisions = rng.below(30)
+    request.extend("FLUSH {max_collisions}\n")
+    so_far = passages[..=at]
+    expected.add(draft.new_lines(so_far) + draft.report(draft.shapes(so_far), max_collisions))
+  }
+
+  (request, expected)
+}

@@ -121,6 +121,7 @@ def check_quotas():
         + text_command("".join(missing + pairs[:-1]))
         + b"FLUSH 4294967295\n"
         + text_command(pairs[-1] + letter(0))
+        + b"FLUSH\nLINE too late\n"
     )
 
     def count(word):
