@@ -32,7 +32,8 @@ type Conversation {
   out: Text = "",        // replies that haven't been sent yet
 }
 
-pub fn handle_connection(edit connection: listener.Connection) {
+// Only a port could carry state from one connection to another, and this list has none of our own.
+pub fn handle_connection(edit connection: listener.Connection) uses network.io, tasks, Clock, Log {
   var conversation = Conversation {}
   conversation.serve_commands(edit connection) catch reason {
     match reason {
