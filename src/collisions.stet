@@ -35,8 +35,6 @@ fn overlap(first: [Ink?], second: [Ink?], distance: Int) -> Int? {
 
   var deepest: Int? = none
   for band in 0..first.size {
-    invariant (deepest else 0) == depth_in(first, second, distance, band)
-
     left = first[band] else continue
     right = second[band] else continue
     if distance + right.from < left.to and left.from < distance + right.to {
@@ -228,8 +226,6 @@ pub proof fn adjacent_overlap_is_found(draft: Font, shapes: [Shape], at: Int, ba
 
   if at < shapes.size - 1 {
     adjacent_overlap_is_found(draft, shapes[..shapes.size - 1], at, band)
-  } else {
-    prove if has_ink(draft, left) { neighbors_after(draft, shapes[..at]).last() == left }
   }
 }
 

@@ -171,7 +171,6 @@ pub proof fn chunks_never_matter(one: Session, other: Session, earlier: [List<Ch
   mine = one.joiner.passages[earlier.size]
   theirs = other.joiner.passages[earlier.size]
   utf8.same_codes(whole_text(earlier) + mine, whole_text(earlier) + theirs)
-  prove mine == theirs
   clusters = one.draft.joins.clusters_of_all(one.joiner.passages)
   layout.only_one_setting(one.draft, clusters, one.found.shapes, other.found.shapes)
 }

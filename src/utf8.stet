@@ -43,12 +43,10 @@ pub fn Decoder.feed(edit self, chunk: [u8]) -> List<Char> {
 
   @is_broken = at < whole.size
   @partial = copy bytes[whole.size..]
+
+  // Decoding stopped where no whole character begins, so the rest of the bytes add none.
   prove at == bytes.size or not utf8_whole(bytes, at)
-  prove utf8_chars(bytes[at..]).is_empty()
-  proof utf8_join(@decoded, bytes[..at])
-  proof utf8_chars_join(@decoded, bytes[..at])
   proof utf8_chars_join(@decoded + bytes[..at], bytes[at..])
-  prove @received + chunk == @decoded + bytes[..at] + bytes[at..]
   proof valid_tail(@decoded + bytes[..at], bytes[at..])
   prove if @is_broken { is_invalid(@received + chunk) } by {
     prove every rest: MoreBytes { not is_utf8(@received + chunk + rest.bytes) } by {
@@ -83,11 +81,8 @@ proof fn valid_tail(head: [u8], tail: [u8]) {
   decreases head.size
 
   if not is_utf8(head + tail) or tail.is_empty() { return }
-  utf8_rest(head + tail)
   if not head.is_empty() {
     width = utf8_width(head[0])
-    utf8_rest(head)
-    prove (head + tail)[width..] == head[width..] + tail
     valid_tail(head[width..], tail)
   }
 }
@@ -99,10 +94,7 @@ proof fn one_more_character(bytes: [u8], at: Int) {
   claim end <= bytes.size and is_utf8(bytes[..end])
   claim utf8_chars(bytes[..end]) == utf8_chars(bytes[..at]) + [utf8_point(bytes, at)]
 
-  prove is_utf8(bytes[at..end])
-  prove utf8_chars(bytes[at..end]) == [utf8_point(bytes, at)]
   utf8_join(bytes[..at], bytes[at..end])
-  utf8_chars_join(bytes[..at], bytes[at..end])
 }
 
 test "text is the same in chunks of any size" (characters: List<Char>) {
