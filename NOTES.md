@@ -6,6 +6,7 @@ SPEC.md is a brief, so these were decided here.
 - **Does a report cover the text since the last flush?** No, it covers all of the connection's text, so that a rule is only called unused if no book used it.
 - **Can the font change during a proof?** No. It's fixed at the first text, so that a report is about one font. Another draft needs another connection.
 - **Which rule wins between a glyph with a group, and a group with a glyph?** The one that names the left glyph, as in UFO font sources.
+- **How far back can a shape collide?** Over 16 inked shapes, which bounds the work for each. An overhang that reaches further isn't reported.
 
 ## Rules that must always hold
 1. My spacing rule for a specific pair always overrides the rules for its groups, even if it's 0.

@@ -67,18 +67,37 @@ Each connection has its own font, which is fixed once there is text. A command i
 | `COLLISION left right count first depth` | Two glyphs whose ink overlaps, how often, where they first did, and the furthest that the right one would have to move to clear the bands that overlap. |
 | `UNUSED join\|kern rule` | A rule that has never applied. |
 
-After the errors `syntax`, `undefined`, `duplicate`, `bands`, `too_late`, `mid_character` and `limit`, nothing has changed and you can carry on. The others close the connection: `unknown_command`, `too_long`, `bad_size`, `encoding`, `too_many_collisions`, `cut_short`, `full`, `idle` and `stopping`.
+After the errors `syntax`, `undefined`, `duplicate`, `bands`, `too_late`, `mid_character` and `limit`, nothing has changed and you can carry on. The others close the connection: `unknown_command`, `too_long`, `bad_size`, `encoding`, `too_many_collisions`, `cut_short`, `full`, `idle` and `stopping`. Letters that were waiting for a joined form get their shapes first.
 
 A text can be any length, but read the replies as you go if you send more than 16 MiB. NOTES.md has the other limits and the finer rules.
 
 ## What's proved
 
-- **A pair's rule wins.** A rule for two glyphs applies as soon as it's accepted, whatever their groups say, and no later definition undoes it. Any other pair gets the most specific rule that covers it.
-- **Chunks don't matter to joins.** However the characters are divided between two flushes, the joined forms are those of the whole text, taking the longest from the left.
-- **Every character is in exactly one shape.** Each shape begins where the last one ended, and after a flush the shapes cover all the characters that were decoded.
-- **Positions are exact.** Each is the sum of the widths and kerning before it on its line. An overflow is checked at run time, and would take a line of trillions of letters.
-- **Two profiles overlap** just when they cover the same unit in some band.
+The proofs are about a session (src/session.stet). They begin with definitions that have been parsed and the bytes of the text, and end with the lines that the session writes.
+
+- **Your font is what you defined.** Before there is text, a valid definition is accepted if its quota has room. It's then kept, and adds no character, join, group member or kerning that it doesn't name. A refused one changes nothing.
+- **A pair's rule wins.** Two glyphs with a rule of their own are spaced by it, whatever their groups say. Any other pair gets the most specific rule that covers it.
+- **Chunks don't matter.** The same font, bytes and flushes give the same shapes, however the bytes are cut. The joined forms are those of all the text between two flushes, taking the longest from the left. Valid UTF-8 is never refused as text.
+- **Every character is in exactly one shape.** After a flush, or a fault in the UTF-8, the shapes cover all the characters before it, in order. Each is the joined form for the characters at its place, or else that character's own glyph, a line ending, or `<missing>` if it has none. Each is written as one line, once and in order.
+- **Positions are exact.** Each is the sum of the widths and kerning before it on its line, with the widths that you gave, and `.notdef`'s for a missing character.
+- **A report is true of all the shapes so far.**
+  - Each missing character is listed once, with its count and first place.
+  - A shape is compared with the 16 inked shapes before it, back to the last line feed or missing character. Two collide just when they cover the same unit in some band.
+  - Each listed pair has its true count, first place and worst depth. A pair is only left out if the list is full of pairs that collided at least as often.
+  - Both lists have the most frequent first, and ties in the order that they were met.
+  - The unused rules are just those that no shape names, in the order that they were defined.
+  - A flush after valid text is only refused if more than 262,144 different pairs collided.
+
+The compiler also checks that a connection uses no port but the network, tasks, the clock and the log, so it shares no font or text with another.
+
+## What's checked at run time
+
+It isn't proved that the server never panics. Overflow, which would take a line of trillions of letters, lookups by a glyph's or a rule's id, and that two profiles have the same number of bands are checked as it runs. A failure would end just that connection.
 
 ## What's only tested
 
-Parsing commands, decoding UTF-8, storing joins and groups, finding a character's glyph and width, handing the text from each stage to the next, choosing which shapes to compare, counting and ranking the reports, and writing and sending the replies are only tested. Whole sessions are compared with an independent slow model, on random fonts and texts that are cut at random bytes. Simulated clients check timeouts, shutdown, and that designers don't affect each other. test/server.py runs the built server with a 3 MB book, every quota filled, and eight clients at a time.
+- Parsing commands, the names that rules are given, how a character's code is spelled, and which error a refusal gets.
+- That a shape is sent as soon as it's certain, and which pairs are left out when a tie crosses the end of the list.
+- All that a connection does (src/talk.stet): handing the bytes to the session, sending its lines, flushing at the end of the input, and giving held letters their shapes before it closes.
+
+Sessions are compared with an independent slow model, on random fonts with refused definitions, and on texts that are cut at random bytes, flushed several times, or stop being UTF-8. Three simulated clients at once are compared with it too, and others check timeouts and shutdown. test/server.py runs the built server with a 3 MB book, every quota filled, and eight clients at a time. No test fills the server, so the error `full` is untested.

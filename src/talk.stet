@@ -20,7 +20,7 @@ pub const options: listener.Options = listener.Options {
   shutdown_timeout: 4s,
   files_per_connection: 0,
 
-  // A book takes a few MB, but a connection that fills every quota takes 340. The listener hands
+  // A book takes a few MB, but a connection that fills every quota takes 360. The listener hands
   // out half of the memory in these shares, so even a server full of those would fit.
   memory_per_connection: 192 << 20,
   limits: tasks.Limits { cpu: :per_slice(10s), memory: 512 << 20 },
