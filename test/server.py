@@ -4,8 +4,22 @@ import os
 import socket
 import subprocess
 from concurrent.futures import ThreadPoolExecutor
+from contextlib import ExitStack, contextmanager
 
 PORT = int(os.environ["PORT"])
+
+
+@contextmanager
+def running_server(gigabytes):
+    """The server's memory decides how many clients it takes, so that isn't left to the machine."""
+    command = [os.environ["PROGRAM"], "--listen", f"127.0.0.1:{PORT}"]
+    settings = {**os.environ, "STET_MEMORY": f"{gigabytes}G"}
+    with subprocess.Popen(command, stdout=subprocess.PIPE, env=settings) as server:
+        try:
+            assert server.stdout.readline().startswith(b"listening on")
+            yield server
+        finally:
+            server.kill()
 
 
 def talk(request):
@@ -88,14 +102,25 @@ def check_longest_line():
     assert talk("LINE " + "a" * 65_532 + "\n") == ["ERR too_long a line has at most 65536 bytes"]
 
 
+def name(number):
+    return f"{number:063}"
+
+
+def letter(number):
+    return chr(0x10000 + number)
+
+
+def other_characters():
+    """Every character but the line endings and the 131,072 letters that a font has room for."""
+    return [
+        chr(code)
+        for code in range(0x110000)
+        if code not in (10, 13) and not 0xD800 <= code < 0xE000 and not 0x10000 <= code < 0x30000
+    ]
+
+
 def check_quotas():
     """Fills every quota on one connection, with the longest names, profiles and joins."""
-    def name(number):
-        return f"{number:063}"
-
-    def letter(number):
-        return chr(0x10000 + number)
-
     def one_too_many(quota, what, command):
         commands.extend(command(number) for number in range(quota + 1))
         expected.extend(["OK"] * quota + [f"ERR limit a font has at most {quota} {what}"])
@@ -110,11 +135,7 @@ def check_quotas():
         expected += ["OK"] * 65_536
 
     # Every other character is missing, and then one pair too many collides.
-    missing = [
-        chr(code)
-        for code in range(0x110000)
-        if code not in (10, 13) and not 0xD800 <= code < 0xE000 and not 0x10000 <= code < 0x30000
-    ]
+    missing = other_characters()
     pairs = [letter(n >> 9) + letter(n & 511) + "\n" for n in range(262_145)]
     reply = talk(
         "\n".join(commands + [""]).encode()
@@ -159,11 +180,49 @@ def check_shutdown(server):
         assert reply.read() == b"SHAPE 0 1 1 0 f - -\nERR stopping the server is shutting down\n"
 
 
+@contextmanager
+def every_place_taken():
+    """Connects until the server says that it's full, and gives the clients that it took."""
+    with ExitStack() as stack:
+        clients = []
+        for _ in range(100):
+            client = stack.enter_context(socket.create_connection(("127.0.0.1", PORT), 120))
+            client.sendall(b"FLUSH\n")
+            reply = client.makefile("rb").readline()
+            if reply != b"OK\n":
+                break
+            clients.append(client)
+
+        assert reply == b"ERR full the server has no room, so try again later\n"
+        yield clients
+
+
+def check_full_server():
+    """Every client that the server takes gets the longest report there is, and stays connected."""
+    font = [f"GLYPH {name(n)} 1" + " 0..2" * 32 for n in range(65_536)]
+    font += [f"CHAR {letter(n)} {name(n % 65_536)}" for n in range(131_072)]
+    font += [f"JOIN {(letter(n) + ' ') * 16}= {name(0)}" for n in range(32_768)]
+    for side in ("FIRST", "SECOND"):
+        font += [f"GROUP {side} @{name(n)} {name(n)}" for n in range(65_536)]
+    font += [f"KERN @{name(512 + (n >> 9))} @{name(n & 511)} 0" for n in range(262_144)]
+    text = other_characters() + [letter(n >> 9) + letter(n & 511) + "\n" for n in range(262_144)]
+    request = "\n".join(font + [""]).encode() + text_command("".join(text)) + b"FLUSH 262144\n"
+    last_rule = f"UNUSED kern @{name(1023)},@{name(511)}\n".encode()
+
+    with every_place_taken() as clients, ThreadPoolExecutor(1) as pool:
+        assert len(clients) > 1
+        for client in clients:
+            pool.submit(client.sendall, request)
+            reply = client.makefile("rb")
+            assert last_rule in reply and reply.readline() == b"OK\n"
+
+        for client in clients:
+            client.sendall(b"LINE\n")
+            assert client.makefile("rb").readline().endswith(b" <newline> - -\n")
+
+
 def main():
-    command = [os.environ["PROGRAM"], "--listen", f"127.0.0.1:{PORT}"]
-    server = subprocess.Popen(command, stdout=subprocess.PIPE)
-    try:
-        assert server.stdout.readline().startswith(b"listening on")
+    with running_server(gigabytes=16) as server:
         check_end_of_input()
         check_book()
         check_longest_line()
@@ -171,8 +230,9 @@ def main():
         check_many_designers()
         check_shutdown(server)
         assert server.wait(10) == 0
-    finally:
-        server.kill()
+
+    with running_server(gigabytes=2):
+        check_full_server()
 
 
 main()
