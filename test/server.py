@@ -221,6 +221,13 @@ def check_full_server():
             assert client.makefile("rb").readline().endswith(b" <newline> - -\n")
 
 
+def check_places(gigabytes):
+    """Whatever its cores, a server takes as many clients as fit in half of its memory, if each
+    uses all of the 512 MiB that it may."""
+    with running_server(gigabytes), every_place_taken() as clients:
+        assert len(clients) == gigabytes, f"{len(clients)} clients in {gigabytes} GiB"
+
+
 def main():
     with running_server(gigabytes=16) as server:
         check_end_of_input()
@@ -233,6 +240,9 @@ def main():
 
     with running_server(gigabytes=2):
         check_full_server()
+
+    for gigabytes in range(1, 10):
+        check_places(gigabytes)
 
 
 main()
