@@ -45,6 +45,8 @@ UNUSED kern T,@round
 
 The pair's rule overrode its group's, and `ff` was joined across two chunks. There is no sign-in or encryption, so listen on a network that you trust.
 
+The server takes one client at a time for each GiB of memory, and tells any others that it's `full`. It goes by the machine's or the container's memory, unless you set a limit such as `STET_MEMORY=4G`. Give it at least 1 GiB.
+
 ## Commands
 
 Each connection has its own font, which is fixed once there is text. A command is a line, and its reply ends with `OK` or `ERR word detail`. Blank lines and lines that begin with `#` get no reply.
@@ -100,4 +102,4 @@ It isn't proved that the server never panics. Overflow, which would take a line 
 - That a shape is sent as soon as it's certain, and which pairs are left out when a tie crosses the end of the list.
 - All that a connection does (src/talk.stet): handing the bytes to the session, sending its lines, flushing at the end of the input, and giving held letters their shapes before it closes.
 
-Sessions are compared with an independent slow model, on random fonts with refused definitions, and on texts that are cut at random bytes, flushed several times, or stop being UTF-8. Three simulated clients at once are compared with it too, and others check timeouts and shutdown. test/server.py runs the built server with a 3 MB book, every quota filled, and eight clients at a time. No test fills the server, so the error `full` is untested.
+Sessions are compared with an independent slow model, on random fonts with refused definitions, and on texts that are cut at random bytes, flushed several times, or stop being UTF-8. Three simulated clients at once are compared with it too, and others check timeouts and shutdown. test/server.py runs the built server with a 3 MB book, every quota filled, eight clients at a time, and a full server on which every client has the largest font and report.

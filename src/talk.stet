@@ -14,16 +14,23 @@ const piece_size = 4096
 // A client may send this much, which is more than a long book, before it reads any reply.
 const max_unread_input = 16 << 20
 
-pub const options: listener.Options = listener.Options {
-  idle_timeout: 10m,  // The font is lost with its connection, so a designer gets time to think.
-  read_timeout: 60s,
-  shutdown_timeout: 4s,
-  files_per_connection: 0,
+// A book takes a few MB, but a connection that fills every quota takes about 420.
+const max_memory = 512 << 20
 
-  // A book takes a few MB, but a connection that fills every quota takes 360. The listener hands
-  // out half of the memory in these shares, so even a server full of those would fit.
-  memory_per_connection: 192 << 20,
-  limits: tasks.Limits { cpu: :per_slice(10s), memory: 512 << 20 },
+pub fn listener_options() -> listener.Options {
+  options = listener.Options {
+    idle_timeout: 10m,  // The font is lost with its connection, so a designer gets time to think.
+    read_timeout: 60s,
+    shutdown_timeout: 4s,
+    files_per_connection: 0,
+
+    // Each place has room for all that a connection may use, so none can crowd out another.
+    memory_per_connection: max_memory,
+    limits: tasks.Limits { cpu: :per_slice(10s), memory: max_memory },
+  }
+
+  // Without an exact number, every core takes a few clients even if they don't fit.
+  listener.Options { ..options, max_connections: options.effective_max_connections() }
 }
 
 type Conversation {
