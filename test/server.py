@@ -58,6 +58,12 @@ def check_end_of_input():
     ]
 
 
+def check_end_of_empty_book():
+    font = b"GLYPH f 300\nCHAR f f\nJOIN f i = f\n"
+    assert talk(font + b"TEXT 0\n")[4:] == ["UNUSED join f,i", "OK"]
+    assert talk(font + b"FLUSH\nKERN f f 1\n")[6:] == ["UNUSED join f,i", "UNUSED kern f,f", "OK"]
+
+
 def text_command(text):
     encoded = text.encode()
     return b"TEXT %d\n%s" % (len(encoded), encoded)
@@ -231,6 +237,7 @@ def check_places(gigabytes):
 def main():
     with running_server(gigabytes=16) as server:
         check_end_of_input()
+        check_end_of_empty_book()
         check_book()
         check_longest_line()
         check_quotas()
