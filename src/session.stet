@@ -11,7 +11,7 @@ import ./utf8 { Decoder }
 pub type Session {
   draft: Font = Font(),
   has_text: Bool = false,
-  pub readonly has_unflushed_text: Bool = false,
+  pub readonly owes_report: Bool = false,
   decoder: Decoder = Decoder(),
   joiner: Joiner = Joiner(),
   typesetter: Typesetter = Typesetter(),
@@ -42,6 +42,14 @@ pub type Session {
   // Only a definition changes the font.
   claim every method except [define] { identical(@draft, old @draft) }
 
+  // Any change to the font or the text calls for a report, and only a flush gives one.
+  claim every method except [flush] {
+    @owes_report
+      or (not old @owes_report
+        and identical(@draft, old @draft)
+        and @decoder.received == old @decoder.received)
+  }
+
 pub fn Session.new() -> Session { Session {} }
 
 pub fn Session.define(edit self, take definition: Definition) {
@@ -69,7 +77,7 @@ pub fn Session.feed(edit self, chunk: [u8], edit out: Text) {
   }
 
   @has_text = true
-  @has_unflushed_text = true
+  @owes_report = true
   characters = @decoder.feed(chunk)
   shapes = @typesetter.feed(@draft, @joiner.feed(@draft.joins, characters))
   emit(@draft, shapes, edit @detector, edit @found, edit out)
@@ -118,7 +126,7 @@ pub fn Session.flush(edit self, max_collisions: u32, edit out: Text) {
     fail Rejection(:mid_character, "the text stops in the middle of a character")
   }
 
-  @has_unflushed_text = false
+  @owes_report = false
   @settle(edit out)
   replies.add_report(edit out, @draft, @found.report(@draft, max_collisions))
 }

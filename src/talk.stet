@@ -77,7 +77,7 @@ fn Conversation.serve_commands(edit self, edit connection: listener.Connection) 
 // A client that has stopped sending may still be reading, so the end of its input is a flush.
 fn Conversation.end(edit self, connection: listener.Connection) {
   @proof.settle(edit @out)  // The flush is refused if the text ends inside a character.
-  if @proof.has_unflushed_text {
+  if @proof.owes_report {
     @flush(protocol.default_max_collisions) catch refusal { @out.add(refusal.reply()) }
   }
 
