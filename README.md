@@ -60,7 +60,7 @@ Each connection has its own font, which is fixed once there is text. A command i
 | `KERN first second amount` | Adjusts the space in a pair. Each side is a glyph or a `@group`. One rule applies: glyph and glyph, or else glyph and group, group and glyph, or group and group. |
 | `TEXT size` | That many bytes of UTF-8 follow the line. A chunk may have any size, and may end anywhere, even inside a character. |
 | `LINE text` | That text and a line feed. |
-| `FLUSH [count]` | Gives any letters that were waiting for a joined form their shapes, and reports on all the text so far, with up to `count` (or 20) collisions. Closing your side of the connection flushes too. |
+| `FLUSH [count]` | Gives any letters that were waiting for a joined form their shapes, and reports on all the text so far, with up to `count` (or 20) collisions. Closing your side of the connection flushes too, if you've added to the font or the text since the last flush. |
 
 | Reply | Meaning |
 |-|-|

@@ -64,6 +64,7 @@ pub fn Session.define(edit self, take definition: Definition) {
   }
 
   @draft.define(definition)
+  @owes_report = true
 }
 
 // Writes the shapes that this chunk of text settles, even if it then fails.
@@ -107,6 +108,7 @@ pub fn Session.settle(edit self, edit out: Text) {
 pub fn Session.flush(edit self, max_collisions: u32, edit out: Text) {
   claim if succeeds { @typesetter.covered() == (old @decoder.text).size }
   claim identical(@decoder, old @decoder)
+  claim @owes_report == (fails and old @owes_report)
   claim if succeeds { @is_settled_after(old @joiner.passages) }
 
   // It's only refused inside a character, which changes nothing, or if too many pairs collided.
@@ -126,9 +128,9 @@ pub fn Session.flush(edit self, max_collisions: u32, edit out: Text) {
     fail Rejection(:mid_character, "the text stops in the middle of a character")
   }
 
-  @owes_report = false
   @settle(edit out)
   replies.add_report(edit out, @draft, @found.report(@draft, max_collisions))
+  @owes_report = false
 }
 
 fn emit(
