@@ -53,6 +53,12 @@ pub type Font {
   claim every name, id in @glyph_ids { @glyphs.get(Int(id))?.name == name }
   claim every at, glyph in @glyphs { @glyph_ids.get(glyph.name) is some(id) and Int(id) == at }
 
+  // Every profile has that many bands, and there's no count until there's a profile.
+  claim every glyph in @glyphs {
+    glyph.profile.is_empty() or @band_count == glyph.profile.size
+  }
+  claim @band_count is none or any glyph in @glyphs { not glyph.profile.is_empty() }
+
   // No two groups are taken for each other.
   claim every at, entry in @group_ids.entry_list() { entry.value.number == at }
 
@@ -262,21 +268,24 @@ pub spec fn Font.has(self, definition: Definition) -> Bool {
   }
 }
 
+// The quotas are NOTES.md's, and not the code's.
 pub spec fn Font.allows(self, definition: Definition) -> Bool {
   match definition {
     :glyph(glyph) => not @glyph_ids.has(glyph.name)
-      and @glyphs.size < max_glyphs
-      and (glyph.profile.is_empty() or @band_count is none or @band_count == glyph.profile.size)
+      and @glyphs.size < 65_536
+      and (glyph.profile.is_empty() or every other in @glyphs {
+        other.profile.is_empty() or other.profile.size == glyph.profile.size
+      })
     :character(character, glyph) =>
-      @glyph_ids.has(glyph) and not @characters.has(character) and @characters.size < max_characters
+      @glyph_ids.has(glyph) and not @characters.has(character) and @characters.size < 131_072
     :join(letters, glyph) =>
-      @glyph_ids.has(glyph) and not @joins.rules.has(letters) and @joins.rules.size < max_joins
+      @glyph_ids.has(glyph) and not @joins.rules.has(letters) and @joins.rules.size < 32_768
     :group(side, _, members) => every member in members {
       @glyph_ids.get(member) is some(id) and not @kerning.groups.has((side, id))
     }
     :kern(first, second, _) => @pair_named(first, second) is some(pair)
       and not @kerning.rules.has(pair)
-      and @kerning.rules.size < max_kerns
+      and @kerning.rules.size < 262_144
   }
 }
 
