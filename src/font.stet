@@ -62,7 +62,11 @@ pub type Font {
   // No two groups are taken for each other.
   claim every at, entry in @group_ids.entry_list() { entry.value.number == at }
 
-pub fn Font.new() -> Font { Font {} }
+pub fn Font.new() -> Font {
+  claim result.is_blank()
+
+  Font {}
+}
 
 pub fn Font.form_of(self, character: Char) -> Form {
   claim @draws(character, result)
@@ -289,7 +293,19 @@ pub spec fn Font.allows(self, definition: Definition) -> Bool {
   }
 }
 
-spec fn adds_only(before: Font, after: Font, definition: Definition) -> Bool {
+pub spec fn Font.is_blank(self) -> Bool {
+  @glyphs.is_empty()
+    and @characters.is_empty()
+    and @rules.is_empty()
+    and @joins.rules.is_empty()
+    and @kerning.groups.is_empty()
+    and @kerning.rules.is_empty()
+}
+
+pub spec fn adds_only(before: Font, after: Font, definition: Definition) -> Bool {
+  keeps_glyphs = after.glyphs == before.glyphs
+    or (definition is :glyph(named) and after.glyphs == before.glyphs + [named])
+
   keeps_characters = every character: Char {
     after.characters.get(character) == before.characters.get(character)
       or (definition is :character(named, _) and named == character)
@@ -312,10 +328,10 @@ spec fn adds_only(before: Font, after: Font, definition: Definition) -> Bool {
         and any name in names { before.glyph_ids.get(name) == member.1 })
   }
 
-  keeps_characters and keeps_joins and keeps_kerns and keeps_groups
+  keeps_glyphs and keeps_characters and keeps_joins and keeps_kerns and keeps_groups
 }
 
-spec fn lists_rule(before: Font, after: Font, definition: Definition) -> Bool {
+pub spec fn lists_rule(before: Font, after: Font, definition: Definition) -> Bool {
   match definition {
     :join(letters, _) => gains_rule(before, after, :join, after.joins.rules.get(letters)?.rule)
     :kern(first, second, _) => before.pair_named(first, second) is some(pair)

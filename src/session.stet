@@ -42,6 +42,9 @@ pub type Session {
   // Only a definition changes the font.
   claim every method except [define] { identical(@draft, old @draft) }
 
+  // Only text stops it from changing.
+  claim every method except [feed] { @has_text == old @has_text }
+
   // Any change to the font or the text calls for a report, and only a flush gives one.
   claim every method except [flush] {
     @owes_report
@@ -50,11 +53,17 @@ pub type Session {
         and @decoder.received == old @decoder.received)
   }
 
-pub fn Session.new() -> Session { Session {} }
+pub fn Session.new() -> Session {
+  claim result.draft.is_blank() and not result.has_text
+
+  Session {}
+}
 
 pub fn Session.define(edit self, take definition: Definition) {
   claim succeeds == (not old @has_text and (old @draft).allows(definition))
   claim if succeeds { @draft.has(definition) } else { identical(self, old self) }
+  claim font.adds_only(old @draft, @draft, definition)
+  claim if succeeds { font.lists_rule(old @draft, @draft, definition) }
   claim every earlier: Definition {
     if (old @draft).has(earlier) { @draft.has(earlier) }
   }
