@@ -6,7 +6,12 @@ SPEC.md is a brief, so these were decided here.
 - **Does a report cover the text since the last flush?** No, it covers all of the connection's text, so that a rule is only called unused if no book used it.
 - **Can the font change during a proof?** No. It's fixed at the first text, so that a report is about one font. Another draft needs another connection.
 - **Which rule wins between a glyph with a group, and a group with a glyph?** The one that names the left glyph, as in UFO font sources.
-- **How far back can a shape collide?** Over 16 inked shapes, which bounds the work for each. An overhang that reaches further isn't reported.
+- **How far back can a shape collide?** Over 16 inked shapes, which bounds the work for each. An overhang that reaches further isn't reported, and nothing warns of it.
+- **Should a missing character hide a collision?** It does, since its real width isn't known. So two letters that overlap across a missing soft hyphen aren't reported until it has a glyph, and `.notdef`'s own ink is never compared.
+- **Should too many colliding pairs cost the whole report?** They do, even for `FLUSH 0`, though the missing characters and unused rules are still known. The alternative is to send those, and refuse just the collisions.
+- **Is a minute long enough not to read?** A client that uploads a book slowly and only then reads, or that pauses in a pager, is reset after a minute and loses its font. The alternative is the 10 minutes that a silent client gets.
+- **Is the CR of a `LINE` that ends in CR LF text?** No, it ends the command and gets no shape. So if a Windows file is sent with `LINE`, places in the replies fall one behind the file's on each line.
+- **Is one client for each GiB enough?** That leaves room for every client to fill every quota, though a book takes a few MB. Smaller quotas would let more in.
 
 ## Rules that must always hold
 1. My spacing rule for a specific pair always overrides the rules for its groups, even if it's 0.
@@ -27,6 +32,8 @@ SPEC.md is a brief, so these were decided here.
 - A flush in the middle of a character is refused.
 - Before any error that closes the connection, the letters that were waiting for a joined form get their shapes.
 - If the text isn't UTF-8, or the input ends inside a character, the proof ends with an error. Every whole character before that gets its shape first, but there's no report.
+- If the input ends inside a command, the text that has arrived is flushed, and `cut_short` follows that flush's `OK`. An unfinished line is ignored, even if it's a `LINE`.
+- A shutdown gives a command that's under way about 3 seconds. A client that's still behind in its reading is then reset, with no error.
 - A name has 1 to 63 ASCII letters, digits or `._-`. A width is from 0 to 1,000,000, and kerning and ink are within ±1,000,000. A profile has at most 32 bands, a join 2 to 16 characters, and a command's line 65,536 bytes.
 - A connection has at most 65,536 glyphs, 131,072 characters, 32,768 joins, 262,144 kerning rules and 262,144 different colliding pairs. If more pairs collide, the text is still set, but the next flush ends the proof with an error in place of its report.
 - A client is dropped after 10 minutes of silence between commands, or a minute inside one, or a minute of not reading while the server waits to send. Nothing is saved.

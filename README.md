@@ -59,7 +59,7 @@ Each connection has its own font, which is fixed once there is text. A command i
 | `GROUP FIRST\|SECOND @name glyph...` | Adds glyphs to a group for that side of a pair. A glyph has at most one group on each side. |
 | `KERN first second amount` | Adjusts the space in a pair. Each side is a glyph or a `@group`. One rule applies: glyph and glyph, or else glyph and group, group and glyph, or group and group. |
 | `TEXT size` | That many bytes of UTF-8 follow the line. A chunk may have any size, and may end anywhere, even inside a character. |
-| `LINE text` | That text and a line feed. |
+| `LINE text` | That text and a line feed. A command may end in CR LF, so use `TEXT` to keep a carriage return at the end of a line. |
 | `FLUSH [count]` | Gives any letters that were waiting for a joined form their shapes, and reports on all the text so far, with up to `count` (or 20) collisions. Closing your side of the connection flushes too, if you've added to the font or the text since the last flush. |
 
 | Reply | Meaning |
@@ -71,13 +71,13 @@ Each connection has its own font, which is fixed once there is text. A command i
 
 After the errors `syntax`, `undefined`, `duplicate`, `bands`, `too_late`, `mid_character` and `limit`, nothing has changed and you can carry on. The others close the connection: `unknown_command`, `too_long`, `bad_size`, `encoding`, `too_many_collisions`, `cut_short`, `full`, `idle` and `stopping`. Letters that were waiting for a joined form get their shapes first.
 
-A text can be any length, but read the replies as you go if you send more than 16 MiB. NOTES.md has the other limits and the finer rules.
+A text can be any length, but read the replies as you go if you send more than 16 MiB, or if sending takes more than a minute. Otherwise the connection is reset, with no error. NOTES.md has the other limits and the finer rules.
 
 ## What's proved
 
 The proofs are about a session (src/session.stet). They begin with definitions that have been parsed and the bytes of the text, and end with the lines that the session writes.
 
-- **Your font is what you defined.** Before there is text, a valid definition is accepted if its quota has room. It's then kept, and adds no character, join, group member or kerning that it doesn't name. A refused one changes nothing.
+- **Your font is what you defined.** It starts empty. Before there is text, a valid definition is accepted if its quota has room. It's then kept, and adds no glyph, character, join, group member or kerning that it doesn't name. A refused one changes nothing.
 - **A pair's rule wins.** Two glyphs with a rule of their own are spaced by it, whatever their groups say. Any other pair gets the most specific rule that covers it.
 - **Chunks don't matter.** The same font, bytes and flushes give the same shapes, however the bytes are cut. The joined forms are those of all the text between two flushes, taking the longest from the left. Valid UTF-8 is never refused as text.
 - **Every character is in exactly one shape.** After a flush, or a fault in the UTF-8, the shapes cover all the characters before it, in order. Each is the joined form for the characters at its place, or else that character's own glyph, a line ending, or `<missing>` if it has none. Each is written as one line, once and in order.
