@@ -1,4 +1,5 @@
 // These tests run the real main on a simulated network and clock.
+import net
 import random
 import tasks
 import server/scenarios { checkpoint, send_sigterm, wait, write_bytes }
@@ -162,5 +163,105 @@ test "held letters get their shapes when a client stalls inside a chunk" with sc
     wait(2m)
     expect send_last("ann", "")
       == "SHAPE 0 1 1 0 f - -\nERR idle the connection was silent for too long\n"
+  })
+}
+
+// ## Pauses
+
+const one_letter = "GLYPH a 5 0..5\nCHAR a a\n"
+
+// Unlike a named connection, this one can send without reading, and close just its sending side.
+fn connect() -> net.Conn {
+  :ok(client) = Net.connect("127.0.0.1", scenarios.port) else panic("the server isn't listening")
+  client
+}
+
+fn upload(client: net.Conn, bytes: [u8]) { expect Net.write(client, bytes) is :sent }
+
+// Returns none if the connection is reset.
+fn read_to_close(client: net.Conn) -> Text? {
+  var reply = List<u8>()
+  loop {
+    match Net.read(client, edit reply, 1 << 20) {
+      :ok(_) => {}
+      :closed => return reply.utf8_lossy()
+      else => return none
+    }
+  }
+}
+
+fn has_every_shape(reply: Text?, count: Int) -> Bool {
+  reply
+    == "OK\nOK\n"
+      + List.filled_by(count, n => "SHAPE {n} 1 1 {5 * n} a - -\n").join("")
+      + "OK\nOK\n"
+}
+
+// Returns a client that has sent this many letters and closed its sending side, but read nothing.
+fn send_letters(count: Int) -> net.Conn {
+  client = connect()
+  upload(client, "{one_letter}TEXT {count}\n" + "a".repeat(count))
+  Net.shutdown(client)
+  client
+}
+
+test "a designer who reads nothing for 9 minutes still gets every shape" with scenarios {
+  set_time_limit(120s)
+  with_server(() => {
+    client = send_letters(1_000_000)
+    wait(9m)
+    expect has_every_shape(read_to_close(client), 1_000_000)
+  })
+}
+
+test "a designer can stall for 9 minutes, twice, inside a chunk" with scenarios {
+  with_server(() => {
+    expect send("ann", "{one_letter}TEXT 3\na") == "OK\nOK\nSHAPE 0 1 1 0 a - -\n"
+    wait(9m)
+    expect send("ann", "a") == "SHAPE 1 1 1 5 a - -\n"
+    wait(9m)
+    expect send("ann", "a") == "SHAPE 2 1 1 10 a - -\nOK\n"
+  })
+}
+
+test "a designer who stalls for 11 minutes inside a chunk is dropped" with scenarios {
+  with_server(() => {
+    expect send("ann", "{one_letter}TEXT 3\na") == "OK\nOK\nSHAPE 0 1 1 0 a - -\n"
+    wait(11m)
+    expect send_last("ann", "") == "ERR idle the connection was silent for too long\n"
+  })
+}
+
+test "a designer who never reads is reset" with scenarios {
+  with_server(() => {
+    client = send_letters(1_000_000)
+    wait(11m)
+    expect read_to_close(client) is none
+  })
+}
+
+test "a shutdown doesn't wait long for a designer who isn't reading" with scenarios {
+  with_server(() => {
+    client = send_letters(1_000_000)
+    wait(5m)
+    since = checkpoint()
+    send_sigterm()
+    expect since.exit_codes() == [0]
+    expect checkpoint().at - since.at <= 4000
+    expect read_to_close(client) is none
+  })
+}
+
+test "a designer can upload for half an hour before reading anything" with scenarios {
+  with_server(() => {
+    client = connect()
+    upload(client, "{one_letter}TEXT 30000\n")
+    for _ in 0..30 {
+      upload(client, "a".repeat(1000))
+      wait(1m)
+    }
+
+    Net.shutdown(client)
+    expect has_every_shape(read_to_close(client), 30_000)
   })
 }
