@@ -265,3 +265,48 @@ test "a designer can upload for half an hour before reading anything" with scena
     expect has_every_shape(read_to_close(client), 30_000)
   })
 }
+
+// Returns whether there was so much to read that some of it had to come from the server just now.
+fn read_a_page(client: net.Conn, edit reply: List<u8>) -> Bool {
+  end = reply.size + 40_000  // A simulated client's own system holds 32 KB.
+  while reply.size < end {
+    outcome = tasks.limit_waits(10ms, () => Net.read(client, edit reply, end - reply.size))
+    if outcome is not :ok(_) { return false }
+  }
+
+  true
+}
+
+test "no pause under 10 minutes changes the replies, wherever it comes" (seed: u64) with scenarios {
+  var rng = random.new(seed)
+  book = "a".repeat(rng.below(6000))  // Its shapes may be more than the network holds.
+  parts = [
+    random_conversation(edit rng).0,
+    concat(["TEXT {book.size}\n{book}"]),
+    concat(["FLUSH\nLINE ab\n"]),
+  ]
+  pauses = [0s, 75s, 599s]
+  with_server(() => {
+    steady = connect()
+    upload(steady, parts.join([]))
+    Net.shutdown(steady)
+    expected = read_to_close(steady) else panic("a client that didn't pause was reset")
+
+    client = connect()
+    var reply = List<u8>()
+    wait(pauses[rng.below(3)])
+    for part in parts {
+      cut = 1 + rng.below(part.size - 1)
+      for packet in [part[..cut], part[cut..]] {
+        upload(client, packet)
+        wait(pauses[rng.below(3)])
+        while rng.below(3) == 0 and read_a_page(client, edit reply) { wait(pauses[rng.below(3)]) }
+      }
+    }
+
+    Net.shutdown(client)
+    wait(pauses[rng.below(3)])
+    while read_a_page(client, edit reply) { wait(pauses[rng.below(3)]) }
+    expect read_to_close(client) == "" and reply.utf8_lossy() == expected
+  })
+}

@@ -3,6 +3,7 @@
 import os
 import socket
 import subprocess
+import time
 from concurrent.futures import ThreadPoolExecutor
 from contextlib import ExitStack, contextmanager
 
@@ -234,6 +235,23 @@ def check_places(gigabytes):
         assert len(clients) == gigabytes, f"{len(clients)} clients in {gigabytes} GiB"
 
 
+def check_pause_on_full_server():
+    """A client that hasn't sent a whole command yet doesn't lose its place to a newcomer."""
+    with running_server(gigabytes=4), ExitStack() as stack:
+        address = ("127.0.0.1", PORT)
+        clients = [stack.enter_context(socket.create_connection(address, 120)) for _ in range(4)]
+        for sent, client in enumerate(clients):
+            client.sendall(b"FLUSH\n"[:sent])
+
+        time.sleep(6)  # By default, a listener would give their places away after 5 seconds.
+        for _ in range(30):  # A newcomer could only take a place on its own core.
+            assert talk("") == ["ERR full the server has no room, so try again later"]
+
+        for sent, client in enumerate(clients):
+            client.sendall(b"FLUSH\n"[sent:])
+            assert client.makefile("rb").readline() == b"OK\n"
+
+
 def main():
     with running_server(gigabytes=16) as server:
         check_end_of_input()
@@ -250,6 +268,8 @@ def main():
 
     for gigabytes in range(1, 10):
         check_places(gigabytes)
+
+    check_pause_on_full_server()
 
 
 main()
