@@ -71,7 +71,9 @@ Each connection has its own font, which is fixed once there is text. A command i
 
 After the errors `syntax`, `undefined`, `duplicate`, `bands`, `too_late`, `mid_character` and `limit`, nothing has changed and you can carry on. The others close the connection: `unknown_command`, `too_long`, `bad_size`, `encoding`, `too_many_collisions`, `cut_short`, `full`, `idle` and `stopping`. Letters that were waiting for a joined form get their shapes first.
 
-A text can be any length, but read the replies as you go if you send more than 16 MiB, or if sending takes more than a minute. Otherwise the connection is reset, with no error. NOTES.md has the other limits and the finer rules.
+You can pause for up to 10 minutes at a time, between commands, inside one or in your reading. After 10 minutes in which you've neither sent nor read anything, you're dropped. Your system only tells the server of your reading in steps, which can be a few hundred KB, so reading less than that doesn't end a pause.
+
+A text can be any length, but read the replies as you go if you send more than 16 MiB. Otherwise each side waits for the other, and after 10 minutes the connection is reset, with no error. NOTES.md has the other limits and the finer rules.
 
 ## What's proved
 
@@ -100,6 +102,6 @@ It isn't proved that the server never panics. Overflow, which would take a line 
 
 - Parsing commands, the names that rules are given, how a character's code is spelled, and which error a refusal gets.
 - That a shape is sent as soon as it's certain, and which pairs are left out when a tie crosses the end of the list.
-- All that a connection does (src/talk.stet): handing the bytes to the session, sending its lines, flushing at the end of the input, and giving held letters their shapes before it closes.
+- All that a connection does (src/talk.stet and src/wire.stet): handing the bytes to the session, sending its lines, waiting out a pause, flushing at the end of the input, and giving held letters their shapes before it closes.
 
-Sessions are compared with an independent slow model, on random fonts with refused definitions, and on texts that are cut at random bytes, flushed several times, or stop being UTF-8. Three simulated clients at once are compared with it too, and others check timeouts and shutdown. test/server.py runs the built server with a 3 MB book, every quota filled, eight clients at a time, and a full server on which every client has the largest font and report.
+Sessions are compared with an independent slow model, on random fonts with refused definitions, and on texts that are cut at random bytes, flushed several times, or stop being UTF-8. Three simulated clients at once are compared with it too, one that pauses at random places is compared with one that doesn't, and others check timeouts and shutdown. test/server.py runs the built server with a 3 MB book, every quota filled, eight clients at a time, and a full server on which every client has the largest font and report. slow/pauses.py pauses in real time, which takes 12 minutes, so it's run by hand.

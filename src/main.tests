@@ -160,7 +160,7 @@ test "held letters get their shapes, whatever ends the connection" with scenario
 test "held letters get their shapes when a client stalls inside a chunk" with scenarios {
   with_server(() => {
     expect send("ann", "GLYPH f 300\nCHAR f f\nJOIN f i = f\nTEXT 2\nf") == "OK\n".repeat(3)
-    wait(2m)
+    wait(11m)
     expect send_last("ann", "")
       == "SHAPE 0 1 1 0 f - -\nERR idle the connection was silent for too long\n"
   })
@@ -263,6 +263,40 @@ test "a designer can upload for half an hour before reading anything" with scena
 
     Net.shutdown(client)
     expect has_every_shape(read_to_close(client), 30_000)
+  })
+}
+
+test "pauses before and after closing the sending side don't add up" with scenarios {
+  with_server(() => {
+    client = connect()
+    upload(client, "{one_letter}TEXT 5000\n" + "a".repeat(5000))
+    wait(9m)
+    Net.shutdown(client)
+    wait(9m)
+    expect has_every_shape(read_to_close(client), 5000)
+  })
+}
+
+// The shapes fit in the client's system, or in the server's, or in neither.
+test "a client keeps its place for 10 minutes and no more, however much it has left unread"
+    with scenarios {
+  count = each(10, 2000, 5000)
+  (pause, is_kept) = each((599s, true), (610s, false))
+  with_server(() => {
+    client = connect()
+    upload(client, "{one_letter}TEXT {count}\n" + "a".repeat(count))
+    wait(pause, jumps: 1000)
+    Net.shutdown(client)
+    expect has_every_shape(read_to_close(client), count) == is_kept
+  })
+}
+
+test "a client may send 16 MiB without reading, and little more" with scenarios {
+  with_server(() => {
+    client = connect()
+    upload(client, "{one_letter}TEXT {20 << 20}\n")
+    expect Net.write_counted(client, "a".repeat(20 << 20), 5s) is :sent(count)
+      and 16 << 20 <= count < 17 << 20
   })
 }
 

@@ -5,22 +5,23 @@ import server/listener
 import ./protocol
 import ./rejection { Rejection }
 import ./session { Session }
+import ./wire
 
 const max_line_size = 65_536
 
 // Text is set in pieces of this size, so that a chunk of any size needs little memory.
 const piece_size = 4096
 
-// A client may send this much, which is more than a long book, before it reads any reply.
-const max_unread_input = 16 << 20
-
 // A book takes a few MB, but a connection that fills every quota takes about 420.
 const max_memory = 512 << 20
 
+// A client that's being dropped has had its pause, and doesn't get another for its last shapes.
+const goodbye_timeout = 5s
+
 pub fn listener_options() -> listener.Options {
   options = listener.Options {
-    idle_timeout: 10m,  // The font is lost with its connection, so a designer gets time to think.
-    read_timeout: 60s,
+    idle_timeout: wire.check_interval,  // It's wire that decides when a pause is too long.
+    evict_when_full: :never,
     shutdown_timeout: 4s,
     files_per_connection: 0,
 
@@ -49,7 +50,7 @@ pub fn handle_connection(edit connection: listener.Connection) uses network.io, 
       // The client can still read, so its held letters get their shapes before the goodbye.
       :idle | :draining | :full => {
         conversation.proof.settle(edit conversation.out)
-        conversation.send(edit connection)
+        tasks.limit_waits(goodbye_timeout, () => conversation.send(edit connection))
         connection.mark_idle()  // Or the listener would take the reply as cut off, and reset.
         fail reason
       }
@@ -58,6 +59,7 @@ pub fn handle_connection(edit connection: listener.Connection) uses network.io, 
   }
 
   conversation.send(edit connection)
+  wire.wait_until_delivered(edit connection)
 }
 
 // Returns after a command that ends the connection.
@@ -87,7 +89,7 @@ fn Conversation.end(edit self, connection: listener.Connection) {
 }
 
 fn Conversation.serve_command(edit self, edit connection: listener.Connection) {
-  line = connection.read_line(max_line_size) catch :too_long {
+  line = wire.read_line(edit connection, max_line_size) catch :too_long {
     fail Rejection(:too_long, "a line has at most {max_line_size} bytes")
   }
 
@@ -97,7 +99,7 @@ fn Conversation.serve_command(edit self, edit connection: listener.Connection) {
     :text(size) => {
       @unread_text = size
       while @unread_text > 0 {
-        piece = connection.read_some(Int(min(@unread_text, piece_size)))
+        piece = wire.read_some(edit connection, Int(min(@unread_text, piece_size)))
         @unread_text -= u64(piece.size)
         @feed(edit connection, piece)
       }
@@ -120,7 +122,7 @@ fn Conversation.flush(edit self, max_collisions: u32) {
 
 fn Conversation.send(edit self, edit connection: listener.Connection) {
   if @out.is_empty() { return }
-  connection.send_while_reading(@out, max_unread_input)
+  wire.send(edit connection, @out)
   @out.clear()
 }
 
