@@ -344,3 +344,80 @@ test "no pause under 10 minutes changes the replies, wherever it comes" (seed: u
     expect read_to_close(client) == "" and reply.utf8_lossy() == expected
   })
 }
+
+// ## Too many colliding pairs
+
+const too_many = "ERR too_many_collisions more than 262144 different pairs collide"
+
+// Sends a text in which every pair of this many glyphs collides, and which ends in a held f. Then
+// it sends the commands and closes, and returns the lines that came after the text's OK.
+fn lines_after_all_pairs(glyph_count: Int, commands: Str) -> List<Text> {
+  letters = List.filled_by(glyph_count, n => Char.of(u32(0x4E00 + n)) else panic("it's CJK"))
+  var font = "GLYPH f 3\nGLYPH f_i 5\nCHAR f f\nJOIN f i = f_i\n", text = "?\n"
+  for n, letter in letters {
+    font.add("GLYPH g{n} 1 0..2\nCHAR {letter} g{n}\n")
+    for next in letters { text.add("{letter}{next}\n") }
+  }
+
+  client = connect()
+  upload(client, "{font}TEXT {text.size + 1}\n{text}f{commands}")
+  Net.shutdown(client)
+  reply = read_to_close(client) else panic("the connection was reset")
+  rest = reply.cut_text("<newline> - -\nOK\n").1 else panic("the text wasn't accepted")
+  rest.lines().map(line => copy line)
+}
+
+test "too many colliding pairs cost only the collisions, in a flush or a close" with scenarios {
+  with_server(() => {
+    expect lines_after_all_pairs(513, each("FLUSH 1\n", ""))
+      == ["SHAPE 789509 1 263171 0 f - -", "MISSING U+003F 1 0", "UNUSED join f,i", too_many]
+  })
+}
+
+test "after too many colliding pairs, only a flush that asks for none is OK" with scenarios {
+  with_server(() => {
+    lines = lines_after_all_pairs(513, "FLUSH 1\nFLUSH 0\nFLUSH\n")
+    expect lines.size == 10
+    expect lines[4..7] == ["MISSING U+003F 1 0", "UNUSED join f,i", "OK"]
+    expect lines[7..] == ["MISSING U+003F 1 0", "UNUSED join f,i", too_many]
+  })
+}
+
+test "the text carries on after a flush with too many colliding pairs" with scenarios {
+  with_server(() => {
+    lines = lines_after_all_pairs(513, "FLUSH 1\nLINE ifi\n")
+    expect lines.size == 11
+    expect lines[4..] == [
+      "SHAPE 789510 1 263171 3 <missing> - -",
+      "SHAPE 789511 2 263171 3 f_i f,i -",
+      "SHAPE 789513 1 263171 8 <newline> - -",
+      "OK",
+      "MISSING U+003F 1 0",
+      "MISSING U+0069 1 789510",
+      too_many,
+    ]
+  })
+}
+
+test "cut_short follows a closing report with too many colliding pairs" with scenarios {
+  with_server(() => {
+    expect lines_after_all_pairs(513, "FLU")[1..] == [
+      "MISSING U+003F 1 0",
+      "UNUSED join f,i",
+      too_many,
+      "ERR cut_short the input ended in the middle of a command",
+    ]
+  })
+}
+
+test "262,144 colliding pairs aren't too many" with scenarios {
+  with_server(() => {
+    expect lines_after_all_pairs(512, "FLUSH 1\n") == [
+      "SHAPE 786434 1 262146 0 f - -",
+      "MISSING U+003F 1 0",
+      "COLLISION g0 g0 1 2 1",
+      "UNUSED join f,i",
+      "OK",
+    ]
+  })
+}
