@@ -91,8 +91,7 @@ pub fn Findings.add_collision(edit self, collision: Collision) {
 
 pub fn Findings.report(self, draft: Font, max_collisions: u32) -> Report {
   proved require @collisions == collisions_in(draft, @shapes)
-  claim succeeds == can_report(draft, @shapes)
-  claim if succeeds { result.is_true_of(draft, @shapes, max_collisions) }
+  claim succeeds and result.is_true_of(draft, @shapes, max_collisions)
 
   Report {
     pairs: @most_frequent_collisions(max_collisions),
@@ -146,12 +145,16 @@ fn Findings.unused_rules(self, draft: Font) -> List<RuleId> {
 
 pub spec fn Report.is_true_of(self, draft: Font, shapes: [Shape], max_collisions: Int) -> Bool {
   are_all_missing(@missing, shapes)
-    and are_most_frequent(@pairs, collisions_in(draft, shapes), max_collisions)
     and are_unused(@unused, draft, shapes)
+    and if can_list_collisions(draft, shapes, max_collisions) {
+      are_most_frequent(@pairs, collisions_in(draft, shapes), max_collisions)
+    } else {
+      @pairs.is_empty()
+    }
 }
 
-pub spec fn can_report(draft: Font, shapes: [Shape]) -> Bool {
-  count_pairs(collisions_in(draft, shapes)) <= 262_144
+pub spec fn can_list_collisions(draft: Font, shapes: [Shape], max_collisions: Int) -> Bool {
+  max_collisions == 0 or count_pairs(collisions_in(draft, shapes)) <= 262_144
 }
 
 // Each missing character is listed once, the most frequent first.

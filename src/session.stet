@@ -115,18 +115,21 @@ pub fn Session.settle(edit self, edit out: Text) {
 
 // Settles the text, and then writes the report.
 pub fn Session.flush(edit self, max_collisions: u32, edit out: Text) {
-  claim if succeeds { @typesetter.covered() == (old @decoder.text).size }
+  spec is_between_characters = (old @decoder.partial).is_empty()
   claim identical(@decoder, old @decoder)
-  claim @owes_report == (fails and old @owes_report)
-  claim if succeeds { @is_settled_after(old @joiner.passages) }
 
-  // It's only refused inside a character, which changes nothing, or if too many pairs collided.
-  claim if is_utf8(@decoder.received) { succeeds == findings.can_report(@draft, @found.shapes) }
-  claim if not @decoder.partial.is_empty() { fails and identical(self, old self) }
-  claim if fails { out == old out + @lines_since(old self) }
+  // It's only refused inside a character, which changes nothing.
+  claim if is_utf8(@decoder.received) { is_between_characters }
+  claim if not is_between_characters { fails and identical(self, old self) and out == old out }
+  claim if is_between_characters {
+    @typesetter.covered() == (old @decoder.text).size
+      and @is_settled_after(old @joiner.passages)
+      and not @owes_report
+      and succeeds == findings.can_list_collisions(@draft, @found.shapes, max_collisions)
+  }
 
-  // The report that's written is true of all the shapes written so far.
-  claim if succeeds {
+  // However many pairs collided, a report is written that's true of all the shapes so far.
+  claim if is_between_characters {
     any report: Report {
       report.is_true_of(@draft, @found.shapes, max_collisions)
         and out == old out + @lines_since(old self) + replies.report_lines(@draft, report)
