@@ -8,7 +8,6 @@ SPEC.md is a brief, so these were decided here.
 - **Which rule wins between a glyph with a group, and a group with a glyph?** The one that names the left glyph, as in UFO font sources.
 - **How far back can a shape collide?** Over 16 inked shapes, which bounds the work for each. An overhang that reaches further isn't reported, and nothing warns of it.
 - **Should a missing character hide a collision?** It does, since its real width isn't known. So two letters that overlap across a missing soft hyphen aren't reported until it has a glyph, and `.notdef`'s own ink is never compared.
-- **Should too many colliding pairs cost the whole report?** They do, even for `FLUSH 0`, though the missing characters and unused rules are still known. The alternative is to send those, and refuse just the collisions.
 - **Is the CR of a `LINE` that ends in CR LF text?** No, it ends the command and gets no shape. So if a Windows file is sent with `LINE`, places in the replies fall one behind the file's on each line.
 - **Is one client for each GiB enough?** That leaves room for every client to fill every quota, though a book takes a few MB. Smaller quotas would let more in.
 
@@ -17,7 +16,7 @@ SPEC.md is a brief, so these were decided here.
 2. How I cut my text into chunks never changes what comes back, so joined forms are found across chunks.
 3. Every character that I send belongs to exactly one shape, in order, even if my font lacks it.
 4. Each position is the exact sum of the widths and the kerning before it on its line, in whole font units.
-5. A report tells the truth: it has every missing character, the most frequent collisions, and just the rules that never applied.
+5. A report tells the truth. However many pairs collide, it has every missing character and just the rules that never applied. If it ends in `OK`, it has the true most frequent collisions, as many as I asked for.
 6. Nobody else's font or text affects my proof.
 7. A pause of less than 10 minutes never changes what I get back.
 
@@ -32,10 +31,10 @@ SPEC.md is a brief, so these were decided here.
 - A flush in the middle of a character is refused.
 - Before any error that closes the connection, the letters that were waiting for a joined form get their shapes.
 - If the text isn't UTF-8, or the input ends inside a character, the proof ends with an error. Every whole character before that gets its shape first, but there's no report.
-- If the input ends inside a command, the text that has arrived is flushed, and `cut_short` follows that flush's `OK`. An unfinished line is ignored, even if it's a `LINE`.
+- If the input ends inside a command, the text that has arrived is flushed, and `cut_short` follows that flush's last line. An unfinished line is ignored, even if it's a `LINE`.
 - A shutdown gives a command that's under way about 3 seconds. A client that's still behind in its reading is then reset, with no error.
 - A name has 1 to 63 ASCII letters, digits or `._-`. A width is from 0 to 1,000,000, and kerning and ink are within ±1,000,000. A profile has at most 32 bands, a join 2 to 16 characters, and a command's line 65,536 bytes.
-- A connection has at most 65,536 glyphs, 131,072 characters, 32,768 joins, 262,144 kerning rules and 262,144 different colliding pairs. If more pairs collide, the text is still set, but the next flush ends the proof with an error in place of its report.
+- A connection has at most 65,536 glyphs, 131,072 characters, 32,768 joins and 262,144 kerning rules.
 - A pause ends when the client sends anything, closes its sending side, or reads enough that its system takes more of the replies.
 - After a pause of 10 minutes, a client gets `idle` if the server was waiting for its input, and is reset if the server was waiting for it to read. Nothing is saved.
 - A client that has paused keeps its place on a full server, even if it hasn't sent anything yet. So does one that has finished, until its system has taken the last reply.

@@ -69,7 +69,9 @@ Each connection has its own font, which is fixed once there is text. A command i
 | `COLLISION left right count first depth` | Two glyphs whose ink overlaps, how often, where they first did, and the furthest that the right one would have to move to clear the bands that overlap. |
 | `UNUSED join\|kern rule` | A rule that has never applied. |
 
-After the errors `syntax`, `undefined`, `duplicate`, `bands`, `too_late`, `mid_character` and `limit`, nothing has changed and you can carry on. The others close the connection: `unknown_command`, `too_long`, `bad_size`, `encoding`, `too_many_collisions`, `cut_short`, `full`, `idle` and `stopping`. Letters that were waiting for a joined form get their shapes first.
+Once more than 262,144 different pairs have collided, a flush sends no `COLLISION` lines, and ends with `ERR too_many_collisions` in place of `OK`. In every other way it's a flush as usual, with all its `MISSING` and `UNUSED` lines, and you can carry on. `FLUSH 0` asks for no collisions, so it still ends with `OK`.
+
+After the errors `syntax`, `undefined`, `duplicate`, `bands`, `too_late`, `mid_character` and `limit`, nothing has changed and you can carry on. The others close the connection: `unknown_command`, `too_long`, `bad_size`, `encoding`, `cut_short`, `full`, `idle` and `stopping`. Letters that were waiting for a joined form get their shapes first.
 
 You can pause for up to 10 minutes at a time, between commands, inside one or in your reading. After 10 minutes in which you've neither sent nor read anything, you're dropped. Your system only tells the server of your reading in steps, which can be a few hundred KB, so reading less than that doesn't end a pause.
 
@@ -87,10 +89,10 @@ The proofs are about a session (src/session.stet). They begin with definitions t
 - **A report is true of all the shapes so far.**
   - Each missing character is listed once, with its count and first place.
   - A shape is compared with the 16 inked shapes before it, back to the last line feed or missing character. Two collide just when they cover the same unit in some band.
-  - Each listed pair has its true count, first place and worst depth. A pair is only left out if the list is full of pairs that collided at least as often.
+  - Each listed pair has its true count, first place and worst depth. In a flush that gives no error, a pair is only left out if the list is full of pairs that collided at least as often.
   - Both lists have the most frequent first, and ties in the order that they were met.
   - The unused rules are just those that no shape names, in the order that they were defined.
-  - A flush after valid text is only refused if more than 262,144 different pairs collided.
+  - A flush after valid text always writes a report. It gives an error just when collisions were asked for and more than 262,144 different pairs collided. It then lists no collisions, and the other two lists are still whole.
 
 The compiler also checks that a connection uses no port but the network, tasks, the clock and the log, so it shares no font or text with another.
 

@@ -2,9 +2,8 @@
 import ./collisions { Collision, collisions_in }
 import ./font { Font, GlyphId, RuleId }
 import ./layout { Shape }
-import ./rejection { Rejection }
 
-const max_colliding_pairs = 262_144  // This quota bounds a connection's memory.
+pub const max_colliding_pairs = 262_144  // This quota bounds a connection's memory.
 
 pub data Missing {
   character: Char,
@@ -20,7 +19,12 @@ pub data CollidingPair {
   worst_depth: Int,
 }
 
-pub data Report { missing: List<Missing>, pairs: List<CollidingPair>, unused: List<RuleId> }
+pub data Report {
+  missing: List<Missing>,
+  pairs: List<CollidingPair>,
+  unused: List<RuleId>,
+  lacks_pairs: Bool,  // Some were asked for, but too many collided to count.
+}
 
 pub type Findings {
   used: Set<RuleId> = Set(),
@@ -91,24 +95,26 @@ pub fn Findings.add_collision(edit self, collision: Collision) {
 
 pub fn Findings.report(self, draft: Font, max_collisions: u32) -> Report {
   proved require @collisions == collisions_in(draft, @shapes)
-  claim succeeds and result.is_true_of(draft, @shapes, max_collisions)
+  claim result.is_true_of(draft, @shapes, max_collisions)
 
   Report {
     pairs: @most_frequent_collisions(max_collisions),
     missing: @missing_characters(),
     unused: @unused_rules(draft),
+    lacks_pairs: @has_too_many_pairs and max_collisions > 0,
   }
 }
 
-// Ties stay in the order that they were met. This fails if some pair went uncounted, since that may
-// have been the most frequent.
+// Ties stay in the order that they were met. This is empty if some pair went uncounted, since that
+// may have been the most frequent.
 fn Findings.most_frequent_collisions(self, max_count: u32) -> List<CollidingPair> {
-  claim fails == (count_pairs(@collisions) > 262_144)
-  claim if succeeds { are_most_frequent(result, @collisions, max_count) }
-
-  if @has_too_many_pairs {
-    fail Rejection(:too_many_collisions, "more than {max_colliding_pairs} different pairs collide")
+  claim if count_pairs(@collisions) > 262_144 {
+    result.is_empty()
+  } else {
+    are_most_frequent(result, @collisions, max_count)
   }
+
+  if @has_too_many_pairs { return [] }
 
   var ranked = @pairs.values()
   ranked.sort_by(pair => -pair.count)
@@ -147,9 +153,9 @@ pub spec fn Report.is_true_of(self, draft: Font, shapes: [Shape], max_collisions
   are_all_missing(@missing, shapes)
     and are_unused(@unused, draft, shapes)
     and if can_list_collisions(draft, shapes, max_collisions) {
-      are_most_frequent(@pairs, collisions_in(draft, shapes), max_collisions)
+      not @lacks_pairs and are_most_frequent(@pairs, collisions_in(draft, shapes), max_collisions)
     } else {
-      @pairs.is_empty()
+      @lacks_pairs and @pairs.is_empty()
     }
 }
 
@@ -261,4 +267,16 @@ pub proof fn missing_is_in_the_text(draft: Font, shapes: [Shape], text: [Char], 
   require layout.spells(draft, shapes, text) and missing.is_true_of(shapes)
   claim text.get(missing.first_at) == missing.character
   claim every glyph: Text { not draft.has(:character(missing.character, glyph)) }
+}
+
+// A faulty font never gets a report that looks clean, however many of its pairs collide.
+pub proof fn no_fault_is_hidden(draft: Font, shapes: [Shape], report: Report, max_collisions: Int) {
+  require report.is_true_of(draft, shapes, max_collisions)
+  claim if report.missing.is_empty() {
+    every shape in shapes { shape.form is not :missing(_) }
+  }
+
+  claim if max_collisions > 0 and report.pairs.is_empty() and not report.lacks_pairs {
+    collisions_in(draft, shapes).is_empty()
+  }
 }

@@ -156,6 +156,7 @@ fn Draft.has_ink(self, shape: Placed) -> Bool {
   @glyphs.get(shape.glyph) is some(glyph) and glyph.bands.any(band => band is not none)
 }
 
+// These few glyphs can't make too many colliding pairs, so src/main.tests has those cases.
 fn Draft.report(self, shapes: [Placed], max_collisions: Int) -> Text {
   var missing = Map<Text, List<Int>>(), collisions = Map<Text, List<(Int, Int)>>()
   for at, second in shapes {

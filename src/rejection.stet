@@ -5,7 +5,6 @@ pub table Reason      | ends_connection: Bool {
   too_long            | true
   bad_size            | true  // The text that follows can't be told from commands.
   encoding            | true
-  too_many_collisions | true
   syntax              | false
   undefined           | false
   duplicate           | false
@@ -13,6 +12,7 @@ pub table Reason      | ends_connection: Bool {
   too_late            | false
   mid_character       | false
   limit               | false
+  too_many_collisions | false  // The rest of the report has been written.
 }
 
 // The reason is for programs, and the detail is for people.

@@ -113,7 +113,8 @@ pub fn Session.settle(edit self, edit out: Text) {
   }
 }
 
-// Settles the text, and then writes the report.
+// Settles the text, and then writes the report. If that lacks its collisions, this fails
+// afterwards.
 pub fn Session.flush(edit self, max_collisions: u32, edit out: Text) {
   spec is_between_characters = (old @decoder.partial).is_empty()
   claim identical(@decoder, old @decoder)
@@ -141,8 +142,13 @@ pub fn Session.flush(edit self, max_collisions: u32, edit out: Text) {
   }
 
   @settle(edit out)
-  replies.add_report(edit out, @draft, @found.report(@draft, max_collisions))
+  written = @found.report(@draft, max_collisions)
+  replies.add_report(edit out, @draft, written)
   @owes_report = false
+  if written.lacks_pairs {
+    detail = "more than {findings.max_colliding_pairs} different pairs collide"
+    fail Rejection(:too_many_collisions, detail)
+  }
 }
 
 fn emit(

@@ -149,24 +149,32 @@ def check_quotas():
         + text_command("".join(missing + pairs[:-1]))
         + b"FLUSH 4294967295\n"
         + text_command(pairs[-1] + letter(0))
-        + b"FLUSH\nLINE too late\n"
+        + b"FLUSH\nLINE\nFLUSH 0\n"
     )
 
     def count(word):
         return sum(line.startswith(word) for line in reply)
 
     assert reply[: len(expected)] == expected
-    assert count("MISSING") == len(missing)
+    assert count("MISSING") == 3 * len(missing)
     assert count("COLLISION") == 262_144
-    assert count("UNUSED") == count("UNUSED join") == 32_768
+    assert count("UNUSED") == count("UNUSED join") == 3 * 32_768
 
-    # The text is set to its end, and just the report is refused.
-    size = len(missing) + 3 * len(pairs) + 1
-    assert count("SHAPE") == size
-    assert reply[-2:] == [
-        f"SHAPE {size - 1} 1 {len(pairs) + 1} 0 {name(0)} - -",
+    # Just the collisions are refused, and the text carries on.
+    size = len(missing) + 3 * len(pairs) + 2
+    report = [f"MISSING U+{ord(character):04X} 1 {at}" for at, character in enumerate(missing)]
+    report += [line for line in reply if line.startswith("UNUSED")][:32_768]  # as in the first
+    ending = [
+        f"SHAPE {size - 2} 1 {len(pairs) + 1} 0 {name(0)} - -",
+        *report,
         "ERR too_many_collisions more than 262144 different pairs collide",
+        f"SHAPE {size - 1} 1 {len(pairs) + 1} 1 <newline> - -",
+        "OK",
+        *report,
+        "OK",
     ]
+    assert count("SHAPE") == size
+    assert reply[-len(ending) :] == ending
 
 
 def check_many_designers():
