@@ -1,16 +1,5 @@
 # Notes
 
-## Open questions
-SPEC.md is a brief, so these were decided here.
-- **Does a flush end the text?** No. It has to give every character its shape, so no joined form spans a flush. But the line, its kerning and its collisions carry on.
-- **Does a report cover the text since the last flush?** No, it covers all of the connection's text, so that a rule is only called unused if no book used it.
-- **Can the font change during a proof?** No. It's fixed at the first text, so that a report is about one font. Another draft needs another connection.
-- **Which rule wins between a glyph with a group, and a group with a glyph?** The one that names the left glyph, as in UFO font sources.
-- **How far back can a shape collide?** Over 16 inked shapes, which bounds the work for each. An overhang that reaches further isn't reported, and nothing warns of it.
-- **Should a missing character hide a collision?** It does, since its real width isn't known. So two letters that overlap across a missing soft hyphen aren't reported until it has a glyph, and `.notdef`'s own ink is never compared.
-- **Is the CR of a `LINE` that ends in CR LF text?** No, it ends the command and gets no shape. So if a Windows file is sent with `LINE`, places in the replies fall one behind the file's on each line.
-- **Is one client for each GiB enough?** That leaves room for every client to fill every quota, though a book takes a few MB. Smaller quotas would let more in.
-
 ## Rules that must always hold
 1. My spacing rule for a specific pair always overrides the rules for its groups, even if it's 0.
 2. How I cut my text into chunks never changes what comes back, so joined forms are found across chunks.
@@ -21,6 +10,12 @@ SPEC.md is a brief, so these were decided here.
 7. A pause of less than 10 minutes never changes what I get back.
 
 ## Other rules
+- A flush doesn't end the text. No joined form spans it, but the line, its kerning and its collisions carry on. A report covers all of the connection's text.
+- The font is fixed at the first text. Another draft needs another connection.
+- A rule for a glyph with a group beats one for a group with a glyph.
+- The CR of a `LINE` that ends in CR LF isn't text, so it gets no shape and no place.
+- Closing after only definitions gives a report.
+- The server takes one client for each GiB of memory.
 - A joined form is kerned as its own glyph, and isn't joined again. Its letters need no glyphs, and aren't missing where they're part of it.
 - A missing character is as wide as the glyph `.notdef`, or 0 if there is none. Nothing is kerned or collides across it.
 - Only a line feed begins a new line, and lines never wrap. A carriage return has no width, and nothing is kerned across it. Neither can have a glyph or be in a join.

@@ -66,7 +66,7 @@ Each connection has its own font, which is fixed once there is text. A command i
 |-|-|
 | `SHAPE start size line x glyph join kern` | The `size` characters from `start` (counted from 0) are this glyph, at `x` font units on that line (counted from 1). `join` is the rule that formed it, and `kern` the one that spaced it from the shape before, or `-`. The glyph may be `<missing>`, `<newline>` or `<return>`. |
 | `MISSING code count first` | A character with no glyph, how often it came, and where it first did. |
-| `COLLISION left right count first depth` | Two glyphs whose ink overlaps, how often, where they first did, and the furthest that the right one would have to move to clear the bands that overlap. |
+| `COLLISION left right count first depth` | Two glyphs whose ink overlaps, how often, where they first did, and the furthest that the right one would have to move to clear the bands that overlap. A shape is only compared with the 16 inked shapes before it on its line, and nothing collides across a missing character. |
 | `UNUSED join\|kern rule` | A rule that has never applied. |
 
 Once more than 262,144 different pairs have collided, a flush sends no `COLLISION` lines, and ends with `ERR too_many_collisions` in place of `OK`. In every other way it's a flush as usual, with all its `MISSING` and `UNUSED` lines, and you can carry on. `FLUSH 0` asks for no collisions, so it still ends with `OK`.
