@@ -25,6 +25,7 @@
 - Glyphs and groups have to be defined before they're named, and nothing can be defined twice. A group can gain members, and its rules then cover them too.
 - A flush in the middle of a character is refused.
 - Before any error that closes the connection, the letters that were waiting for a joined form get their shapes.
+- Once such an error has reached the client's system, the server doesn't wait for more input, so a later send may fail.
 - If the text isn't UTF-8, or the input ends inside a character, the proof ends with an error. Every whole character before that gets its shape first, but there's no report.
 - If the input ends inside a command, the text that has arrived is flushed, and `cut_short` follows that flush's last line. An unfinished line is ignored, even if it's a `LINE`.
 - A shutdown gives a command that's under way about 3 seconds. A client that's still behind in its reading is then reset, with no error.

@@ -291,6 +291,18 @@ test "a client keeps its place for 10 minutes and no more, however much it has l
   })
 }
 
+test "an error that closes the connection waits for a designer who is behind" with scenarios {
+  with_server(() => {
+    client = connect()
+    upload(client, concat(["{one_letter}TEXT 1000000\n", "a".repeat(2000), [0xFF]]))
+    wait(9m)
+    upload(client, "a".repeat(500_000))
+    wait(9m)
+    reply = read_to_close(client) else panic("the connection was reset")
+    expect reply.ends_with("SHAPE 1999 1 1 9995 a - -\nERR encoding the text isn't UTF-8\n")
+  })
+}
+
 test "a client may send 16 MiB without reading, and little more" with scenarios {
   with_server(() => {
     client = connect()
