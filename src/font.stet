@@ -1,4 +1,5 @@
 // A draft font, which a designer builds up one definition at a time.
+import ./anchors { Anchor, Anchors, Mark, NameId, Point }
 import ./collisions { Ink }
 import ./joins { Join, Joins }
 import ./kerning { GroupId, Kern, Kerning, Side, Target }
@@ -10,6 +11,7 @@ const max_glyphs = 65_536
 const max_characters = 131_072
 const max_joins = 32_768
 const max_kerns = 262_144
+const max_anchors = 131_072
 
 pub const max_units = 1_000_000
 
@@ -24,9 +26,9 @@ pub data Glyph {
   profile: List<Ink?> = [],  // its bands from the bottom up, or nothing if it has no ink
 }
 
-pub type RuleKind = join | kern
+pub type RuleKind = join | kern | anchor
 
-// A rule is named after what it matches, as in f,f,i or T,@round.
+// A rule is named after what it matches, as in f,f,i or T,@round or A,top.
 pub data Rule { kind: RuleKind, name: Text }
 
 // What a shape is drawn as.
@@ -38,6 +40,8 @@ pub type Definition =
   | join(letters: List<Char>, glyph: Text)
   | group(side: Side, name: Text, members: List<Text>)  // A group's name begins with @.
   | kern(first: Text, second: Text, amount: Offset)
+  | mark(glyph: Text, name: Text, point: Point)
+  | anchor(glyph: Text, name: Text, point: Point)
 
 pub type Font {
   pub readonly glyphs: List<Glyph> = [],
@@ -48,6 +52,9 @@ pub type Font {
   pub readonly joins: Joins = Joins(),
   group_ids: Map<(Side, Text), GroupId> = Map(),
   pub readonly kerning: Kerning = Kerning(),
+  name_ids: Map<Text, NameId> = Map(),  // for the names of anchors and of marks' points
+  pub readonly marks: Map<GlyphId, Mark> = Map(),
+  pub readonly anchors: Anchors = Anchors(),
 }
   // A name finds the one glyph that has it.
   claim every name, id in @glyph_ids { @glyphs.get(Int(id))?.name == name }
@@ -59,8 +66,9 @@ pub type Font {
   }
   claim @band_count is none or any glyph in @glyphs { not glyph.profile.is_empty() }
 
-  // No two groups are taken for each other.
+  // No two groups are taken for each other, and nor are two names of points.
   claim every at, entry in @group_ids.entry_list() { entry.value.number == at }
+  claim every at, entry in @name_ids.entry_list() { entry.value.number == at }
 
 pub fn Font.new() -> Font {
   claim result.is_blank()
@@ -109,7 +117,7 @@ pub fn Font.define(edit self, take definition: Definition) {
     if (old self).has(earlier) { @has(earlier) }
   }
 
-  // It adds nothing that it doesn't name, and a report's list of rules has each join and kern once.
+  // It adds nothing that it doesn't name, and a report's list of rules has each rule once.
   claim adds_only(old self, self, definition)
   claim if succeeds { lists_rule(old self, self, definition) }
 
@@ -138,6 +146,8 @@ pub fn Font.define(edit self, take definition: Definition) {
     :join(letters, glyph) => @add_join(letters, glyph)
     :group(side, name, members) => @add_to_group(side, name, members)
     :kern(first, second, amount) => @add_kern(first, second, amount)
+    :mark(glyph, name, point) => @add_mark(glyph, name, point)
+    :anchor(glyph, name, point) => @add_anchor(glyph, name, point)
   }
 }
 
@@ -209,6 +219,34 @@ fn Font.add_kern(edit self, first_name: Text, second_name: Text, amount: Offset)
   @kerning.add_rule(first, second, Kern { amount, rule })
 }
 
+// Marks need no quota, since each is a different glyph.
+fn Font.add_mark(edit self, glyph_name: Str, name: Text, point: Point) {
+  glyph = @glyph_named(glyph_name)
+  if @marks.has(glyph) { fail already_defined("mark {glyph_name}") }
+
+  name_id = @id_for_name(name)
+  @marks[glyph] = Mark { name: name_id, point }
+}
+
+fn Font.add_anchor(edit self, glyph_name: Str, name: Text, point: Point) {
+  glyph = @glyph_named(glyph_name)
+  rule_name = "{glyph_name},{name}"
+  if @name_ids.get(name) is some(known) and @anchors.rules.has((glyph, known)) {
+    fail already_defined("anchor {rule_name}")
+  }
+
+  check_room(@anchors.rules.size, max_anchors, "anchors")
+
+  name_id = @id_for_name(name)
+  rule = @new_rule(:anchor, rule_name)
+  @anchors.add(glyph, name_id, Anchor { point, rule })
+}
+
+fn Font.id_for_name(edit self, name: Text) -> NameId {
+  new_id = NameId { number: @name_ids.size }
+  @name_ids.get_or_insert(name, new_id)
+}
+
 fn Font.new_rule(edit self, kind: RuleKind, take name: Text) -> RuleId {
   @rules.push(Rule { kind, name })
   RuleId.at(@rules, @rules.size - 1)
@@ -269,6 +307,10 @@ pub spec fn Font.has(self, definition: Definition) -> Bool {
       }
     :kern(first, second, amount) =>
       @pair_named(first, second) is some(pair) and @kerning.rules.get(pair)?.amount == amount
+    :mark(glyph, name, point) => @point_named(glyph, name) is some(key)
+      and @marks.get(key.0) == Mark { name: key.1, point }
+    :anchor(glyph, name, point) =>
+      @point_named(glyph, name) is some(key) and @anchors.rules.get(key)?.point == point
   }
 }
 
@@ -290,6 +332,10 @@ pub spec fn Font.allows(self, definition: Definition) -> Bool {
     :kern(first, second, _) => @pair_named(first, second) is some(pair)
       and not @kerning.rules.has(pair)
       and @kerning.rules.size < 262_144
+    :mark(glyph, _, _) => @glyph_ids.get(glyph) is some(id) and not @marks.has(id)
+    :anchor(glyph, name, _) => @glyph_ids.has(glyph)
+      and not (@point_named(glyph, name) is some(key) and @anchors.rules.has(key))
+      and @anchors.rules.size < 131_072
   }
 }
 
@@ -300,6 +346,8 @@ pub spec fn Font.is_blank(self) -> Bool {
     and @joins.rules.is_empty()
     and @kerning.groups.is_empty()
     and @kerning.rules.is_empty()
+    and @marks.is_empty()
+    and @anchors.rules.is_empty()
 }
 
 pub spec fn adds_only(before: Font, after: Font, definition: Definition) -> Bool {
@@ -328,7 +376,23 @@ pub spec fn adds_only(before: Font, after: Font, definition: Definition) -> Bool
         and any name in names { before.glyph_ids.get(name) == member.1 })
   }
 
-  keeps_glyphs and keeps_characters and keeps_joins and keeps_kerns and keeps_groups
+  keeps_marks = every glyph: GlyphId {
+    after.marks.get(glyph) == before.marks.get(glyph)
+      or (definition is :mark(named, _, _) and before.glyph_ids.get(named) == glyph)
+  }
+
+  keeps_anchors = every key: (GlyphId, NameId) {
+    after.anchors.rules.get(key) == before.anchors.rules.get(key)
+      or (definition is :anchor(glyph, name, _) and after.point_named(glyph, name) == key)
+  }
+
+  keeps_glyphs
+    and keeps_characters
+    and keeps_joins
+    and keeps_kerns
+    and keeps_groups
+    and keeps_marks
+    and keeps_anchors
 }
 
 pub spec fn lists_rule(before: Font, after: Font, definition: Definition) -> Bool {
@@ -336,7 +400,9 @@ pub spec fn lists_rule(before: Font, after: Font, definition: Definition) -> Boo
     :join(letters, _) => gains_rule(before, after, :join, after.joins.rules.get(letters)?.rule)
     :kern(first, second, _) => before.pair_named(first, second) is some(pair)
       and gains_rule(before, after, :kern, after.kerning.rules.get(pair)?.rule)
-    :glyph(_) | :character(_, _) | :group(_, _, _) => after.rules == before.rules
+    :anchor(glyph, name, _) => after.point_named(glyph, name) is some(key)
+      and gains_rule(before, after, :anchor, after.anchors.rules.get(key)?.rule)
+    :glyph(_) | :character(_, _) | :group(_, _, _) | :mark(_, _, _) => after.rules == before.rules
   }
 }
 
@@ -347,6 +413,10 @@ spec fn gains_rule(before: Font, after: Font, kind: RuleKind, id: RuleId?) -> Bo
 
 spec fn Font.pair_named(self, first: Text, second: Text) -> (Target, Target)? {
   (try @meaning_of(:first, first), try @meaning_of(:second, second))
+}
+
+spec fn Font.point_named(self, glyph: Text, name: Text) -> (GlyphId, NameId)? {
+  (try @glyph_ids.get(glyph), try @name_ids.get(name))
 }
 
 spec fn Font.meaning_of(self, side: Side, name: Text) -> Target? {

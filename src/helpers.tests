@@ -1,6 +1,27 @@
 import ./protocol
 import ./session { Session }
 
+// Two accents, of which the A has an anchor for both, the i for one and the V for neither.
+pub const accented = """
+  GLYPH A 600 0..600 200..400 -
+  GLYPH V 600 200..400 0..600 -
+  GLYPH i 200 50..150 - -
+  GLYPH acute 100 - 0..300 -
+  GLYPH hook 0 -100..0 - -
+  CHAR A A
+  CHAR V V
+  CHAR i i
+  CHAR ' acute
+  CHAR ; hook
+  MARK acute top 150 1
+  MARK hook low 0 0
+  ANCHOR A top 300 2
+  ANCHOR A low 350 0
+  KERN A V -80
+  ANCHOR i top 100 1
+  ANCHOR acute top 160 2
+  """
+
 // Defines what each line of `source` says.
 pub fn define_all(edit proof: Session, source: Str) {
   for line in source.lines() {

@@ -1,4 +1,5 @@
 // Parses a line into a command. Every name and number is checked here, where it comes in.
+import ./anchors { Height, Point, max_height }
 import ./collisions { Ink }
 import ./font { Definition, Glyph, Offset, Width, max_units }
 import ./kerning { Side }
@@ -28,6 +29,8 @@ pub fn parse(line: [u8]) -> Command? {
     "JOIN" => :define(parse_join(arguments_of(line)))
     "GROUP" => :define(parse_group(arguments_of(line)))
     "KERN" => :define(parse_kern(arguments_of(line)))
+    "MARK" => :define(parse_mark(arguments_of(line)))
+    "ANCHOR" => :define(parse_anchor(arguments_of(line)))
     "TEXT" => parse_text(line)
     "LINE" => parse_line(line)
     "FLUSH" => parse_flush(arguments_of(line))
@@ -102,6 +105,18 @@ fn parse_kern(arguments: [Str]) -> Definition {
   :kern(parse_target(first), parse_target(second), parse_offset(amount))
 }
 
+fn parse_mark(arguments: [Str]) -> Definition {
+  [glyph, name, x, y] = arguments else fail expected("MARK glyph name x y")
+  :mark(parse_name(glyph), parse_name(name), parse_point(x, y))
+}
+
+fn parse_anchor(arguments: [Str]) -> Definition {
+  [glyph, name, x, y] = arguments else fail expected("ANCHOR glyph name x y")
+  :anchor(parse_name(glyph), parse_name(name), parse_point(x, y))
+}
+
+fn parse_point(x: Str, y: Str) -> Point { Point { x: parse_offset(x), y: parse_height(y) } }
+
 fn parse_flush(arguments: [Str]) -> Command {
   if arguments.is_empty() { return :flush(default_max_collisions) }
   if arguments is [word] and word.to_int() is some(number) and u32.of(number) is some(count) {
@@ -132,6 +147,11 @@ fn parse_width(word: Str) -> Width {
 fn parse_offset(word: Str) -> Offset {
   if word.to_int() is some(number) and Offset.of(number) is some(offset) { return offset }
   fail unexpected(word, "a whole number from -{max_units} to {max_units}")
+}
+
+fn parse_height(word: Str) -> Height {
+  if word.to_int() is some(number) and Height.of(number) is some(height) { return height }
+  fail unexpected(word, "a whole number from -{max_height} to {max_height}")
 }
 
 fn parse_character(word: Str) -> Char {

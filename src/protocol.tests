@@ -2,6 +2,13 @@ expect parse(each("", "  ", "# GLYPH a 1")) is none
 expect parse("GLYPH a.alt 1000000") == :define(:glyph(Glyph { name: "a.alt", width: 1_000_000 }))
 expect parse("CHAR # numbersign") == :define(:character('#', "numbersign"))
 expect parse("JOIN = = = equal_equal") == :define(:join(['=', '='], "equal_equal"))
+
+expect parse("MARK a top -1000000 1000")
+  == :define(:mark("a", "top", Point { x: -1_000_000, y: 1000 }))
+
+expect parse("ANCHOR a top 1000000 -1000")
+  == :define(:anchor("a", "top", Point { x: 1_000_000, y: -1000 }))
+
 expect parse("TEXT 12") == :text(12)
 expect parse(each("TEXT", "TEXT -1", "TEXT 1 2")) fails Rejection { reason: :bad_size, .. }
 expect parse("LINE  # a ") == :line(copy " # a \n".bytes)
@@ -36,6 +43,16 @@ test "a malformed definition is refused" {
     "JOIN f i f_i",
     "JOIN f U+000A = f",
     "JOIN a b c d e f g h i j k l m n o p q = long",
+    "MARK a top 0",
+    "MARK a top 0 0 0",
+    "MARK a t,p 0 0",
+    "MARK a top 0 -1001",
+    "MARK a top 0 0.5",
+    "ANCHOR V top 0",
+    "ANCHOR V top 0 1001",
+    "ANCHOR V top 1000001 0",
+    "ANCHOR @a top 0 0",
+    "ANCHOR V @top 0 0",
   )
   expect parse(line) fails Rejection { reason: :syntax, .. }
 }
