@@ -96,6 +96,13 @@ pub fn Font.width_of(self, form: Form) -> Width {
   }
 }
 
+pub fn Font.mark_of(self, form: Form) -> Mark? {
+  claim result == if form is :glyph(glyph) { @marks.get(glyph) } else { none }
+
+  :glyph(id) = form else return none
+  @marks.get(id)
+}
+
 pub fn Font.kern_between(self, first: Form, second: Form) -> Kern? {
   claim result
     == if (first, second) is (:glyph(left), :glyph(right)) {

@@ -2,55 +2,87 @@
 import ./font { Font, Form, Glyph, Offset, RuleId }
 import ./joins { Cluster }
 
+// A spacing shape takes room on its line. Any other is a mark.
+pub type Role = spacing | unattached
+
 pub data Shape {
-  start: Int,  // how many characters of the text come before it
-  size: Int,   // how many it stands for
-  line: Int,   // from 1
-  x: Int,      // its origin, in font units from the start of the line
+  start: Int,     // how many characters of the text come before it
+  size: Int,      // how many it stands for
+  line: Int,      // from 1
+  x: Int,         // its origin, in font units from the start of the line
+  rise: Int = 0,  // how many bands it has moved up
   form: Form,
   join: RuleId?,
-  kern: RuleId? = none,  // the rule that spaced it from the shape before
+  kern: RuleId? = none,  // the rule that spaced it from the spacing shape before
+  role: Role = :spacing,
 }
 
-pub type Typesetter { pub readonly last: Shape? = none }
+pub type Typesetter {
+  pub readonly covered: Int = 0,  // how many characters have their shapes
+  last_spacing: Shape? = none,
+  pub readonly shapes: ProofOnly<List<Shape>> = proof_only([]),  // all that it has returned
+}
+  claim @covered == end_of(@shapes.last())
+  claim @last_spacing == without_marks(@shapes).last()
 
 pub fn Typesetter.new() -> Typesetter { Typesetter {} }
 
 pub fn Typesetter.feed(edit self, draft: Font, clusters: [Cluster]) -> List<Shape> {
-  claim result.size == clusters.size and @last == (result.last() else old @last)
-  claim @covered() == (old self).covered() + clusters.sum(cluster => cluster.size)
+  claim result.size == clusters.size and @shapes == old @shapes + result
+  claim @covered == old @covered + clusters.sum(cluster => cluster.size)
   claim every i, shape in result {
-    stands_for(draft, shape, clusters[i])
-      and follows(draft, if i == 0 { old @last } else { result[i - 1] }, shape)
+    stands_for(draft, shape, clusters[i]) and follows(draft, old @shapes + result[..i], shape)
   }
 
   var shapes = List<Shape>()
-  for cluster in clusters {
-    shape = place(draft, @last, cluster)
-    shapes.push(shape)
-    @last = shape
-  }
-
+  for cluster in clusters { shapes.push(@place(draft, cluster)) }
   shapes
 }
 
-fn place(draft: Font, previous: Shape?, cluster: Cluster) -> Shape {
+fn Typesetter.place(edit self, draft: Font, cluster: Cluster) -> Shape {
+  claim @shapes == old @shapes + [result] and @covered == old @covered + cluster.size
+  claim stands_for(draft, result, cluster) and follows(draft, old @shapes, result)
+
+  var shape = @at_end_of_line(draft, cluster)
+  if draft.mark_of(shape.form) is not none {
+    shape.role = :unattached
+  } else {
+    if @last_spacing is some(left) and draft.kern_between(left.form, shape.form) is some(kern) {
+      shape.x += kern.amount
+      shape.kern = kern.rule
+    }
+
+    @last_spacing = shape
+  }
+
+  @covered += shape.size
+  @shapes = proof_only(@shapes + [shape])
+  shape
+}
+
+// The cluster's shape, where it goes if no rule moves it.
+fn Typesetter.at_end_of_line(self, draft: Font, cluster: Cluster) -> Shape {
   form: Form = if cluster.join is some(join) {
     :glyph(join.glyph)
   } else {
     draft.form_of(cluster.first)
   }
 
-  var shape = Shape { start: 0, size: cluster.size, line: 1, x: 0, form, join: cluster.join?.rule }
-  left = previous else return shape
-  shape.start = left.start + left.size
+  var shape = Shape {
+    start: @covered,
+    size: cluster.size,
+    line: 1,
+    x: 0,
+    form,
+    join: cluster.join?.rule,
+  }
+
+  left = @last_spacing else return shape
   if left.form is :newline {
     shape.line = left.line + 1
   } else {
-    kern = draft.kern_between(left.form, form)
     shape.line = left.line
-    shape.x = left.x + draft.width_of(left.form) + (kern?.amount else 0)
-    shape.kern = kern?.rule
+    shape.x = left.x + draft.width_of(left.form)
   }
 
   shape
@@ -58,14 +90,10 @@ fn place(draft: Font, previous: Shape?, cluster: Cluster) -> Shape {
 
 // ## What the claims compare with
 
-// How many characters have their shapes.
-pub spec fn Typesetter.covered(self) -> Int { end_of(@last) }
-
 // Whether these are the shapes of these clusters, from the start of the text.
 pub spec fn is_setting(draft: Font, clusters: [Cluster], shapes: [Shape]) -> Bool {
   shapes.size == clusters.size and every i, shape in shapes {
-    stands_for(draft, shape, clusters[i])
-      and follows(draft, if i == 0 { none } else { shapes[i - 1] }, shape)
+    stands_for(draft, shape, clusters[i]) and follows(draft, shapes[..i], shape)
   }
 }
 
@@ -79,11 +107,41 @@ spec fn stands_for(draft: Font, shape: Shape, cluster: Cluster) -> Bool {
     }
 }
 
-spec fn follows(draft: Font, previous: Shape?, shape: Shape) -> Bool {
-  left = previous
-    else return shape.start == 0 and shape.line == 1 and shape.x == 0 and shape.kern is none
-  shape.start == left.start + left.size
-    and shape.kern == draft.kern_between(left.form, shape.form)?.rule
+spec fn follows(draft: Font, earlier: [Shape], shape: Shape) -> Bool {
+  previous = without_marks(earlier).last()
+  shape.start == end_of(earlier.last())
+    and if draft.mark_of(shape.form) is none {
+      shape.role is :spacing and shape.rise == 0 and is_spaced_from(draft, previous, shape)
+    } else {
+      shape.kern is none
+        and shape.line == line_after(previous)
+        and is_left_loose(draft, earlier, shape)
+    }
+}
+
+spec fn without_marks(shapes: [Shape]) -> [Shape] { shapes.filter(shape => shape.role is :spacing) }
+
+// The base of a mark that comes after these shapes.
+spec fn base_after(shapes: [Shape]) -> Shape? {
+  last = try without_marks(shapes).last()
+  if last.form is :newline { none } else { last }
+}
+
+spec fn line_after(previous: Shape?) -> Int {
+  left = previous else return 1
+  if left.form is :newline { left.line + 1 } else { left.line }
+}
+
+spec fn is_left_loose(draft: Font, earlier: [Shape], shape: Shape) -> Bool {
+  shape.role is :unattached
+    and shape.rise == 0
+    and shape.x
+      == if base_after(earlier) is some(base) { base.x + draft.defined_width(base.form) } else { 0 }
+}
+
+spec fn is_spaced_from(draft: Font, previous: Shape?, shape: Shape) -> Bool {
+  left = previous else return shape.line == 1 and shape.x == 0 and shape.kern is none
+  shape.kern == draft.kern_between(left.form, shape.form)?.rule
     and if left.form is :newline {
       shape.line == left.line + 1 and shape.x == 0
     } else {
@@ -123,11 +181,19 @@ pub proof fn setting_spells(draft: Font, clusters: [Cluster], shapes: [Shape], t
   }
 }
 
-// Nothing drifts, however long a line is.
+// Each spacing shape is placed by the one before it, whatever marks are between them.
+pub proof fn spacing_skips_marks(draft: Font, clusters: [Cluster], shapes: [Shape]) {
+  require is_setting(draft, clusters, shapes)
+
+  spec spacing = without_marks(shapes)
+  claim every i, shape in spacing { is_spaced_from(draft, spacing.get(i - 1), shape) }
+}
+
+// Those shapes never drift, however long a line is.
 pub proof fn positions_are_exact_sums(draft: Font, line: [Shape], count: Int) {
   require 0 <= count < line.size and line[0].x == 0
   require every i in 1..line.size {
-    line[i - 1].form is not :newline and follows(draft, line[i - 1], line[i])
+    line[i - 1].form is not :newline and is_spaced_from(draft, line[i - 1], line[i])
   }
 
   claim line[count].x
@@ -145,7 +211,8 @@ pub proof fn only_one_setting(draft: Font, clusters: [Cluster], one: [Shape], ot
   prove every i in 0..one.size { one[i] == other[i] }
 }
 
-// Whatever else is in the font, a kerned pair is as far apart as its GLYPH and KERN lines say.
+// Whatever else is in the font, and whatever marks are between them, a kerned pair is as far apart
+// as its GLYPH and KERN lines say.
 pub proof fn pair_is_spaced_as_defined(
   draft: Font,
   clusters: [Cluster],
@@ -157,9 +224,11 @@ pub proof fn pair_is_spaced_as_defined(
   require is_setting(draft, clusters, shapes)
   require not first.name.starts_with("@") and not second.name.starts_with("@")
   require draft.has(:glyph(first)) and draft.has(:kern(first.name, second.name, amount))
-  claim every i in 1..shapes.size {
-    if is_named(draft, shapes[i - 1], first.name) and is_named(draft, shapes[i], second.name) {
-      shapes[i].x == shapes[i - 1].x + first.width + amount
+
+  spec spacing = without_marks(shapes)
+  claim every i in 1..spacing.size {
+    if is_named(draft, spacing[i - 1], first.name) and is_named(draft, spacing[i], second.name) {
+      spacing[i].x == spacing[i - 1].x + first.width + amount
     }
   }
 }

@@ -9,7 +9,11 @@ pub fn add_shape(edit out: Text, draft: Font, shape: Shape) {
 
   out.add("SHAPE {shape.start} {shape.size} {shape.line} {shape.x} ")
   out.add("{name_of(draft, shape.form)} ")
-  out.add("{rule_name(draft, shape.join)} {rule_name(draft, shape.kern)}\n")
+  out.add("{rule_name(draft, shape.join)} {rule_name(draft, shape.kern)}")
+  match shape.role {
+    :spacing => out.push('\n')
+    :unattached => out.add(" {shape.rise} -\n")
+  }
 }
 
 pub fn add_report(edit out: Text, draft: Font, report: Report) {
@@ -63,7 +67,15 @@ spec fn shape_line(draft: Font, shape: Shape) -> [u8] {
     + rule_word(draft, shape.join)
     + " "
     + rule_word(draft, shape.kern)
+    + mark_fields(shape)
     + "\n"
+}
+
+spec fn mark_fields(shape: Shape) -> [u8] {
+  match shape.role {
+    :spacing => ""
+    :unattached => " {shape.rise} -"
+  }
 }
 
 pub spec fn report_lines(draft: Font, report: Report) -> [u8] {

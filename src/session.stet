@@ -19,13 +19,13 @@ pub type Session {
   found: Findings = Findings(),
 }
   // No character is lost or counted twice. It has its shape, or it's waiting for a joined form.
-  claim @typesetter.covered() + @joiner.held.size == @decoder.text.size
+  claim @typesetter.covered + @joiner.held.size == @decoder.text.size
 
   // Each stage has been given just what the one before it returned.
   claim whole_text(@joiner.passages) + @joiner.unflushed == @decoder.text
   claim @joiner.is_for(@draft.joins)
   claim is_setting(@draft, @joiner.clusters, @found.shapes)
-  claim @typesetter.last == @found.shapes.last()
+  claim @typesetter.shapes == @found.shapes
   claim @detector.shapes == @found.shapes and @detector.is_for(@draft)
   claim @found.collisions == collisions_in(@draft, @found.shapes)
 
@@ -102,7 +102,7 @@ pub fn Session.feed(edit self, chunk: [u8], edit out: Text) {
 // Writes the shapes of the letters that were held back in case a joined form followed.
 pub fn Session.settle(edit self, edit out: Text) {
   claim out == old out + @lines_since(old self)
-  claim @typesetter.covered() == (old @decoder.text).size
+  claim @typesetter.covered == (old @decoder.text).size
   claim identical(@decoder, old @decoder) and @is_settled_after(old @joiner.passages)
 
   shapes = @typesetter.feed(@draft, @joiner.flush(@draft.joins))
@@ -123,7 +123,7 @@ pub fn Session.flush(edit self, max_collisions: u32, edit out: Text) {
   claim if is_utf8(@decoder.received) { is_between_characters }
   claim if not is_between_characters { fails and identical(self, old self) and out == old out }
   claim if is_between_characters {
-    @typesetter.covered() == (old @decoder.text).size
+    @typesetter.covered == (old @decoder.text).size
       and @is_settled_after(old @joiner.passages)
       and not @owes_report
       and succeeds == findings.can_list_collisions(@draft, @found.shapes, max_collisions)
