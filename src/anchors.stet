@@ -12,10 +12,17 @@ pub data NameId { number: Int }
 pub data Mark { name: NameId, point: Point }
 pub data Anchor { point: Point, rule: RuleId }
 
-pub type Anchors { pub readonly rules: Map<(GlyphId, NameId), Anchor> = Map() }
+pub type Anchors {
+  pub readonly rules: Map<(GlyphId, NameId), Anchor> = Map(),
+  pub readonly names: Map<GlyphId, List<NameId>> = Map(),  // of each glyph's anchors
+}
+  claim every key: (GlyphId, NameId) {
+    @rules.has(key) == (@names.get(key.0) is some(names) and names.has(key.1))
+  }
 
 pub fn Anchors.new() -> Anchors { Anchors {} }
 
 pub fn Anchors.add(edit self, glyph: GlyphId, name: NameId, anchor: Anchor) {
   @rules[(glyph, name)] = anchor
+  @names.get_or_insert(glyph, []).push(name)
 }

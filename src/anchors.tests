@@ -59,3 +59,63 @@ expect shapes_in("A?'", "GLYPH .notdef 50\nMARK .notdef top 0 0\nANCHOR .notdef 
 // A joined form is a mark if its glyph is.
 expect shapes_in("ViiA", "JOIN i i = acute")[1..]
   == ["1 2 1 600 acute i,i - 0 -", "3 1 1 600 A - -"]
+
+test "an accent sits on its letter, which is still kerned, and a refused definition changes nothing" {
+  var proof = session_with("", accented)
+  for line in [
+    "MARK B top 0 0",
+    "ANCHOR B top 0 0",
+    "MARK acute low 0 0",
+    "ANCHOR A top 0 0",
+    "ANCHOR V top 0",
+    "ANCHOR V top 0 1001",
+  ] {
+    expect define_all(edit proof, line) fails Rejection { .. }
+  }
+
+  expect shapes_of(edit proof, "A'V")
+    == ["0 1 1 0 A - -", "1 1 1 150 acute - - 1 A,top", "2 1 1 520 V - A,V"]
+  expect flush_lines(edit proof).filter(line => line.starts_with("UNUSED"))
+    == ["UNUSED anchor A,low", "UNUSED anchor i,top", "UNUSED anchor acute,top"]
+  expect define_all(edit proof, each("ANCHOR V top 0 0", "MARK V top 0 0")) fails Rejection {
+    reason: :too_late,
+    ..,
+  }
+}
+
+test "a mark's base, and the kerning around it, carry on across a flush" {
+  var proof = session_with("", accented)
+  expect shapes_of(edit proof, "A") == ["0 1 1 0 A - -"]
+  _ = flush_lines(edit proof)
+  expect shapes_of(edit proof, "'") == ["1 1 1 150 acute - - 1 A,top"]
+  expect flush_lines(edit proof).filter(line => line.starts_with("UNUSED"))
+    == ["UNUSED anchor A,low", "UNUSED kern A,V", "UNUSED anchor i,top", "UNUSED anchor acute,top"]
+  expect shapes_of(edit proof, "V") == ["2 1 1 520 V - A,V"]
+}
+
+// A mark goes on the latest anchor of its name, but never looks past its base.
+expect shapes_in("A';'V") == [
+  "0 1 1 0 A - -",
+  "1 1 1 150 acute - - 1 A,top",
+  "2 1 1 350 hook - - 0 A,low",
+  "3 1 1 160 acute - - 2 acute,top",
+  "4 1 1 520 V - A,V",
+]
+
+expect shapes_in("A" + ";".repeat(100) + "'")[101] == "101 1 1 150 acute - - 1 A,top"
+expect shapes_in("A'V'")[3] == "3 1 1 1120 acute - - 0 -"
+
+// An unattached mark can carry others, even with no base.
+expect shapes_in("V''")[2] == "2 1 1 610 acute - - 1 acute,top"
+expect shapes_in("';'")[2] == "2 1 1 10 acute - - 1 acute,top"
+
+test "a glyph's other anchors don't change where marks go, however many they are" {
+  var spare = ""
+  for glyph in ["A", "acute", "hook"] {
+    for n in 0..each(0, 300) { spare.add("ANCHOR {glyph} spare{n} 0 0\n") }
+  }
+
+  text = "A';';;''V;'A;'\n;'"
+  rule = "ANCHOR hook top 7 -3"
+  expect shapes_in(text, spare + rule) == shapes_in(text, rule)
+}

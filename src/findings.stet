@@ -71,6 +71,7 @@ pub fn Findings.add_shape(edit self, shape: Shape) {
   @shapes = proof_only(@shapes + [shape])
   if shape.join is some(rule) { @used.add(rule) }
   if shape.kern is some(rule) { @used.add(rule) }
+  if shape.role is :attached(rule, _) { @used.add(rule) }
   if shape.form is :missing(character) {
     unseen = Missing { character, count: 0, first_at: shape.start }
     @missing.get_or_insert(character, unseen).count += 1
@@ -259,7 +260,11 @@ spec fn are_unused(listed: [RuleId], draft: Font, shapes: [Shape]) -> Bool {
 }
 
 spec fn has_applied(shapes: [Shape], rule: RuleId) -> Bool {
-  any shape in shapes { shape.join == rule or shape.kern == rule }
+  any shape in shapes {
+    shape.join == rule
+      or shape.kern == rule
+      or (shape.role is :attached(anchor, _) and anchor == rule)
+  }
 }
 
 // A designer who looks up a MISSING line finds that character there, and no glyph for it.

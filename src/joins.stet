@@ -5,7 +5,7 @@ import ./font { GlyphId, RuleId }
 pub data Join { glyph: GlyphId, rule: RuleId }
 
 // The characters that make up one shape.
-pub data Cluster { first: Char, size: Int, join: Join? }
+pub data Cluster { first: Char, size: Int, join: Join? } where size >= 1
 
 pub type Joins {
   pub readonly rules: Map<List<Char>, Join> = Map(),

@@ -1,9 +1,11 @@
 // Sets text in a font, by giving each cluster of characters a shape and a position.
+import ./anchors { Mark }
 import ./font { Font, Form, Glyph, Offset, RuleId }
+import ./hosts { Hosts, host_after }
 import ./joins { Cluster }
 
 // A spacing shape takes room on its line. Any other is a mark.
-pub type Role = spacing | unattached
+pub type Role = spacing | attached(anchor: RuleId, host_start: Int) | unattached
 
 pub data Shape {
   start: Int,     // how many characters of the text come before it
@@ -20,14 +22,18 @@ pub data Shape {
 pub type Typesetter {
   pub readonly covered: Int = 0,  // how many characters have their shapes
   last_spacing: Shape? = none,
+  pub readonly hosts: Hosts = Hosts(),
   pub readonly shapes: ProofOnly<List<Shape>> = proof_only([]),  // all that it has returned
 }
   claim @covered == end_of(@shapes.last())
   claim @last_spacing == without_marks(@shapes).last()
+  claim @hosts.shapes == @shapes and every shape in @shapes { shape.start < @covered }
 
 pub fn Typesetter.new() -> Typesetter { Typesetter {} }
 
 pub fn Typesetter.feed(edit self, draft: Font, clusters: [Cluster]) -> List<Shape> {
+  proved require @hosts.is_for(draft)
+  claim @hosts.is_for(draft)
   claim result.size == clusters.size and @shapes == old @shapes + result
   claim @covered == old @covered + clusters.sum(cluster => cluster.size)
   claim every i, shape in result {
@@ -40,12 +46,14 @@ pub fn Typesetter.feed(edit self, draft: Font, clusters: [Cluster]) -> List<Shap
 }
 
 fn Typesetter.place(edit self, draft: Font, cluster: Cluster) -> Shape {
+  proved require @hosts.is_for(draft)
+  claim @hosts.is_for(draft)
   claim @shapes == old @shapes + [result] and @covered == old @covered + cluster.size
   claim stands_for(draft, result, cluster) and follows(draft, old @shapes, result)
 
   var shape = @at_end_of_line(draft, cluster)
-  if draft.mark_of(shape.form) is not none {
-    shape.role = :unattached
+  if draft.mark_of(shape.form) is some(mark) {
+    @attach(draft, mark, edit shape)
   } else {
     if @last_spacing is some(left) and draft.kern_between(left.form, shape.form) is some(kern) {
       shape.x += kern.amount
@@ -55,9 +63,22 @@ fn Typesetter.place(edit self, draft: Font, cluster: Cluster) -> Shape {
     @last_spacing = shape
   }
 
+  @hosts.add(draft, shape)
   @covered += shape.size
   @shapes = proof_only(@shapes + [shape])
   shape
+}
+
+// Puts the mark's point on its anchor. If there is none, it stays where it is.
+fn Typesetter.attach(self, draft: Font, mark: Mark, edit shape: Shape) {
+  if @hosts.latest_with(draft, mark.name) is some(host) {
+    anchor = draft.anchors.rules[(host.glyph, mark.name)]
+    shape.x = host.x + anchor.point.x - mark.point.x
+    shape.rise = host.rise + anchor.point.y - mark.point.y
+    shape.role = :attached(anchor.rule, host.start)
+  } else {
+    shape.role = :unattached
+  }
 }
 
 // The cluster's shape, where it goes if no rule moves it.
@@ -110,12 +131,12 @@ spec fn stands_for(draft: Font, shape: Shape, cluster: Cluster) -> Bool {
 spec fn follows(draft: Font, earlier: [Shape], shape: Shape) -> Bool {
   previous = without_marks(earlier).last()
   shape.start == end_of(earlier.last())
-    and if draft.mark_of(shape.form) is none {
-      shape.role is :spacing and shape.rise == 0 and is_spaced_from(draft, previous, shape)
-    } else {
+    and if draft.mark_of(shape.form) is some(mark) {
       shape.kern is none
         and shape.line == line_after(previous)
-        and is_left_loose(draft, earlier, shape)
+        and is_seated(draft, earlier, shape, mark)
+    } else {
+      shape.role is :spacing and shape.rise == 0 and is_spaced_from(draft, previous, shape)
     }
 }
 
@@ -130,6 +151,15 @@ spec fn base_after(shapes: [Shape]) -> Shape? {
 spec fn line_after(previous: Shape?) -> Int {
   left = previous else return 1
   if left.form is :newline { left.line + 1 } else { left.line }
+}
+
+// Whether a mark's point is on its host's anchor, or else it has no host and is left loose.
+spec fn is_seated(draft: Font, earlier: [Shape], shape: Shape, mark: Mark) -> Bool {
+  host = host_after(draft, earlier, mark.name) else return is_left_loose(draft, earlier, shape)
+  anchor = draft.anchors.rules.get((host.glyph, mark.name)) else return false
+  shape.role == :attached(anchor.rule, host.start)
+    and shape.x + mark.point.x == host.x + anchor.point.x
+    and shape.rise + mark.point.y == host.rise + anchor.point.y
 }
 
 spec fn is_left_loose(draft: Font, earlier: [Shape], shape: Shape) -> Bool {

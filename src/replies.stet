@@ -12,6 +12,7 @@ pub fn add_shape(edit out: Text, draft: Font, shape: Shape) {
   out.add("{rule_name(draft, shape.join)} {rule_name(draft, shape.kern)}")
   match shape.role {
     :spacing => out.push('\n')
+    :attached(anchor, _) => out.add(" {shape.rise} {rule_name(draft, anchor)}\n")
     :unattached => out.add(" {shape.rise} -\n")
   }
 }
@@ -67,13 +68,14 @@ spec fn shape_line(draft: Font, shape: Shape) -> [u8] {
     + rule_word(draft, shape.join)
     + " "
     + rule_word(draft, shape.kern)
-    + mark_fields(shape)
+    + mark_fields(draft, shape)
     + "\n"
 }
 
-spec fn mark_fields(shape: Shape) -> [u8] {
+spec fn mark_fields(draft: Font, shape: Shape) -> [u8] {
   match shape.role {
     :spacing => ""
+    :attached(anchor, _) => " {shape.rise} " + rule_word(draft, anchor)
     :unattached => " {shape.rise} -"
   }
 }

@@ -25,7 +25,7 @@ pub type Session {
   claim whole_text(@joiner.passages) + @joiner.unflushed == @decoder.text
   claim @joiner.is_for(@draft.joins)
   claim is_setting(@draft, @joiner.clusters, @found.shapes)
-  claim @typesetter.shapes == @found.shapes
+  claim @typesetter.shapes == @found.shapes and @typesetter.hosts.is_for(@draft)
   claim @detector.shapes == @found.shapes and @detector.is_for(@draft)
   claim @found.collisions == collisions_in(@draft, @found.shapes)
 
