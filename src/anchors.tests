@@ -75,7 +75,7 @@ test "an accent sits on its letter, which is still kerned, and a refused definit
 
   expect shapes_of(edit proof, "A'V")
     == ["0 1 1 0 A - -", "1 1 1 150 acute - - 1 A,top", "2 1 1 520 V - A,V"]
-  expect flush_lines(edit proof).filter(line => line.starts_with("UNUSED"))
+  expect flush_lines(edit proof)
     == ["UNUSED anchor A,low", "UNUSED anchor i,top", "UNUSED anchor acute,top"]
   expect define_all(edit proof, each("ANCHOR V top 0 0", "MARK V top 0 0")) fails Rejection {
     reason: :too_late,
@@ -88,7 +88,7 @@ test "a mark's base, and the kerning around it, carry on across a flush" {
   expect shapes_of(edit proof, "A") == ["0 1 1 0 A - -"]
   _ = flush_lines(edit proof)
   expect shapes_of(edit proof, "'") == ["1 1 1 150 acute - - 1 A,top"]
-  expect flush_lines(edit proof).filter(line => line.starts_with("UNUSED"))
+  expect flush_lines(edit proof)
     == ["UNUSED anchor A,low", "UNUSED kern A,V", "UNUSED anchor i,top", "UNUSED anchor acute,top"]
   expect shapes_of(edit proof, "V") == ["2 1 1 520 V - A,V"]
 }
@@ -118,4 +118,52 @@ test "a glyph's other anchors don't change where marks go, however many they are
   text = "A';';;''V;'A;'\n;'"
   rule = "ANCHOR hook top 7 -3"
   expect shapes_in(text, spare + rule) == shapes_in(text, rule)
+}
+
+// ## Reports
+
+// The report's lines that begin with this word, without it.
+fn listed(word: Str, text: Str, rules: Str = "", count: u32 = 20) -> List<Text> {
+  var proof = session_with("", "{accented}\n{rules}")
+  _ = shapes_of(edit proof, text)
+  flush_lines(edit proof, count).filter_map(line => copy try line.strip_prefix("{word} "))
+}
+
+test "a mark never collides with the shape that it's attached to" {
+  var proof = session_with("", accented)
+  _ = shapes_of(edit proof, "A';'V")
+  expect flush_lines(edit proof) == ["UNUSED anchor i,top"]
+}
+
+test "a mark collides with its neighbors" {
+  expect shapes_in("i'V") == ["0 1 1 0 i - -", "1 1 1 -50 acute - - 0 i,top", "2 1 1 200 V - -"]
+  expect listed("COLLISION", "i'V") == ["acute V 1 1 50"]
+}
+
+test "stacked marks meet above the profile's bands" {
+  expect shapes_in("i'''i'''") == [
+    "0 1 1 0 i - -",
+    "1 1 1 -50 acute - - 0 i,top",
+    "2 1 1 -40 acute - - 1 acute,top",
+    "3 1 1 -30 acute - - 2 acute,top",
+    "4 1 1 200 i - -",
+    "5 1 1 150 acute - - 0 i,top",
+    "6 1 1 160 acute - - 1 acute,top",
+    "7 1 1 170 acute - - 2 acute,top",
+  ]
+  expect listed("COLLISION", "i'''i'''") == ["acute acute 3 1 100"]
+}
+
+// They meet below the bands too, but only at the same height.
+expect listed("COLLISION", "i;V;", "ANCHOR i low 200 -9\nANCHOR V low 30 -9")
+  == ["hook hook 1 1 70"]
+
+expect listed("COLLISION", "i;V;", "ANCHOR i low 200 -9\nANCHOR V low 30 -8") == []
+
+// A mark that's attached to another can collide with their base.
+expect listed("COLLISION", "A;;", "ANCHOR hook low 0 0") == ["A hook 1 0 350"]
+
+test "marks count among the 16 shapes that a shape is compared with" {
+  expect listed("COLLISION", "A" + "'".repeat(15) + "i", "KERN A i -60") == ["A i 1 0 10"]
+  expect listed("COLLISION", "A" + "'".repeat(16) + "i", "KERN A i -60") == []
 }

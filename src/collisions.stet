@@ -17,26 +17,27 @@ pub data Collision {
 }
 
 // Returns how far the second glyph has to move right to clear the bands in which it overlaps the
-// first, when its origin is `distance` to the right. Ink that only touches doesn't overlap.
-fn overlap(first: [Ink?], second: [Ink?], distance: Int) -> Int? {
+// first, when its origin is `distance` to the right and `rise` bands up. Ink that only touches
+// doesn't overlap.
+fn overlap(first: [Ink?], second: [Ink?], distance: Int, rise: Int) -> Int? {
   require first.size == second.size
   claim (result is none)
-    == every band in 0..first.size { not meet(first[band], second[band], distance) }
+    == every band in 0..first.size { not meet(first[band], ink_in(second, band - rise), distance) }
 
   claim if result is some(depth) {
     depth > 0 and every band in 0..first.size {
-      if meet(first[band], second[band], distance) {
-        not meet(first[band], second[band], distance + depth)
+      if meet(first[band], ink_in(second, band - rise), distance) {
+        not meet(first[band], ink_in(second, band - rise), distance + depth)
       }
     }
   }
 
-  claim (result else 0) == depth_in(first, second, distance, first.size)
+  claim (result else 0) == depth_in(first, second, distance, rise, first.size)
 
   var deepest: Int? = none
-  for band in 0..first.size {
+  for band in max(rise, 0)..first.size + min(rise, 0) {
     left = first[band] else continue
-    right = second[band] else continue
+    right = second[band - rise] else continue
     if distance + right.from < left.to and left.from < distance + right.to {
       depth = left.to - (distance + right.from)
       deepest = max(depth, deepest else depth)
@@ -46,7 +47,7 @@ fn overlap(first: [Ink?], second: [Ink?], distance: Int) -> Int? {
   deepest
 }
 
-type Neighbor { glyph: GlyphId, start: Int, x: Int, ink_end: Int }
+type Neighbor { glyph: GlyphId, start: Int, x: Int, rise: Int, ink_end: Int }
 
 pub type Detector {
   window: Deque<Neighbor> = Deque(),  // the line's latest shapes that have ink, oldest first
@@ -77,8 +78,9 @@ pub fn Detector.feed(edit self, draft: Font, shape: Shape) -> List<Collision> {
 
     prove describes(draft, neighbor, neighbors[at])
     if neighbor.ink_end <= shape.x + extent.from { continue }  // Most are too far away to look at.
-    depth =
-      overlap(draft.glyphs[neighbor.glyph].profile, profile, shape.x - neighbor.x) else continue
+    if shape.role is :attached(_, host_start) and host_start == neighbor.start { continue }
+    bands = draft.glyphs[neighbor.glyph].profile
+    depth = overlap(bands, profile, shape.x - neighbor.x, shape.rise - neighbor.rise) else continue
     found.push(Collision { first: neighbor.glyph, second: glyph, start: neighbor.start, depth })
   }
 
@@ -87,6 +89,7 @@ pub fn Detector.feed(edit self, draft: Font, shape: Shape) -> List<Collision> {
     glyph,
     start: shape.start,
     x: shape.x,
+    rise: shape.rise,
     ink_end: shape.x + extent.to,
   })
 
@@ -151,25 +154,35 @@ spec fn profile_of(draft: Font, id: GlyphId) -> [Ink?] {
 // This is empty if the two don't collide.
 spec fn collision_of(draft: Font, left: Shape, right: Shape) -> [Collision] {
   (:glyph(first), :glyph(second)) = (left.form, right.form) else return []
+  if is_attached_to(right, left) { return [] }
   bands = profile_of(draft, first)
-  depth = depth_in(bands, profile_of(draft, second), right.x - left.x, bands.size)
+  rise = right.rise - left.rise
+  depth = depth_in(bands, profile_of(draft, second), right.x - left.x, rise, bands.size)
   if depth == 0 { [] } else { [Collision { first, second, start: left.start, depth }] }
 }
 
-// The deepest overlap in the lowest `count` bands, or 0 if there is none.
-spec fn depth_in(first: [Ink?], second: [Ink?], distance: Int, count: Int) -> Int {
+spec fn is_attached_to(shape: Shape, host: Shape) -> Bool {
+  shape.role is :attached(_, start) and start == host.start
+}
+
+// The deepest overlap in the first glyph's lowest `count` bands, or 0 if there is none.
+spec fn depth_in(first: [Ink?], second: [Ink?], distance: Int, rise: Int, count: Int) -> Int {
   claim 0 <= result <= 4 * font.max_units
-  claim (result == 0) == every band in 0..min(count, min(first.size, second.size)) {
-    not meet(first[band], second[band], distance)
+  claim (result == 0) == every band in 0..min(count, first.size) {
+    not meet(first[band], ink_in(second, band - rise), distance)
   }
 
   decreases count
 
   if count <= 0 { return 0 }
-  below = depth_in(first, second, distance, count - 1)
-  if count > first.size or count > second.size { return below }
-  (some(left), some(right)) = (first[count - 1], second[count - 1]) else return below
+  below = depth_in(first, second, distance, rise, count - 1)
+  if count > first.size { return below }
+  (some(left), some(right)) = (first[count - 1], ink_in(second, count - 1 - rise)) else return below
   if meet(left, right, distance) { max(below, left.to - distance - right.from) } else { below }
+}
+
+spec fn ink_in(profile: [Ink?], band: Int) -> Ink? {
+  if 0 <= band < profile.size { profile[band] } else { none }
 }
 
 // Whether two stretches of ink cover some unit together.
@@ -189,6 +202,7 @@ spec fn describes(draft: Font, neighbor: Neighbor, shape: Shape) -> Bool {
   shape.form == :glyph(neighbor.glyph)
     and shape.start == neighbor.start
     and shape.x == neighbor.x
+    and shape.rise == neighbor.rise
     and every band in profile_of(draft, neighbor.glyph) {
       if band is some(ink) { shape.x + ink.to <= neighbor.ink_end }
     }
@@ -208,14 +222,17 @@ proof fn next_neighbors(draft: Font, shapes: [Shape], shape: Shape) {
     }
 }
 
-// Two glyphs side by side never overlap unnoticed, wherever they are in the text.
+// Two glyphs side by side never overlap unnoticed, wherever they are in the text and however high,
+// unless one is attached to the other.
 pub proof fn adjacent_overlap_is_found(draft: Font, shapes: [Shape], at: Int, band: Int) {
   require 1 <= at < shapes.size
 
   spec left = shapes[at - 1]
   spec right = shapes[at]
   claim if (left.form, right.form) is (:glyph(first), :glyph(second)) {
-    if meet(ink_of(draft, first, band), ink_of(draft, second, band), right.x - left.x) {
+    left_ink = ink_in(profile_of(draft, first), band - left.rise)
+    right_ink = ink_in(profile_of(draft, second), band - right.rise)
+    if meet(left_ink, right_ink, right.x - left.x) and not is_attached_to(right, left) {
       any one in collisions_in(draft, shapes) {
         one.first == first and one.second == second and one.start == left.start
       }
@@ -227,9 +244,4 @@ pub proof fn adjacent_overlap_is_found(draft: Font, shapes: [Shape], at: Int, ba
   if at < shapes.size - 1 {
     adjacent_overlap_is_found(draft, shapes[..shapes.size - 1], at, band)
   }
-}
-
-spec fn ink_of(draft: Font, glyph: GlyphId, band: Int) -> Ink? {
-  profile = profile_of(draft, glyph)
-  if 0 <= band < profile.size { profile[band] } else { none }
 }
