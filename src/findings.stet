@@ -94,15 +94,15 @@ pub fn Findings.add_collision(edit self, collision: Collision) {
   pair.worst_depth = max(pair.worst_depth, depth)
 }
 
-pub fn Findings.report(self, draft: Font, max_collisions: u32) -> Report {
+pub fn Findings.report(self, draft: Font, max_pairs: u32) -> Report {
   proved require @collisions == collisions_in(draft, @shapes)
-  claim result.is_true_of(draft, @shapes, max_collisions)
+  claim result.is_true_of(draft, @shapes, max_pairs)
 
   Report {
-    pairs: @most_frequent_collisions(max_collisions),
+    pairs: @most_frequent_collisions(max_pairs),
     missing: @missing_characters(),
     unused: @unused_rules(draft),
-    lacks_pairs: @has_too_many_pairs and max_collisions > 0,
+    lacks_pairs: @has_too_many_pairs and max_pairs > 0,
   }
 }
 
@@ -150,18 +150,18 @@ fn Findings.unused_rules(self, draft: Font) -> List<RuleId> {
 
 // ## What the claims compare with
 
-pub spec fn Report.is_true_of(self, draft: Font, shapes: [Shape], max_collisions: Int) -> Bool {
+pub spec fn Report.is_true_of(self, draft: Font, shapes: [Shape], max_pairs: Int) -> Bool {
   are_all_missing(@missing, shapes)
     and are_unused(@unused, draft, shapes)
-    and if can_list_collisions(draft, shapes, max_collisions) {
-      not @lacks_pairs and are_most_frequent(@pairs, collisions_in(draft, shapes), max_collisions)
+    and if can_list_collisions(draft, shapes, max_pairs) {
+      not @lacks_pairs and are_most_frequent(@pairs, collisions_in(draft, shapes), max_pairs)
     } else {
       @lacks_pairs and @pairs.is_empty()
     }
 }
 
-pub spec fn can_list_collisions(draft: Font, shapes: [Shape], max_collisions: Int) -> Bool {
-  max_collisions == 0 or count_pairs(collisions_in(draft, shapes)) <= 262_144
+pub spec fn can_list_collisions(draft: Font, shapes: [Shape], max_pairs: Int) -> Bool {
+  max_pairs == 0 or count_pairs(collisions_in(draft, shapes)) <= 262_144
 }
 
 // Each missing character is listed once, the most frequent first.
@@ -275,13 +275,13 @@ pub proof fn missing_is_in_the_text(draft: Font, shapes: [Shape], text: [Char], 
 }
 
 // A faulty font never gets a report that looks clean, however many of its pairs collide.
-pub proof fn no_fault_is_hidden(draft: Font, shapes: [Shape], report: Report, max_collisions: Int) {
-  require report.is_true_of(draft, shapes, max_collisions)
+pub proof fn no_fault_is_hidden(draft: Font, shapes: [Shape], report: Report, max_pairs: Int) {
+  require report.is_true_of(draft, shapes, max_pairs)
   claim if report.missing.is_empty() {
     every shape in shapes { shape.form is not :missing(_) }
   }
 
-  claim if max_collisions > 0 and report.pairs.is_empty() and not report.lacks_pairs {
+  claim if max_pairs > 0 and report.pairs.is_empty() and not report.lacks_pairs {
     collisions_in(draft, shapes).is_empty()
   }
 }

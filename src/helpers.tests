@@ -48,8 +48,8 @@ pub fn shapes_of(edit proof: Session, chunk: [u8]) -> List<Text> {
   out.lines().map(line => copy line.trim_prefix("SHAPE "))
 }
 
-pub fn flush_lines(edit proof: Session, max_collisions: u32 = 20) -> List<Text> {
+pub fn flush_lines(edit proof: Session, max_pairs: u32 = 20) -> List<Text> {
   var out = ""
-  proof.flush(max_collisions, edit out)
+  proof.flush(max_pairs, edit out)
   out.lines().map(line => copy line.trim_prefix("SHAPE "))
 }

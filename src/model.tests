@@ -157,7 +157,7 @@ fn Draft.has_ink(self, shape: Placed) -> Bool {
 }
 
 // These few glyphs can't make too many colliding pairs, so src/main.tests has those cases.
-fn Draft.report(self, shapes: [Placed], max_collisions: Int) -> Text {
+fn Draft.report(self, shapes: [Placed], max_pairs: Int) -> Text {
   var missing = Map<Text, List<Int>>(), collisions = Map<Text, List<(Int, Int)>>()
   for at, second in shapes {
     if second.glyph == "<missing>" { missing.get_or_insert(second.text, []).push(second.start) }
@@ -177,7 +177,7 @@ fn Draft.report(self, shapes: [Placed], max_collisions: Int) -> Text {
   }
 
   ranked = collisions.into_list().sorted_by(entry => -entry.1.size)
-  for (pair, found) in ranked.first_items(max_collisions) {
+  for (pair, found) in ranked.first_items(max_pairs) {
     worst = found.map(one => one.1).max() else panic("a listed pair has collided")
     out.add("COLLISION {pair} {found.size} {found[0].0} {worst}\n")
   }
@@ -276,12 +276,12 @@ test "a session agrees with the model, wherever its text is cut" (seed: u64) {
   passages = random_passages(edit rng)
   var proof = define_with_mistakes(edit rng, draft)
   for at, passage in passages {
-    max_collisions = rng.below(30)
+    max_pairs = rng.below(30)
     var out = ""
     feed_in_chunks(edit rng, edit proof, passage, edit out)
-    proof.flush(u32(max_collisions), edit out)
+    proof.flush(u32(max_pairs), edit out)
     so_far = passages[..=at]
-    expect out == draft.new_lines(so_far) + draft.report(draft.shapes(so_far), max_collisions)
+    expect out == draft.new_lines(so_far) + draft.report(draft.shapes(so_far), max_pairs)
   }
 }
 
@@ -316,10 +316,10 @@ pub fn random_conversation(edit rng: Rng) -> (List<u8>, Text) {
       if rng.below(4) == 0 { request.extend("KERN a b\n") }  // A mistake mustn't break a join.
     }
 
-    max_collisions = rng.below(30)
-    request.extend("FLUSH {max_collisions}\n")
+    max_pairs = rng.below(30)
+    request.extend("FLUSH {max_pairs}\n")
     so_far = passages[..=at]
-    expected.add(draft.new_lines(so_far) + draft.report(draft.shapes(so_far), max_collisions))
+    expected.add(draft.new_lines(so_far) + draft.report(draft.shapes(so_far), max_pairs))
   }
 
   (request, expected)

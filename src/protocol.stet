@@ -6,7 +6,7 @@ import ./kerning { Side }
 import ./rejection { Rejection }
 import ./spelling
 
-pub const default_max_collisions = 20
+pub const default_max_pairs = 20
 
 const max_bands = 32
 const max_join_size = 16
@@ -17,7 +17,7 @@ pub type Command =
   | define(Definition)
   | text(size: u64)  // That many bytes of text follow.
   | line(List<u8>)   // This has its line feed.
-  | flush(max_collisions: u32)
+  | flush(max_pairs: u32)
 
 // Returns none for a blank line or a comment.
 pub fn parse(line: [u8]) -> Command? {
@@ -118,7 +118,7 @@ fn parse_anchor(arguments: [Str]) -> Definition {
 fn parse_point(x: Str, y: Str) -> Point { Point { x: parse_offset(x), y: parse_height(y) } }
 
 fn parse_flush(arguments: [Str]) -> Command {
-  if arguments.is_empty() { return :flush(default_max_collisions) }
+  if arguments.is_empty() { return :flush(default_max_pairs) }
   if arguments is [word] and word.to_int() is some(number) and u32.of(number) is some(count) {
     return :flush(count)
   }

@@ -115,7 +115,7 @@ pub fn Session.settle(edit self, edit out: Text) {
 
 // Settles the text, and then writes the report. If that lacks its collisions, this fails
 // afterwards.
-pub fn Session.flush(edit self, max_collisions: u32, edit out: Text) {
+pub fn Session.flush(edit self, max_pairs: u32, edit out: Text) {
   spec is_between_characters = (old @decoder.partial).is_empty()
   claim identical(@decoder, old @decoder)
 
@@ -126,13 +126,13 @@ pub fn Session.flush(edit self, max_collisions: u32, edit out: Text) {
     @typesetter.covered == (old @decoder.text).size
       and @is_settled_after(old @joiner.passages)
       and not @owes_report
-      and succeeds == findings.can_list_collisions(@draft, @found.shapes, max_collisions)
+      and succeeds == findings.can_list_collisions(@draft, @found.shapes, max_pairs)
   }
 
   // However many pairs collided, a report is written that's true of all the shapes so far.
   claim if is_between_characters {
     any report: Report {
-      report.is_true_of(@draft, @found.shapes, max_collisions)
+      report.is_true_of(@draft, @found.shapes, max_pairs)
         and out == old out + @lines_since(old self) + replies.report_lines(@draft, report)
     }
   }
@@ -142,7 +142,7 @@ pub fn Session.flush(edit self, max_collisions: u32, edit out: Text) {
   }
 
   @settle(edit out)
-  written = @found.report(@draft, max_collisions)
+  written = @found.report(@draft, max_pairs)
   replies.add_report(edit out, @draft, written)
   @owes_report = false
   if written.lacks_pairs {

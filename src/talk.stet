@@ -80,7 +80,7 @@ fn Conversation.serve_commands(edit self, edit connection: listener.Connection) 
 fn Conversation.end(edit self, connection: listener.Connection) {
   @proof.settle(edit @out)  // The flush is refused if the text ends inside a character.
   if @proof.owes_report {
-    @flush(protocol.default_max_collisions) catch refusal { @out.add(refusal.reply()) }
+    @flush(protocol.default_max_pairs) catch refusal { @out.add(refusal.reply()) }
   }
 
   if @unread_text > 0 or connection.buffered_size() > 0 {
@@ -104,7 +104,7 @@ fn Conversation.serve_command(edit self, edit connection: listener.Connection) {
         @feed(edit connection, piece)
       }
     }
-    :flush(max_collisions) => return @flush(max_collisions)
+    :flush(max_pairs) => return @flush(max_pairs)
   }
 
   @out.add("OK\n")
@@ -115,8 +115,8 @@ fn Conversation.feed(edit self, edit connection: listener.Connection, piece: [u8
   @send(edit connection)
 }
 
-fn Conversation.flush(edit self, max_collisions: u32) {
-  @proof.flush(max_collisions, edit @out)
+fn Conversation.flush(edit self, max_pairs: u32) {
+  @proof.flush(max_pairs, edit @out)
   @out.add("OK\n")
 }
 
