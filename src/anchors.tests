@@ -167,3 +167,57 @@ test "marks count among the 16 shapes that a shape is compared with" {
   expect listed("COLLISION", "A" + "'".repeat(15) + "i", "KERN A i -60") == ["A i 1 0 10"]
   expect listed("COLLISION", "A" + "'".repeat(16) + "i", "KERN A i -60") == []
 }
+
+test "unattached marks are listed between the missing characters and the collisions" {
+  var proof = session_with("", accented)
+  expect shapes_of(edit proof, "'V;V;?'") == [
+    "0 1 1 0 acute - - 0 -",
+    "1 1 1 0 V - -",
+    "2 1 1 600 hook - - 0 -",
+    "3 1 1 600 V - -",
+    "4 1 1 1200 hook - - 0 -",
+    "5 1 1 1200 <missing> - -",
+    "6 1 1 1200 acute - - 0 -",
+  ]
+  expect flush_lines(edit proof).filter(line => not line.starts_with("UNUSED")) == [
+    "MISSING U+003F 1 5",
+    "UNATTACHED V hook 2 2",
+    "UNATTACHED - acute 1 0",
+    "UNATTACHED <missing> acute 1 6",
+    "COLLISION acute V 1 0 300",
+  ]
+}
+
+test "joins are found first, and a mark attaches to the joined form" {
+  rules = """
+    GLYPH ii 400
+    GLYPH iacute 200
+    JOIN i i = ii
+    JOIN i ' = iacute
+    ANCHOR iacute top 110 2
+    KERN i hook -50
+    """
+  var proof = session_with("", "{accented}\n{rules}")
+  expect shapes_of(edit proof, "i;i''") == [
+    "0 1 1 0 i - -",
+    "1 1 1 200 hook - - 0 -",
+    "2 2 1 200 iacute i,' -",
+    "4 1 1 160 acute - - 1 iacute,top",
+  ]
+
+  report = flush_lines(edit proof)
+  expect report.filter(line => not line.starts_with("UNUSED"))
+    == ["UNATTACHED i hook 1 1", "COLLISION i hook 1 0 50"]
+  expect report.last_items(2) == ["UNUSED join i,i", "UNUSED kern i,hook"]
+}
+
+// Bases are told apart as SHAPE names them.
+expect listed("UNATTACHED", ";?;!;\r;\n;")
+  == ["- hook 2 0", "<missing> hook 2 2", "<return> hook 1 6"]
+
+test "a flush's count limits the unattached marks and the collisions separately" {
+  text = "'V\ni;i;?!"
+  expect listed("UNATTACHED", text, count: 1) == ["i hook 2 4"]
+  expect listed("COLLISION", text, count: 1) == ["i hook 2 3 50"]
+  expect listed("MISSING", text, count: 1).size == 2
+}

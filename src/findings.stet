@@ -2,6 +2,7 @@
 import ./collisions { Collision, collisions_in }
 import ./font { Font, GlyphId, RuleId }
 import ./layout { Shape }
+import ./unattached { LooseMark, Tally, UnattachedPair, loose_marks_in }
 
 pub const max_colliding_pairs = 262_144  // This quota bounds a connection's memory.
 
@@ -21,14 +22,17 @@ pub data CollidingPair {
 
 pub data Report {
   missing: List<Missing>,
+  unattached: List<UnattachedPair>,
   pairs: List<CollidingPair>,
   unused: List<RuleId>,
-  lacks_pairs: Bool,  // Some were asked for, but too many collided to count.
+  lacks_pairs: Bool,       // Some were asked for, but too many collided to count.
+  lacks_unattached: Bool,  // Likewise, too many pairs were unattached.
 }
 
 pub type Findings {
   used: Set<RuleId> = Set(),
   missing: Map<Char, Missing> = Map(),
+  unattached: Tally = Tally(),
   pairs: Map<(GlyphId, GlyphId), CollidingPair> = Map(),
   has_too_many_pairs: Bool = false,
   pub readonly shapes: ProofOnly<List<Shape>> = proof_only([]),
@@ -40,6 +44,7 @@ pub type Findings {
     missing.character == character and missing.is_true_of(@shapes)
   }
 
+  claim @unattached.marks == loose_marks_in(@shapes)
   claim @has_too_many_pairs == (count_pairs(@collisions) > max_colliding_pairs)
   claim @has_too_many_pairs or @pairs.size == count_pairs(@collisions)
   claim @has_too_many_pairs or every key: (GlyphId, GlyphId) {
@@ -72,6 +77,10 @@ pub fn Findings.add_shape(edit self, shape: Shape) {
   if shape.join is some(rule) { @used.add(rule) }
   if shape.kern is some(rule) { @used.add(rule) }
   if shape.role is :attached(rule, _) { @used.add(rule) }
+  if (shape.role, shape.form) is (:unattached(base), :glyph(mark)) {
+    @unattached.add(LooseMark { base, mark, start: shape.start })
+  }
+
   if shape.form is :missing(character) {
     unseen = Missing { character, count: 0, first_at: shape.start }
     @missing.get_or_insert(character, unseen).count += 1
@@ -101,8 +110,10 @@ pub fn Findings.report(self, draft: Font, max_pairs: u32) -> Report {
   Report {
     pairs: @most_frequent_collisions(max_pairs),
     missing: @missing_characters(),
+    unattached: @unattached.most_frequent(max_pairs),
     unused: @unused_rules(draft),
     lacks_pairs: @has_too_many_pairs and max_pairs > 0,
+    lacks_unattached: @unattached.has_too_many and max_pairs > 0,
   }
 }
 
@@ -153,11 +164,21 @@ fn Findings.unused_rules(self, draft: Font) -> List<RuleId> {
 pub spec fn Report.is_true_of(self, draft: Font, shapes: [Shape], max_pairs: Int) -> Bool {
   are_all_missing(@missing, shapes)
     and are_unused(@unused, draft, shapes)
+    and @has_true_unattached(shapes, max_pairs)
     and if can_list_collisions(draft, shapes, max_pairs) {
       not @lacks_pairs and are_most_frequent(@pairs, collisions_in(draft, shapes), max_pairs)
     } else {
       @lacks_pairs and @pairs.is_empty()
     }
+}
+
+spec fn Report.has_true_unattached(self, shapes: [Shape], max_pairs: Int) -> Bool {
+  if unattached.can_list(shapes, max_pairs) {
+    not @lacks_unattached
+      and unattached.are_most_frequent(@unattached, loose_marks_in(shapes), max_pairs)
+  } else {
+    @lacks_unattached and @unattached.is_empty()
+  }
 }
 
 pub spec fn can_list_collisions(draft: Font, shapes: [Shape], max_pairs: Int) -> Bool {
@@ -283,5 +304,9 @@ pub proof fn no_fault_is_hidden(draft: Font, shapes: [Shape], report: Report, ma
 
   claim if max_pairs > 0 and report.pairs.is_empty() and not report.lacks_pairs {
     collisions_in(draft, shapes).is_empty()
+  }
+
+  claim if max_pairs > 0 and report.unattached.is_empty() and not report.lacks_unattached {
+    every shape in shapes { (shape.role, shape.form) is not (:unattached(_), :glyph(_)) }
   }
 }

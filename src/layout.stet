@@ -1,11 +1,14 @@
 // Sets text in a font, by giving each cluster of characters a shape and a position.
 import ./anchors { Mark }
-import ./font { Font, Form, Glyph, Offset, RuleId }
+import ./font { Font, Form, Glyph, GlyphId, Offset, RuleId }
 import ./hosts { Hosts, host_after }
 import ./joins { Cluster }
 
 // A spacing shape takes room on its line. Any other is a mark.
-pub type Role = spacing | attached(anchor: RuleId, host_start: Int) | unattached
+pub type Role = spacing | attached(anchor: RuleId, host_start: Int) | unattached(Base)
+
+// A mark's base, as a report names it. All missing characters are alike there.
+pub type Base = absent | glyph(GlyphId) | missing | carriage_return
 
 pub data Shape {
   start: Int,     // how many characters of the text come before it
@@ -77,7 +80,16 @@ fn Typesetter.attach(self, draft: Font, mark: Mark, edit shape: Shape) {
     shape.rise = host.rise + anchor.point.y - mark.point.y
     shape.role = :attached(anchor.rule, host.start)
   } else {
-    shape.role = :unattached
+    shape.role = :unattached(@base())
+  }
+}
+
+fn Typesetter.base(self) -> Base {
+  match @last_spacing?.form else return :absent {
+    :glyph(id) => :glyph(id)
+    :missing(_) => :missing
+    :carriage_return => :carriage_return
+    :newline => :absent
   }
 }
 
@@ -163,10 +175,22 @@ spec fn is_seated(draft: Font, earlier: [Shape], shape: Shape, mark: Mark) -> Bo
 }
 
 spec fn is_left_loose(draft: Font, earlier: [Shape], shape: Shape) -> Bool {
-  shape.role is :unattached
-    and shape.rise == 0
-    and shape.x
-      == if base_after(earlier) is some(base) { base.x + draft.defined_width(base.form) } else { 0 }
+  :unattached(named) = shape.role else return false
+  shape.rise == 0
+    and if base_after(earlier) is some(base) {
+      names_form(named, base.form) and shape.x == base.x + draft.defined_width(base.form)
+    } else {
+      named is :absent and shape.x == 0
+    }
+}
+
+spec fn names_form(base: Base, form: Form) -> Bool {
+  match base {
+    :absent => false
+    :glyph(id) => form == :glyph(id)
+    :missing => form is :missing(_)
+    :carriage_return => form is :carriage_return
+  }
 }
 
 spec fn is_spaced_from(draft: Font, previous: Shape?, shape: Shape) -> Bool {

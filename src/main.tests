@@ -3,6 +3,7 @@ import net
 import random
 import tasks
 import server/scenarios { checkpoint, send_sigterm, wait, write_bytes }
+import ./helpers { accented }
 import ./model { random_conversation }
 
 fn with_server(scenario: fn()) {
@@ -431,5 +432,55 @@ test "262,144 colliding pairs aren't too many" with scenarios {
       "UNUSED join f,i",
       "OK",
     ]
+  })
+}
+
+// ## Too many unattached pairs
+
+// Sends a text with each of 256 marks after each of this many bases, which have no anchors. Then it
+// sends the commands and closes, and returns the lines that came after the text's OK.
+fn lines_after_loose_marks(base_count: Int, commands: Str) -> List<Text> {
+  bases = List.filled_by(257, n => Char.of(u32(0x4E00 + n)) else panic("it's CJK"))
+  marks = List.filled_by(256, n => Char.of(u32(0x5000 + n)) else panic("it's CJK"))
+  var font = "{accented}\n", text = "i'V?"
+  for n, base in bases { font.add("GLYPH b{n} 1\nCHAR {base} b{n}\n") }
+  for n, mark in marks {
+    font.add("GLYPH m{n} 0\nCHAR {mark} m{n}\nMARK m{n} top 0 0\n")
+  }
+
+  for base in bases[..base_count] {
+    for mark in marks { text.add("{base}{mark}") }
+  }
+
+  client = connect()
+  upload(client, "{font}TEXT {text.size}\n{text}{commands}")
+  Net.shutdown(client)
+  reply = read_to_close(client) else panic("the connection was reset")
+  rest = reply.cut_text("m255 - - 0 -\nOK\n").1 else panic("the text wasn't accepted")
+  rest.lines().map(line => copy line)
+}
+
+const unused_rules: List<Text> = [
+  "UNUSED anchor A,top",
+  "UNUSED anchor A,low",
+  "UNUSED kern A,V",
+  "UNUSED anchor acute,top",
+]
+
+test "too many unattached pairs cost only their own list" with scenarios {
+  with_server(() => {
+    lines = lines_after_loose_marks(257, "FLUSH 1\nFLUSH 0\n")
+    expect lines[..2] == ["MISSING U+003F 1 3", "COLLISION acute V 1 1 50"]
+    expect lines[2..6] == unused_rules
+    expect lines[6] == "ERR too_many_unattached more than 65536 different pairs are unattached"
+    expect lines[7] == "MISSING U+003F 1 3" and lines[8..] == unused_rules + ["OK"]
+  })
+}
+
+test "65,536 unattached pairs aren't too many" with scenarios {
+  with_server(() => {
+    lines = lines_after_loose_marks(256, "FLUSH 1\n")
+    expect lines[..3] == ["MISSING U+003F 1 3", "UNATTACHED b0 m0 1 5", "COLLISION acute V 1 1 50"]
+    expect lines[3..] == unused_rules + ["OK"]
   })
 }

@@ -13,6 +13,7 @@ pub table Reason      | ends_connection: Bool {
   mid_character       | false
   limit               | false
   too_many_collisions | false  // The rest of the report has been written.
+  too_many_unattached | false  // So it has here.
 }
 
 // The reason is for programs, and the detail is for people.

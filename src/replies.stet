@@ -1,8 +1,9 @@
 // Writes the lines that tell a designer what became of their text.
 import ./findings { CollidingPair, Missing, Report }
 import ./font { Font, Form, GlyphId, RuleId }
-import ./layout { Shape }
+import ./layout { Base, Shape }
 import ./spelling
+import ./unattached { UnattachedPair }
 
 pub fn add_shape(edit out: Text, draft: Font, shape: Shape) {
   claim out == old out + shape_line(draft, shape)
@@ -13,7 +14,7 @@ pub fn add_shape(edit out: Text, draft: Font, shape: Shape) {
   match shape.role {
     :spacing => out.push('\n')
     :attached(anchor, _) => out.add(" {shape.rise} {rule_name(draft, anchor)}\n")
-    :unattached => out.add(" {shape.rise} -\n")
+    :unattached(_) => out.add(" {shape.rise} -\n")
   }
 }
 
@@ -24,6 +25,15 @@ pub fn add_report(edit out: Text, draft: Font, report: Report) {
     invariant out == old out + report.missing[..at].flat_map(done => missing_line(done))
 
     out.add("MISSING {spelling.code_of(missing.character)} {missing.count} {missing.first_at}\n")
+  }
+
+  spec before_marks = out
+  for at, pair in report.unattached {
+    invariant out
+      == before_marks + report.unattached[..at].flat_map(done => unattached_line(draft, done))
+
+    out.add("UNATTACHED {base_name(draft, pair.base)} {draft.glyphs[pair.mark].name} ")
+    out.add("{pair.count} {pair.first_at}\n")
   }
 
   spec before_pairs = out
@@ -55,6 +65,15 @@ fn name_of(draft: Font, form: Form) -> Str {
   }
 }
 
+fn base_name(draft: Font, base: Base) -> Str {
+  match base {
+    :absent => "-"
+    :glyph(id) => draft.glyphs[id].name
+    :missing => "<missing>"
+    :carriage_return => "<return>"
+  }
+}
+
 // ## What the claims compare with
 
 pub spec fn shape_lines(draft: Font, shapes: [Shape]) -> [u8] {
@@ -76,18 +95,27 @@ spec fn mark_fields(draft: Font, shape: Shape) -> [u8] {
   match shape.role {
     :spacing => ""
     :attached(anchor, _) => " {shape.rise} " + rule_word(draft, anchor)
-    :unattached => " {shape.rise} -"
+    :unattached(_) => " {shape.rise} -"
   }
 }
 
 pub spec fn report_lines(draft: Font, report: Report) -> [u8] {
   report.missing.flat_map(missing => missing_line(missing))
+    + report.unattached.flat_map(pair => unattached_line(draft, pair))
     + report.pairs.flat_map(pair => collision_line(draft, pair))
     + report.unused.flat_map(id => unused_line(draft, id))
 }
 
 spec fn missing_line(missing: Missing) -> [u8] {
   "MISSING {spelling.code_of(missing.character)} {missing.count} {missing.first_at}\n"
+}
+
+spec fn unattached_line(draft: Font, pair: UnattachedPair) -> [u8] {
+  "UNATTACHED "
+    + base_word(draft, pair.base)
+    + " "
+    + glyph_word(draft, pair.mark)
+    + " {pair.count} {pair.first_at}\n"
 }
 
 spec fn collision_line(draft: Font, pair: CollidingPair) -> [u8] {
@@ -108,6 +136,15 @@ spec fn form_word(draft: Font, form: Form) -> [u8] {
     :glyph(id) => glyph_word(draft, id)
     :missing(_) => "<missing>"
     :newline => "<newline>"
+    :carriage_return => "<return>"
+  }
+}
+
+spec fn base_word(draft: Font, base: Base) -> [u8] {
+  match base {
+    :absent => "-"
+    :glyph(id) => glyph_word(draft, id)
+    :missing => "<missing>"
     :carriage_return => "<return>"
   }
 }

@@ -6,6 +6,7 @@ import ./joins { Joiner, whole_text }
 import ./layout { Shape, Typesetter, is_setting }
 import ./rejection { Rejection }
 import ./replies
+import ./unattached
 import ./utf8 { Decoder }
 
 pub type Session {
@@ -113,8 +114,8 @@ pub fn Session.settle(edit self, edit out: Text) {
   }
 }
 
-// Settles the text, and then writes the report. If that lacks its collisions, this fails
-// afterwards.
+// Settles the text, and then writes the report. If that lacks its collisions or its unattached
+// marks, this fails afterwards.
 pub fn Session.flush(edit self, max_pairs: u32, edit out: Text) {
   spec is_between_characters = (old @decoder.partial).is_empty()
   claim identical(@decoder, old @decoder)
@@ -126,10 +127,12 @@ pub fn Session.flush(edit self, max_pairs: u32, edit out: Text) {
     @typesetter.covered == (old @decoder.text).size
       and @is_settled_after(old @joiner.passages)
       and not @owes_report
-      and succeeds == findings.can_list_collisions(@draft, @found.shapes, max_pairs)
+      and succeeds
+        == (findings.can_list_collisions(@draft, @found.shapes, max_pairs)
+          and unattached.can_list(@found.shapes, max_pairs))
   }
 
-  // However many pairs collided, a report is written that's true of all the shapes so far.
+  // However many pairs there are, a report is written that's true of all the shapes so far.
   claim if is_between_characters {
     any report: Report {
       report.is_true_of(@draft, @found.shapes, max_pairs)
@@ -148,6 +151,11 @@ pub fn Session.flush(edit self, max_pairs: u32, edit out: Text) {
   if written.lacks_pairs {
     detail = "more than {findings.max_colliding_pairs} different pairs collide"
     fail Rejection(:too_many_collisions, detail)
+  }
+
+  if written.lacks_unattached {
+    detail = "more than {unattached.max_different_pairs} different pairs are unattached"
+    fail Rejection(:too_many_unattached, detail)
   }
 }
 

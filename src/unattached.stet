@@ -1,0 +1,130 @@
+// Counts the marks that found no anchor, by their base and their glyph.
+import ./font { GlyphId }
+import ./layout { Base, Shape }
+
+pub const max_different_pairs = 65_536  // This quota bounds a connection's memory.
+
+pub data LooseMark { base: Base, mark: GlyphId, start: Int }
+pub data UnattachedPair { base: Base, mark: GlyphId, count: Int, first_at: Int }
+
+pub type Tally {
+  pairs: Map<(Base, GlyphId), UnattachedPair> = Map(),
+  pub readonly has_too_many: Bool = false,
+  pub readonly marks: ProofOnly<List<LooseMark>> = proof_only([]),
+}
+  claim @has_too_many == (count_pairs(@marks) > max_different_pairs)
+  claim @has_too_many or @pairs.size == count_pairs(@marks)
+  claim @has_too_many or every key: (Base, GlyphId) {
+    if @pairs.get(key) is some(pair) {
+      (pair.base, pair.mark) == key and pair.is_true_of(@marks)
+    } else {
+      marks_of(@marks, key.0, key.1).is_empty()
+    }
+  }
+
+  // The map is in the order that its keys were met, which settles ties.
+  claim @has_too_many or every j, later in @pairs.entry_list() {
+    every i in 0..j {
+      met_at(@marks, @pairs.entry_list()[i].value) < met_at(@marks, later.value)
+    }
+  }
+
+pub fn Tally.new() -> Tally { Tally {} }
+
+pub fn Tally.add(edit self, loose: LooseMark) {
+  claim @marks == old @marks + [loose]
+
+  @marks = proof_only(@marks + [loose])
+  LooseMark { base, mark, start } = loose
+  if @pairs.size >= max_different_pairs and not @pairs.has((base, mark)) {
+    @has_too_many = true
+    return
+  }
+
+  unseen = UnattachedPair { base, mark, count: 0, first_at: start }
+  @pairs.get_or_insert((base, mark), unseen).count += 1
+}
+
+// Ties stay in the order that they were met. This is empty if some pair went uncounted, since that
+// may have been the most frequent.
+pub fn Tally.most_frequent(self, max_count: u32) -> List<UnattachedPair> {
+  claim if count_pairs(@marks) > 65_536 {
+    result.is_empty()
+  } else {
+    are_most_frequent(result, @marks, max_count)
+  }
+
+  if @has_too_many { return [] }
+
+  var ranked = @pairs.values()
+  ranked.sort_by(pair => -pair.count)
+  prove every one in @marks {
+    @pairs.get((one.base, one.mark)) is some(pair) and ranked.has(pair)
+  }
+
+  prove are_most_frequent(ranked, @marks, ranked.size + 1)
+  proof first_are_most_frequent(ranked, @marks, max_count)
+  ranked.truncate(max_count)
+  ranked
+}
+
+// ## What the claims compare with
+
+pub spec fn loose_marks_in(shapes: [Shape]) -> [LooseMark] {
+  shapes.flat_map(shape => if_loose(shape))
+}
+
+// This is empty unless the shape is an unattached mark.
+spec fn if_loose(shape: Shape) -> [LooseMark] {
+  (:unattached(base), :glyph(mark)) = (shape.role, shape.form) else return []
+  [LooseMark { base, mark, start: shape.start }]
+}
+
+pub spec fn can_list(shapes: [Shape], max_count: Int) -> Bool {
+  max_count == 0 or count_pairs(loose_marks_in(shapes)) <= 65_536
+}
+
+// A pair is only left out if the list is full of pairs that came at least as often.
+pub spec fn are_most_frequent(listed: [UnattachedPair], all: [LooseMark], max_count: Int) -> Bool {
+  are_true = every pair in listed { pair.is_true_of(all) }
+  are_complete = every one in all {
+    count = marks_of(all, one.base, one.mark).size
+    (any pair in listed { pair.base == one.base and pair.mark == one.mark })
+      or (listed.size == max_count and every pair in listed { pair.count >= count })
+  }
+
+  are_ranked = every j in 0..listed.size {
+    every i in 0..j {
+      (listed[i].base, listed[i].mark) != (listed[j].base, listed[j].mark)
+        and listed[i].count >= listed[j].count
+        and (listed[i].count > listed[j].count or met_at(all, listed[i]) < met_at(all, listed[j]))
+    }
+  }
+
+  listed.size <= max_count and are_true and are_complete and are_ranked
+}
+
+spec fn UnattachedPair.is_true_of(self, all: [LooseMark]) -> Bool {
+  own = marks_of(all, @base, @mark)
+  @count == own.size and own.first()?.start == @first_at
+}
+
+spec fn met_at(all: [LooseMark], pair: UnattachedPair) -> Int {
+  all.find_where(one => one.base == pair.base and one.mark == pair.mark) else all.size
+}
+
+spec fn marks_of(all: [LooseMark], base: Base, mark: GlyphId) -> [LooseMark] {
+  all.filter(one => one.base == base and one.mark == mark)
+}
+
+// How many different pairs there are.
+spec fn count_pairs(all: [LooseMark]) -> Int {
+  last = all.last() else return 0
+  earlier = all[..all.size - 1]
+  count_pairs(earlier) + if marks_of(earlier, last.base, last.mark).is_empty() { 1 } else { 0 }
+}
+
+proof fn first_are_most_frequent(ranked: [UnattachedPair], all: [LooseMark], count: Int) {
+  require count >= 0 and are_most_frequent(ranked, all, ranked.size + 1)
+  claim are_most_frequent(ranked[..min(count, ranked.size)], all, count)
+}
