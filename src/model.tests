@@ -8,6 +8,7 @@ import ./session { Session }
 // Each of these letters has a glyph of the same name, and J and K are for joined forms.
 const letters: List<Text> = ["a", "b", "c"]
 const glyph_names: List<Text> = ["a", "b", "c", "J", "K"]
+const anchor_names: List<Text> = ["top", "low"]
 
 data Glyph { width: Int, bands: List<(Int, Int)?> }
 
@@ -16,10 +17,23 @@ data Draft {
   joins: Map<Text, Text> = Map(),  // from letters to a glyph
   first_groups: Map<Text, Text> = Map(),
   second_groups: Map<Text, Text> = Map(),
-  kerns: Map<Text, Int> = Map(),  // by the rule's name
+  kerns: Map<Text, Int> = Map(),               // by the rule's name
+  marks: Map<Text, (Text, Int, Int)> = Map(),  // from a glyph to its point's name, x and y
+  anchors: Map<Text, (Int, Int)> = Map(),      // by the rule's name
 }
 
-data Placed { text: Text, start: Int, line: Int, x: Int, glyph: Text, join: Text, kern: Text }
+data Placed {
+  text: Text,
+  start: Int,
+  line: Int,
+  x: Int,
+  glyph: Text,
+  join: Text,
+  kern: Text,
+  rise: Int = 0,
+  anchor: Text = "-",
+  host_start: Int? = none,
+}
 
 fn pick(edit rng: Rng, choices: [Text]) -> Text { choices[rng.below(choices.size)] }
 
@@ -57,6 +71,20 @@ fn random_draft(edit rng: Rng) -> Draft {
     draft.kerns["{first},{second}"] = rng.below(12) - 8
   }
 
+  if rng.below(3) == 0 { return draft }
+  for glyph in draft.glyphs.keys() {
+    if rng.below(3) == 0 {
+      name = pick(edit rng, anchor_names)
+      draft.marks[glyph] = (name, rng.below(8) - 3, rng.below(3) - 1)
+    }
+
+    for name in anchor_names {
+      if rng.below(2) == 0 {
+        draft.anchors["{glyph},{name}"] = (rng.below(8) - 3, rng.below(5) - 2)
+      }
+    }
+  }
+
   draft
 }
 
@@ -76,6 +104,8 @@ fn Draft.source(self) -> Text {
   for glyph, group in @first_groups { source.add("GROUP FIRST {group} {glyph}\n") }
   for glyph, group in @second_groups { source.add("GROUP SECOND {group} {glyph}\n") }
   for name, amount in @kerns { source.add("KERN {name.replace(",", " ")} {amount}\n") }
+  for name, (x, y) in @anchors { source.add("ANCHOR {name.replace(",", " ")} {x} {y}\n") }
+  for glyph, (name, x, y) in @marks { source.add("MARK {glyph} {name} {x} {y}\n") }
   source
 }
 
@@ -96,6 +126,35 @@ fn Draft.width(self, shape: Placed) -> Int {
   @glyphs.get(name)?.width else 0
 }
 
+fn Draft.without_marks(self, shapes: [Placed]) -> List<Placed> {
+  shapes.filter(shape => not @marks.has(shape.glyph))
+}
+
+// Moves a mark to its place after these shapes of its line.
+fn Draft.as_mark(self, mark: Placed, line: [Placed]) -> Placed {
+  (name, own_x, own_y) = @marks[mark.glyph]
+  base_at = line.find_last_where(shape => not @marks.has(shape.glyph))
+  candidates = line[(base_at else 0)..]
+  if candidates.last_where(shape => @anchors.has("{shape.glyph},{name}")) is some(host) {
+    anchor = "{host.glyph},{name}"
+    (x, y) = @anchors[anchor]
+    return Placed {
+      ..mark,
+      kern: "-",
+      x: host.x + x - own_x,
+      rise: host.rise + y - own_y,
+      anchor,
+      host_start: host.start,
+    }
+  }
+
+  Placed {
+    ..mark,
+    kern: "-",
+    x: if base_at is some(at) { line[at].x + @width(line[at]) } else { 0 },
+  }
+}
+
 // A passage is the text between two flushes.
 fn Draft.shapes(self, passages: [Text]) -> List<Placed> {
   text = passages.join("")
@@ -111,11 +170,12 @@ fn Draft.shapes(self, passages: [Text]) -> List<Placed> {
       else => if letters.has(covered) { covered } else { "<missing>" }
     }
 
-    kern = @kern_name(shapes.last()?.glyph else "none", glyph)
-    x = shapes[line_start..].sum(shape => @width(shape))
-      + shapes[line_start..].sum(shape => @kerns.get(shape.kern) else 0)
+    spacing = @without_marks(shapes[line_start..])
+    kern = @kern_name(spacing.last()?.glyph else "none", glyph)
+    x = spacing.sum(shape => @width(shape))
+      + spacing.sum(shape => @kerns.get(shape.kern) else 0)
       + (@kerns.get(kern) else 0)
-    shapes.push(Placed {
+    placed = Placed {
       text: covered,
       start: done.char_count(),
       line: 1 + done.count("\n"),
@@ -123,8 +183,9 @@ fn Draft.shapes(self, passages: [Text]) -> List<Placed> {
       glyph,
       join: if joined is none { "-" } else { separated(covered, ",") },
       kern,
-    })
+    }
 
+    shapes.push(if @marks.has(glyph) { @as_mark(placed, shapes[line_start..]) } else { placed })
     done.add(covered)
     if covered == "\n" { line_start = shapes.size }
   }
@@ -134,12 +195,12 @@ fn Draft.shapes(self, passages: [Text]) -> List<Placed> {
 
 fn Draft.ink(self, shape: Placed, band: Int) -> (Int, Int)? {
   bands = (try @glyphs.get(shape.glyph)).bands
-  if bands.is_empty() { none } else { bands[band] }
+  if 0 <= band - shape.rise < bands.size { bands[band - shape.rise] } else { none }
 }
 
 // The depth in each band where two shapes cover the same unit of the line.
 fn Draft.depths(self, first: Placed, second: Placed) -> List<Int> {
-  [0, 1, 2].filter_map(band => {
+  [first.rise, first.rise + 1, first.rise + 2].filter_map(band => {
     (from, to) = try @ink(first, band)
     (next_from, next_to) = try @ink(second, band)
     for unit in first.x + from..first.x + to {
@@ -156,15 +217,22 @@ fn Draft.has_ink(self, shape: Placed) -> Bool {
   @glyphs.get(shape.glyph) is some(glyph) and glyph.bands.any(band => band is not none)
 }
 
-// These few glyphs can't make too many colliding pairs, so src/main.tests has those cases.
+// These few glyphs can't make too many pairs for a list, so src/main.tests has those cases.
 fn Draft.report(self, shapes: [Placed], max_pairs: Int) -> Text {
   var missing = Map<Text, List<Int>>(), collisions = Map<Text, List<(Int, Int)>>()
+  var loose = Map<Text, List<Int>>()
   for at, second in shapes {
+    if @marks.has(second.glyph) and second.anchor == "-" {
+      bases = @without_marks(shapes[..at]).filter(shape => shape.line == second.line)
+      loose.get_or_insert("{bases.last()?.glyph else "-"} {second.glyph}", []).push(second.start)
+    }
+
     if second.glyph == "<missing>" { missing.get_or_insert(second.text, []).push(second.start) }
     for before, first in shapes[..at] {
       between = shapes[before + 1..at]
       if between.any(shape => shape.glyph is "<newline>" | "<missing>") { continue }
       if between.count(shape => @has_ink(shape)) >= 16 { continue }
+      if second.host_start == first.start { continue }
       depth = @depths(first, second).max() else continue
       collisions.get_or_insert("{first.glyph} {second.glyph}", []).push((first.start, depth))
     }
@@ -174,6 +242,10 @@ fn Draft.report(self, shapes: [Placed], max_pairs: Int) -> Text {
   for (text, starts) in missing.into_list().sorted_by(entry => -entry.1.size) {
     code = if text == "é" { "U+00E9" } else { "U+1F600" }
     out.add("MISSING {code} {starts.size} {starts[0]}\n")
+  }
+
+  for (pair, starts) in loose.into_list().sorted_by(entry => -entry.1.size).first_items(max_pairs) {
+    out.add("UNATTACHED {pair} {starts.size} {starts[0]}\n")
   }
 
   ranked = collisions.into_list().sorted_by(entry => -entry.1.size)
@@ -190,6 +262,10 @@ fn Draft.report(self, shapes: [Placed], max_pairs: Int) -> Text {
     if not shapes.any(shape => shape.kern == name) { out.add("UNUSED kern {name}\n") }
   }
 
+  for name, _ in @anchors {
+    if not shapes.any(shape => shape.anchor == name) { out.add("UNUSED anchor {name}\n") }
+  }
+
   out
 }
 
@@ -199,7 +275,9 @@ fn Draft.new_lines(self, passages: [Text]) -> Text {
   var out = ""
   for shape in @shapes(passages).filter(shape => shape.start >= start) {
     out.add("SHAPE {shape.start} {shape.text.char_count()} {shape.line} {shape.x} ")
-    out.add("{shape.glyph} {shape.join} {shape.kern}\n")
+    out.add("{shape.glyph} {shape.join} {shape.kern}")
+    if @marks.has(shape.glyph) { out.add(" {shape.rise} {shape.anchor}") }
+    out.add("\n")
   }
 
   out
@@ -221,6 +299,11 @@ fn mistakes_after(line: Str) -> List<(Text, Text)> {
       ("KERN {first} {second} 99", "duplicate"),
       ("KERN {first} @new 99", "undefined"),
       ("KERN @new {second} 99", "undefined"),
+    ]
+    ["MARK", glyph, ..] => [("MARK {glyph} new 9 9", "duplicate"), ("MARK X top 9 9", "undefined")]
+    ["ANCHOR", glyph, name, ..] => [
+      ("ANCHOR {glyph} {name} 9 9", "duplicate"),
+      ("ANCHOR X {name} 9 9", "undefined"),
     ]
     else => [("{line.cut('=').0}= K", "duplicate")]
   }
@@ -270,9 +353,7 @@ fn feed_in_chunks(edit rng: Rng, edit proof: Session, text: Str, edit out: Text)
   }
 }
 
-test "a session agrees with the model, wherever its text is cut" (seed: u64) {
-  var rng = random.new(seed)
-  draft = random_draft(edit rng)
+fn compare_with_model(edit rng: Rng, draft: Draft) {
   passages = random_passages(edit rng)
   var proof = define_with_mistakes(edit rng, draft)
   for at, passage in passages {
@@ -283,6 +364,24 @@ test "a session agrees with the model, wherever its text is cut" (seed: u64) {
     so_far = passages[..=at]
     expect out == draft.new_lines(so_far) + draft.report(draft.shapes(so_far), max_pairs)
   }
+}
+
+test "a session agrees with the model, wherever its text is cut" (seed: u64) {
+  var rng = random.new(seed)
+  draft = random_draft(edit rng)
+  compare_with_model(edit rng, draft)
+}
+
+// src/hosts.stet keeps such glyphs apart from the others.
+test "a session agrees with the model when some glyphs have hundreds of anchors" (seed: u64) {
+  var rng = random.new(seed)
+  var draft = random_draft(edit rng)
+  for _ in 0..2 {
+    glyph = pick(edit rng, glyph_names)
+    for n in 0..256 { draft.anchors["{glyph},spare{n}"] = (0, 0) }
+  }
+
+  compare_with_model(edit rng, draft)
 }
 
 test "text that stops being UTF-8 is set as if it had ended there" (seed: u64) {
