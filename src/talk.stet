@@ -12,8 +12,12 @@ const max_line_size = 65_536
 // Text is set in pieces of this size, so that a chunk of any size needs little memory.
 const piece_size = 4096
 
-// A book takes a few MB, but a connection that fills every quota takes about 420.
-const max_memory = 512 << 20
+// The listener shares out half of the server's memory, so this gives each client a GiB.
+const memory_per_place = 512 << 20
+
+// A book takes a few MB, but a connection that fills every quota takes about 540. This has to stay
+// under three quarters of a GiB, where a full server would begin to refuse memory to everyone.
+const max_memory = 640 << 20
 
 // A client that's being dropped has had its pause, and doesn't get another for its last shapes.
 const goodbye_timeout = 5s
@@ -24,9 +28,7 @@ pub fn listener_options() -> listener.Options {
     evict_when_full: :never,
     shutdown_timeout: 4s,
     files_per_connection: 0,
-
-    // Each place has room for all that a connection may use, so none can crowd out another.
-    memory_per_connection: max_memory,
+    memory_per_connection: memory_per_place,
     limits: tasks.Limits { cpu: :per_slice(10s), memory: max_memory },
   }
 

@@ -212,24 +212,41 @@ def every_place_taken():
         yield clients
 
 
-def check_full_server():
-    """Every client that the server takes gets the longest report there is, and stays connected."""
-    font = [f"GLYPH {name(n)} 1" + " 0..2" * 32 for n in range(65_536)]
+def largest_proof():
+    """Returns a request that fills every quota and uses no rule, and its report's last line. All
+    but 512 glyphs are marks, whose ink keeps apart so that the collisions can still be listed."""
+    def band(n):
+        return " -1000000..2" if n < 512 else f" {2 * n}..{2 * n + 2}"
+
+    font = [f"GLYPH {name(n)} 1" + band(n) * 32 for n in range(65_536)]
     font += [f"CHAR {letter(n)} {name(n % 65_536)}" for n in range(131_072)]
     font += [f"JOIN {(letter(n) + ' ') * 16}= {name(0)}" for n in range(32_768)]
+    font += [f"MARK {name(n)} {name(131_072 + n)} 0 0" for n in range(512, 65_536)]
+    font += [f"ANCHOR {name(n >> 1)} {name(n)} 0 0" for n in range(131_072)]
     for side in ("FIRST", "SECOND"):
         font += [f"GROUP {side} @{name(n)} {name(n)}" for n in range(65_536)]
     font += [f"KERN @{name(512 + (n >> 9))} @{name(n & 511)} 0" for n in range(262_144)]
-    text = other_characters() + [letter(n >> 9) + letter(n & 511) + "\n" for n in range(262_144)]
+    text = [letter(n >> 9) + letter(n & 511) + "\n" for n in range(262_144)] + other_characters()
+    text += [letter(0), *map(letter, range(512, 1024)), "\n"]
+    text += [letter(1), *map(letter, range(512, 65_536))]  # That makes 65,536 unattached pairs.
     request = "\n".join(font + [""]).encode() + text_command("".join(text)) + b"FLUSH 262144\n"
-    last_rule = f"UNUSED kern @{name(1023)},@{name(511)}\n".encode()
+    return request, f"UNUSED kern @{name(1023)},@{name(511)}\n".encode()
 
+
+def check_full_server():
+    """Every client that the server takes gets the longest report there is, and stays connected,
+    even if it sends so much before it reads the report that the server holds 16 MiB of it."""
+    request, last_rule = largest_proof()
+    request += b"FLUSH 262144\n" + (b"#" * 65_535 + b"\n") * 256
     with every_place_taken() as clients, ThreadPoolExecutor(1) as pool:
         assert len(clients) > 1
         for client in clients:
-            pool.submit(client.sendall, request)
+            sending = pool.submit(client.sendall, request)
             reply = client.makefile("rb")
-            assert last_rule in reply and reply.readline() == b"OK\n"
+            assert any(line.startswith(b"MISSING") for line in reply)
+            sending.result()
+            for _ in range(2):
+                assert last_rule in reply and reply.readline() == b"OK\n"
 
         for client in clients:
             client.sendall(b"LINE\n")
@@ -237,8 +254,7 @@ def check_full_server():
 
 
 def check_places(gigabytes):
-    """Whatever its cores, a server takes as many clients as fit in half of its memory, if each
-    uses all of the 512 MiB that it may."""
+    """Whatever its cores, a server takes one client for each GiB of its memory."""
     with running_server(gigabytes), every_place_taken() as clients:
         assert len(clients) == gigabytes, f"{len(clients)} clients in {gigabytes} GiB"
 
