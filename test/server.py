@@ -137,6 +137,7 @@ def check_quotas():
     one_too_many(131_072, "characters", lambda n: f"CHAR {letter(n)} {name(n % 65_536)}")
     one_too_many(32_768, "joins", lambda n: f"JOIN {(letter(n) + ' ') * 16}= {name(0)}")
     one_too_many(262_144, "kerning rules", lambda n: f"KERN {name(n >> 9)} {name(n & 511)} 0")
+    one_too_many(131_072, "anchors", lambda n: f"ANCHOR {name(0)} {name(n)} 0 0")
     for side in ("FIRST", "SECOND"):
         commands += [f"GROUP {side} @{name(n)} {name(n)}" for n in range(65_536)]
         expected += ["OK"] * 65_536
@@ -158,12 +159,14 @@ def check_quotas():
     assert reply[: len(expected)] == expected
     assert count("MISSING") == 3 * len(missing)
     assert count("COLLISION") == 262_144
-    assert count("UNUSED") == count("UNUSED join") == 3 * 32_768
+    assert count("UNUSED join") == 3 * 32_768
+    assert count("UNUSED anchor") == 3 * 131_072
+    assert count("UNUSED") == 3 * 163_840
 
     # Just the collisions are refused, and the text carries on.
     size = len(missing) + 3 * len(pairs) + 2
     report = [f"MISSING U+{ord(character):04X} 1 {at}" for at, character in enumerate(missing)]
-    report += [line for line in reply if line.startswith("UNUSED")][:32_768]  # as in the first
+    report += [line for line in reply if line.startswith("UNUSED")][:163_840]  # as in the first
     ending = [
         f"SHAPE {size - 2} 1 {len(pairs) + 1} 0 {name(0)} - -",
         *report,
@@ -175,6 +178,65 @@ def check_quotas():
     ]
     assert count("SHAPE") == size
     assert reply[-len(ending) :] == ending
+
+
+def check_tall_stack():
+    """A million marks on one letter, each as far from the last as it can be, and then one that has
+    to find the letter under them all."""
+    count = 1_000_000
+    font = b"""GLYPH a 5 0..5
+        GLYPH up 9 0..5
+        GLYPH down 9 0..5
+        CHAR a a
+        CHAR ' up
+        CHAR ; down
+        MARK up top -1000000 -1000
+        MARK down low 0 0
+        ANCHOR a top 1000000 1000
+        ANCHOR a low 2 -1
+        ANCHOR up top 1000000 1000
+    """
+    stack = [
+        f"SHAPE {n} 1 1 {2_000_000 * n} up - - {2000 * n} {'a' if n == 1 else 'up'},top"
+        for n in range(1, count + 1)
+    ]
+    assert talk(font + text_command("a" + "'" * count + ";a"))[11:] == [
+        "SHAPE 0 1 1 0 a - -",
+        *stack,
+        f"SHAPE {count + 1} 1 1 2 down - - -1 a,low",
+        f"SHAPE {count + 2} 1 1 5 a - -",
+        "OK",
+        "OK",
+    ]
+
+
+def check_many_anchors(each):
+    """Shares all the anchors among marks that have this many each. Each mark attaches to the last
+    one of its own glyph, which is behind all the others."""
+    count, size = 131_072 // each, 200_000
+    font = []
+    for n in range(count):
+        font += [f"GLYPH m{n} 0", f"CHAR {letter(n)} m{n}", f"MARK m{n} {n}.0 0 0"]
+        font += [f"ANCHOR m{n} {n}.{k} 3 1" for k in range(each)]
+
+    text = "".join(letter(n % count) for n in range(size))
+    reply = talk("\n".join(font + [""]).encode() + text_command(text))[len(font) :]
+    assert reply[count:size] == [
+        f"SHAPE {n} 1 1 {3 * (n // count)} m{n % count} - - {n // count} m{n % count},{n % count}.0"
+        for n in range(count, size)
+    ]
+
+
+def check_both_lists_too_long():
+    """Each of 513 letters collides with each of 512 marks, which have nothing to attach to."""
+    font = [f"GLYPH g{n} 1 0..2\nCHAR {letter(n)} g{n}\n" for n in range(1025)]
+    font += [f"MARK g{n} top 0 0\n" for n in range(512)]
+    pairs = [letter(512 + (n >> 9)) + letter(n & 511) + "\n" for n in range(513 * 512)]
+    assert talk("".join(font).encode() + text_command("?" + "".join(pairs)))[-3:] == [
+        "OK",
+        "MISSING U+003F 1 0",
+        "ERR too_many_collisions more than 262144 different pairs collide",
+    ]
 
 
 def check_many_designers():
@@ -283,6 +345,10 @@ def main():
         check_book()
         check_longest_line()
         check_quotas()
+        check_tall_stack()
+        for each in (2, 256, 257, 131_072):
+            check_many_anchors(each)
+        check_both_lists_too_long()
         check_many_designers()
         check_shutdown(server)
         assert server.wait(10) == 0
