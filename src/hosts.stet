@@ -19,11 +19,12 @@ pub type Hosts {
 
 pub fn Hosts.new() -> Hosts { Hosts {} }
 
-pub fn Hosts.add(edit self, draft: Font, shape: Shape) {
+pub inline fn Hosts.add(edit self, draft: Font, shape: Shape) {
   proved require @is_for(draft) and every earlier in @shapes { earlier.start < shape.start }
   claim @is_for(draft) and @shapes == old @shapes + [shape]
 
   @shapes = proof_only(@shapes + [shape])
+  if draft.anchors.rules.is_empty() { return }  // A font without anchors shouldn't pay for them.
   if shape.role is :spacing {
     @by_name.clear()
     @by_glyph.clear()

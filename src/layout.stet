@@ -44,6 +44,7 @@ pub fn Typesetter.feed(edit self, draft: Font, clusters: [Cluster]) -> List<Shap
   }
 
   var shapes = List<Shape>()
+  shapes.reserve(clusters.size)
   for cluster in clusters { shapes.push(@place(draft, cluster)) }
   shapes
 }
