@@ -16,6 +16,8 @@ pub type Hosts {
   by_glyph: Map<GlyphId, Host> = Map(),  // those with too many anchors to file by name
   pub readonly shapes: ProofOnly<List<Shape>> = proof_only([]),  // all that have been added
 }
+  claim every glyph, host in @by_glyph { host.glyph == glyph }
+  claim if @shapes.is_empty() { @by_name.is_empty() and @by_glyph.is_empty() }
 
 pub fn Hosts.new() -> Hosts { Hosts {} }
 
@@ -23,6 +25,7 @@ pub inline fn Hosts.add(edit self, draft: Font, shape: Shape) {
   proved require @is_for(draft) and every earlier in @shapes { earlier.start < shape.start }
   claim @is_for(draft) and @shapes == old @shapes + [shape]
 
+  spec before = self
   @shapes = proof_only(@shapes + [shape])
   if draft.anchors.rules.is_empty() { return }  // A font without anchors shouldn't pay for them.
   if shape.role is :spacing {
@@ -36,7 +39,20 @@ pub inline fn Hosts.add(edit self, draft: Font, shape: Shape) {
   if names.size > max_filed_names {
     @by_glyph[glyph] = host
   } else {
-    for name in names { @by_name[name] = host }
+    spec filed = @by_name
+    for at, name in names {
+      invariant every key: NameId {
+        @by_name.get(key) == if names[..at].has(key) { host } else { filed.get(key) }
+      }
+
+      @by_name[name] = host
+    }
+
+    prove every name: NameId { @offers(draft, name, host_after(draft, @shapes, name)) } by {
+      prove before.offers(draft, name, host_after(draft, before.shapes, name))
+      prove names.has(name) == draft.anchors.rules.has((glyph, name))
+      cases names.has(name)
+    }
   }
 }
 
@@ -45,7 +61,14 @@ pub fn Hosts.latest_with(self, draft: Font, name: NameId) -> Host? {
   claim result == host_after(draft, @shapes, name)
 
   var latest = @by_name.get(name)
+  spec wanted = host_after(draft, @shapes, name)
+  prove @offers(draft, name, wanted)
   for _, host in @by_glyph {
+    invariant if latest is some(found) { is_or_follows(wanted, found) }
+    invariant if wanted is some(best) {
+      latest == best or (@by_glyph.get(best.glyph) == best and _rest.has(best.glyph))
+    }
+
     if latest is some(other) and other.start > host.start { continue }
     if draft.anchors.rules.has((host.glyph, name)) { latest = host }
   }
@@ -57,12 +80,20 @@ pub fn Hosts.latest_with(self, draft: Font, name: NameId) -> Host? {
 
 // The host of a mark that comes after these shapes.
 pub spec fn host_after(draft: Font, shapes: [Shape], name: NameId) -> Host? {
+  claim if result is some(host) {
+    draft.anchors.rules.has((host.glyph, name)) and any shape in shapes { host.stands_for(shape) }
+  }
+
   last = try shapes.last()
   if last.form is :glyph(glyph) and draft.anchors.rules.has((glyph, name)) {
     return Host { glyph, start: last.start, x: last.x, rise: last.rise }
   }
 
   if last.role is :spacing { none } else { host_after(draft, shapes[..shapes.size - 1], name) }
+}
+
+spec fn Host.stands_for(self, shape: Shape) -> Bool {
+  shape.form == :glyph(@glyph) and shape.start == @start and shape.x == @x and shape.rise == @rise
 }
 
 // Whether the right host is kept for each name, and is later than any other with that anchor.

@@ -75,6 +75,8 @@ fn Typesetter.place(edit self, draft: Font, cluster: Cluster) -> Shape {
 
 // Puts the mark's point on its anchor. If there is none, it stays where it is.
 fn Typesetter.attach(self, draft: Font, mark: Mark, edit shape: Shape) {
+  proved require @hosts.is_for(draft)
+
   if @hosts.latest_with(draft, mark.name) is some(host) {
     anchor = draft.anchors.rules[(host.glyph, mark.name)]
     shape.x = host.x + anchor.point.x - mark.point.x
@@ -241,7 +243,69 @@ pub proof fn spacing_skips_marks(draft: Font, clusters: [Cluster], shapes: [Shap
   require is_setting(draft, clusters, shapes)
 
   spec spacing = without_marks(shapes)
+  spec unmarked = unmarked_clusters(draft, clusters)
   claim every i, shape in spacing { is_spaced_from(draft, spacing.get(i - 1), shape) }
+  claim spacing.size == unmarked.size
+  claim every i, shape in spacing { stands_for(draft, shape, unmarked[i]) }
+
+  decreases shapes.size
+
+  if not shapes.is_empty() {
+    last = shapes.size - 1
+    spacing_skips_marks(draft, clusters[..last], shapes[..last])
+    prove stands_for(draft, shapes[last], clusters[last])
+      and follows(draft, shapes[..last], shapes[last])
+    prove (shapes[last].role is :spacing) == not is_mark(draft, clusters[last])
+    prove shapes == shapes[..last] + [shapes[last]]
+      and clusters == clusters[..last] + [clusters[last]]
+  }
+}
+
+spec fn unmarked_clusters(draft: Font, clusters: [Cluster]) -> [Cluster] {
+  clusters.filter(cluster => not is_mark(draft, cluster))
+}
+
+spec fn is_mark(draft: Font, cluster: Cluster) -> Bool {
+  join = cluster.join else return draft.mark_of(draft.form_of(cluster.first)) is not none
+  draft.marks.has(join.glyph)
+}
+
+// Marks never move a letter. `bare` is how the same text is set if its marks are left out.
+pub proof fn marks_move_nothing(draft: Font, clusters: [Cluster], shapes: [Shape], bare: [Shape]) {
+  require is_setting(draft, clusters, shapes)
+  require is_setting(draft, unmarked_clusters(draft, clusters), bare)
+
+  spec spacing = without_marks(shapes)
+  claim spacing.size == bare.size and every i, shape in spacing { is_set_alike(shape, bare[i]) }
+
+  unmarked = unmarked_clusters(draft, clusters)
+  spacing_skips_marks(draft, clusters, shapes)
+  spacing_skips_marks(draft, unmarked, bare)
+  prove every i, shape in bare { not is_mark(draft, unmarked[i]) and shape.role is :spacing }
+  prove without_marks(bare) == bare
+  prove every i in 0..bare.size { spacing[i].form == bare[i].form }
+  prove every i in 0..bare.size { is_set_alike(spacing[i], bare[i]) }
+}
+
+spec fn is_set_alike(one: Shape, other: Shape) -> Bool {
+  one.form == other.form and one.line == other.line and one.x == other.x and one.kern == other.kern
+}
+
+// However many marks are stacked, an attached one's point is on the anchor that its line names.
+pub proof fn point_is_on_anchor(draft: Font, clusters: [Cluster], shapes: [Shape], at: Int) {
+  require is_setting(draft, clusters, shapes) and 0 <= at < shapes.size
+  claim if shapes[at].role is :attached(_, _) {
+    any host in shapes[..at] { is_on_anchor_of(draft, shapes[at], host) }
+  }
+}
+
+spec fn is_on_anchor_of(draft: Font, shape: Shape, host: Shape) -> Bool {
+  (:glyph(mark_glyph), :glyph(host_glyph)) = (shape.form, host.form) else return false
+  mark = draft.marks.get(mark_glyph) else return false
+  anchor = draft.anchors.rules.get((host_glyph, mark.name)) else return false
+  shape.role == :attached(anchor.rule, host.start)
+    and shape.x + mark.point.x == host.x + anchor.point.x
+    and shape.rise + mark.point.y == host.rise + anchor.point.y
 }
 
 // Those shapes never drift, however long a line is.
@@ -262,8 +326,15 @@ pub proof fn positions_are_exact_sums(draft: Font, line: [Shape], count: Int) {
 pub proof fn only_one_setting(draft: Font, clusters: [Cluster], one: [Shape], other: [Shape]) {
   require is_setting(draft, clusters, one) and is_setting(draft, clusters, other)
   claim one == other
+  decreases one.size
 
-  prove every i in 0..one.size { one[i] == other[i] }
+  if not one.is_empty() {
+    last = one.size - 1
+    only_one_setting(draft, clusters[..last], one[..last], other[..last])
+    prove follows(draft, one[..last], one[last]) and follows(draft, one[..last], other[last])
+    prove one[last].form == other[last].form
+    prove one[last] == other[last]
+  }
 }
 
 // Whatever else is in the font, and whatever marks are between them, a kerned pair is as far apart
@@ -286,6 +357,8 @@ pub proof fn pair_is_spaced_as_defined(
       spacing[i].x == spacing[i - 1].x + first.width + amount
     }
   }
+
+  spacing_skips_marks(draft, clusters, shapes)
 }
 
 spec fn is_named(draft: Font, shape: Shape, name: Text) -> Bool {
