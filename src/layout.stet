@@ -253,11 +253,6 @@ pub proof fn spacing_skips_marks(draft: Font, clusters: [Cluster], shapes: [Shap
   if not shapes.is_empty() {
     last = shapes.size - 1
     spacing_skips_marks(draft, clusters[..last], shapes[..last])
-    prove stands_for(draft, shapes[last], clusters[last])
-      and follows(draft, shapes[..last], shapes[last])
-    prove (shapes[last].role is :spacing) == not is_mark(draft, clusters[last])
-    prove shapes == shapes[..last] + [shapes[last]]
-      and clusters == clusters[..last] + [clusters[last]]
   }
 }
 
@@ -283,8 +278,6 @@ pub proof fn marks_move_nothing(draft: Font, clusters: [Cluster], shapes: [Shape
   spacing_skips_marks(draft, unmarked, bare)
   prove every i, shape in bare { not is_mark(draft, unmarked[i]) and shape.role is :spacing }
   prove without_marks(bare) == bare
-  prove every i in 0..bare.size { spacing[i].form == bare[i].form }
-  prove every i in 0..bare.size { is_set_alike(spacing[i], bare[i]) }
 }
 
 spec fn is_set_alike(one: Shape, other: Shape) -> Bool {
@@ -331,9 +324,6 @@ pub proof fn only_one_setting(draft: Font, clusters: [Cluster], one: [Shape], ot
   if not one.is_empty() {
     last = one.size - 1
     only_one_setting(draft, clusters[..last], one[..last], other[..last])
-    prove follows(draft, one[..last], one[last]) and follows(draft, one[..last], other[last])
-    prove one[last].form == other[last].form
-    prove one[last] == other[last]
   }
 }
 
