@@ -1,6 +1,6 @@
 # Font Proofing Stream
 
-A TCP server that runs sample text through a draft font's rules. You send widths, edge profiles, joins and kerning, and then text. Positioned shapes stream back with the rules that made them, and each flush lists missing characters, the most frequent collisions and unused rules.
+A TCP server that runs sample text through a draft font's rules. You send widths, edge profiles, joins, kerning, marks and anchors, and then text. Positioned shapes stream back with the rules that made them, and each flush lists missing characters, the most frequent unattached marks and collisions, and unused rules.
 
 ## Run it
 
@@ -58,18 +58,23 @@ Each connection has its own font, which is fixed once there is text. A command i
 | `JOIN c c... = glyph` | A joined form for these characters. Text is read from the left, and the longest rule wins. |
 | `GROUP FIRST\|SECOND @name glyph...` | Adds glyphs to a group for that side of a pair. A glyph has at most one group on each side. |
 | `KERN first second amount` | Adjusts the space in a pair. Each side is a glyph or a `@group`. One rule applies: glyph and glyph, or else glyph and group, group and glyph, or group and group. |
+| `ANCHOR glyph name x y` | A named point that marks attach to. `x` is in font units from the glyph's origin, and `y` is in whole bands. Marks may have anchors too. |
+| `MARK glyph name x y` | Makes a glyph a mark, such as an accent, whose own point `x`, `y` goes on an anchor of that name. |
 | `TEXT size` | That many bytes of UTF-8 follow the line. A chunk may have any size, and may end anywhere, even inside a character. |
 | `LINE text` | That text and a line feed. A command may end in CR LF, so use `TEXT` to keep a carriage return at the end of a line. |
-| `FLUSH [count]` | Gives any letters that were waiting for a joined form their shapes, and reports on all the text so far, with up to `count` (or 20) collisions. Closing your side of the connection flushes too, if you've added to the font or the text since the last flush. |
+| `FLUSH [count]` | Gives any letters that were waiting for a joined form their shapes, and reports on all the text so far, with up to `count` (or 20) unattached pairs and as many collisions. Closing your side of the connection flushes too, if you've added to the font or the text since the last flush. |
 
 | Reply | Meaning |
 |-|-|
-| `SHAPE start size line x glyph join kern` | The `size` characters from `start` (counted from 0) are this glyph, at `x` font units on that line (counted from 1). `join` is the rule that formed it, and `kern` the one that spaced it from the shape before, or `-`. The glyph may be `<missing>`, `<newline>` or `<return>`. |
+| `SHAPE start size line x glyph join kern` | The `size` characters from `start` (counted from 0) are this glyph, at `x` font units on that line (counted from 1). `join` is the rule that formed it, and `kern` the one that spaced it from the last shape that isn't a mark, or `-`. The glyph may be `<missing>`, `<newline>` or `<return>`. A mark has two more fields: its rise in bands, and its anchor as `glyph,name`, or `-`. |
 | `MISSING code count first` | A character with no glyph, how often it came, and where it first did. |
-| `COLLISION left right count first depth` | Two glyphs whose ink overlaps, how often, where they first did, and the furthest that the right one would have to move to clear the bands that overlap. A shape is only compared with the 16 inked shapes before it on its line, and nothing collides across a missing character. |
-| `UNUSED join\|kern rule` | A rule that has never applied. |
+| `UNATTACHED base mark count first` | A mark that found no anchor on this base, how often, and where the mark first was. `base` is named as in `SHAPE`, or is `-` for none. |
+| `COLLISION left right count first depth` | Two glyphs whose ink overlaps, how often, where they first did, and the furthest that the right one would have to move to clear the bands that overlap. A shape is only compared with the 16 inked shapes before it on its line, and nothing collides across a missing character. A mark's ink moves by its rise, even beyond the profile's bands, and never collides with the shape that it's attached to. |
+| `UNUSED join\|kern\|anchor rule` | A rule that has never applied. |
 
-Once more than 262,144 different pairs have collided, a flush sends no `COLLISION` lines, and ends with `ERR too_many_collisions` in place of `OK`. In every other way it's a flush as usual, with all its `MISSING` and `UNUSED` lines, and you can carry on. `FLUSH 0` asks for no collisions, so it still ends with `OK`.
+A mark's base is the last shape before it on its line that isn't a mark. It attaches to the latest shape that has an anchor of its name, among its base and all the marks since, or among the line's earlier marks if it has no base. If there's none, it's unattached, and goes at its base's `x` plus width, or at 0, with no rise. A mark takes no room and is never kerned, and the shapes around a run of marks are kerned as a pair.
+
+Once more than 262,144 different pairs have collided, a flush sends no `COLLISION` lines, and ends with `ERR too_many_collisions` in place of `OK`. In every other way it's a flush as usual, with all its other lists, and you can carry on. `FLUSH 0` asks for no collisions, so it still ends with `OK`. Past 65,536 different unattached pairs, the same goes for the `UNATTACHED` lines, with `ERR too_many_unattached`. If both limits are passed, both lists are left out, and the error is `too_many_collisions`.
 
 After the errors `syntax`, `undefined`, `duplicate`, `bands`, `too_late`, `mid_character` and `limit`, nothing has changed and you can carry on. The others close the connection: `unknown_command`, `too_long`, `bad_size`, `encoding`, `cut_short`, `full`, `idle` and `stopping`. Letters that were waiting for a joined form get their shapes first.
 
@@ -81,29 +86,31 @@ A text can be any length, but read the replies as you go if you send more than 1
 
 The proofs are about a session (src/session.stet). They begin with definitions that have been parsed and the bytes of the text, and end with the lines that the session writes.
 
-- **Your font is what you defined.** It starts empty. Before there is text, a valid definition is accepted if its quota has room. It's then kept, and adds no glyph, character, join, group member or kerning that it doesn't name. A refused one changes nothing.
-- **A pair's rule wins.** Two glyphs with a rule of their own are spaced by it, whatever their groups say. Any other pair gets the most specific rule that covers it.
+- **Your font is what you defined.** It starts empty. Before there is text, a valid definition is accepted if its quota has room. It's then kept, and adds no glyph, character, join, group member, kerning, mark or anchor that it doesn't name. A refused one changes nothing.
+- **A pair's rule wins.** Two glyphs that aren't marks, and have a rule of their own, are spaced by it, whatever their groups say. Any other such pair gets the most specific rule that covers it.
 - **Chunks don't matter.** The same font, bytes and flushes give the same shapes, however the bytes are cut. The joined forms are those of all the text between two flushes, taking the longest from the left. Valid UTF-8 is never refused as text.
 - **Every character is in exactly one shape.** After a flush, or a fault in the UTF-8, the shapes cover all the characters before it, in order. Each is the joined form for the characters at its place, or else that character's own glyph, a line ending, or `<missing>` if it has none. Each is written as one line, once and in order.
-- **Positions are exact.** Each is the sum of the widths and kerning before it on its line, with the widths that you gave, and `.notdef`'s for a missing character.
+- **Positions are exact.** A shape that isn't a mark is at the sum of the widths and kerning before it on its line, with the widths that you gave, `.notdef`'s for a missing character, and nothing for a mark.
+- **Marks never move your letters.** Every other shape has the line, position and kerning that it would have if the marks' shapes were left out.
+- **A mark's point is exactly on its anchor,** however many are stacked. It attaches to the latest shape with an anchor of its name, back as far as its base, and is only unattached if there's none.
 - **A report is true of all the shapes so far.**
   - Each missing character is listed once, with its count and first place.
-  - A shape is compared with the 16 inked shapes before it, back to the last line feed or missing character. Two collide just when they cover the same unit in some band.
-  - Each listed pair has its true count, first place and worst depth. In a flush that gives no error, a pair is only left out if the list is full of pairs that collided at least as often.
-  - Both lists have the most frequent first, and ties in the order that they were met.
+  - A shape is compared with the 16 inked shapes before it, back to the last line feed or missing character. Two collide just when they cover the same unit in some band, once each has moved by its rise, and the later one isn't attached to the earlier.
+  - Each listed pair, unattached or colliding, has its true count and first place, and a collision has its worst depth. In a flush that gives no error, a pair is only left out if its list is full of pairs that came at least as often.
+  - Those three lists have the most frequent first, and ties in the order that they were met.
   - The unused rules are just those that no shape names, in the order that they were defined.
-  - A flush after valid text always writes a report. It gives an error just when collisions were asked for and more than 262,144 different pairs collided. It then lists no collisions, and the other two lists are still whole.
+  - A flush after valid text always writes a report. It gives an error just when its count isn't 0, and more than 262,144 different pairs collided or more than 65,536 were unattached. A list that's past its limit is then empty, and the others are as usual.
 
 The compiler also checks that a connection uses no port but the network, tasks, the clock and the log, so it shares no font or text with another.
 
 ## What's checked at run time
 
-It isn't proved that the server never panics. Overflow, which would take a line of trillions of letters, lookups by a glyph's or a rule's id, and that two profiles have the same number of bands are checked as it runs. A failure would end just that connection.
+It isn't proved that the server never panics. Overflow, which would take a line of trillions of shapes, lookups by a glyph's, an anchor's or a rule's id, and that two profiles have the same number of bands are checked as it runs. A failure would end just that connection.
 
 ## What's only tested
 
-- Parsing commands, the names that rules are given, how a character's code is spelled, and which error a refusal gets.
+- Parsing commands, the names that rules are given, how a character's code is spelled, and which error a refusal or a flush gets.
 - That a shape is sent as soon as it's certain, and which pairs are left out when a tie crosses the end of the list.
 - All that a connection does (src/talk.stet and src/wire.stet): handing the bytes to the session, sending its lines, waiting out a pause, flushing at the end of the input, and giving held letters their shapes before it closes.
 
-Sessions are compared with an independent slow model, on random fonts with refused definitions, and on texts that are cut at random bytes, flushed several times, or stop being UTF-8. Three simulated clients at once are compared with it too, one that pauses at random places is compared with one that doesn't, and others check timeouts and shutdown. test/server.py runs the built server with a 3 MB book, every quota filled, eight clients at a time, and a full server on which every client has the largest font and report. slow/pauses.py pauses in real time, which takes 12 minutes, so it's run by hand.
+Sessions are compared with an independent slow model, on random fonts with refused definitions, and on texts that are cut at random bytes, flushed several times, or stop being UTF-8. Three simulated clients at once are compared with it too, one that pauses at random places is compared with one that doesn't, and others check timeouts and shutdown. test/server.py runs the built server with a 3 MB book, every quota filled, a stack of a million marks, a glyph with all 131,072 anchors, eight clients at a time, and a full server on which every client has the largest font and report. slow/pauses.py pauses in real time, which takes 12 minutes, so it's run by hand.
