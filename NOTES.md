@@ -1,7 +1,7 @@
 # Notes
 
 ## Open question
-- `-` is a valid name for a glyph, and `UNATTACHED` also writes it for no base. Should that name be refused? For now it's accepted, and the two are counted apart, on lines that name the same base.
+- An ignored character goes into the shape of the next one that isn't ignored, but what if none has come by a flush, or by the end of the connection? Rule 3 still calls for a shape, and any flush may be the last. For now such a run gets one `<ignored>` shape of its own, even if more text follows. Should it wait through a `FLUSH` instead? A flush's shapes would then no longer cover all the text before it.
 
 ## Rules that must always hold
 1. My spacing rule for a specific pair always overrides the rules for its groups, even if it's 0.
@@ -14,6 +14,8 @@
 8. Marks never move my letters: every other shape has the position and kerning that it would have if the marks' shapes were left out.
 9. An attached mark's point lies exactly on its anchor, however many marks are stacked.
 10. A report that ends in `OK` has the true most frequent unattached marks, as many as I asked for.
+11. Ignored characters never change how the rest of my text is set. It has the glyphs, lines, positions, rises and rules that it would have without them.
+12. Ignored characters never change a report, other than the places in it.
 
 ## Other rules
 - A flush doesn't end the text. No joined form spans it, but the line, its kerning and its collisions carry on. A report covers all of the connection's text.
@@ -24,7 +26,9 @@
 - The server takes one client for each GiB of memory.
 - A joined form is kerned as its own glyph, and isn't joined again. Its letters need no glyphs, and aren't missing where they're part of it.
 - A missing character is as wide as the glyph `.notdef`, or 0 if there is none. Nothing is kerned or collides across it.
-- Only a line feed begins a new line, and lines never wrap. A carriage return has no width, and nothing is kerned across it. Neither can have a glyph or be in a join.
+- Only a line feed begins a new line, and lines never wrap. A carriage return has no width, and nothing is kerned across it. Neither can have a glyph, be in a join or be ignored.
+- `IGNORE` wins over a `CHAR` or a `JOIN` that names the character, whichever came first. Those are still accepted, and such a join is unused. `IGNORE` itself is never listed as unused.
+- An `<ignored>` shape is where the next letter would go before any kerning. It isn't a mark's base, and kerning, marks and collisions carry on across it.
 - Joins are found before marks are set. A shape is a mark if its glyph is, even if a join formed it.
 - A missing character or a carriage return can be a mark's base. Neither is a mark or has anchors, whatever is defined for `.notdef`.
 - All missing characters are the one base `<missing>` when unattached marks are counted.
@@ -39,8 +43,8 @@
 - If the text isn't UTF-8, or the input ends inside a character, the proof ends with an error. Every whole character before that gets its shape first, but there's no report.
 - If the input ends inside a command, the text that has arrived is flushed, and `cut_short` follows that flush's last line. An unfinished line is ignored, even if it's a `LINE`.
 - A shutdown gives a command that's under way about 3 seconds. A client that's still behind in its reading is then reset, with no error.
-- A name has 1 to 63 ASCII letters, digits or `._-`. A width is from 0 to 1,000,000, and kerning, ink and a point's x are within ±1,000,000. A point's y is within ±1,000. A profile has at most 32 bands, a join 2 to 16 characters, and a command's line 65,536 bytes.
-- A connection has at most 65,536 glyphs, 131,072 characters, 32,768 joins, 262,144 kerning rules and 131,072 anchors.
+- A name has 1 to 63 ASCII letters, digits or `._-`, and a glyph's can't be `-` alone. A width is from 0 to 1,000,000, and kerning, ink and a point's x are within ±1,000,000. A point's y is within ±1,000. A profile has at most 32 bands, a join 2 to 16 characters, and a command's line 65,536 bytes.
+- A connection has at most 65,536 glyphs, 131,072 characters, 32,768 joins, 262,144 kerning rules, 131,072 anchors and 1,024 ignored characters.
 - A pause ends when the client sends anything, closes its sending side, or reads enough that its system takes more of the replies.
 - After a pause of 10 minutes, a client gets `idle` if the server was waiting for its input, and is reset if the server was waiting for it to read. Nothing is saved.
 - A client that has paused keeps its place on a full server, even if it hasn't sent anything yet. So does one that has finished, until its system has taken the last reply.
