@@ -56,6 +56,10 @@ fn arguments_of(line: [u8]) -> List<Str> {
 
 fn parse_glyph(arguments: [Str]) -> Definition {
   [name, width, ..] = arguments else fail expected("GLYPH name width band...")
+  if name == "-" {
+    fail unexpected(name, "a name that replies don't use for none")
+  }
+
   bands = arguments[2..]
   if bands.size > max_bands { fail expected("at most {max_bands} bands") }
   :glyph(Glyph {

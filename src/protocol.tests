@@ -63,6 +63,12 @@ test "a name has at most 63 bytes" {
   expect parse("GLYPH {name}a 1") fails Rejection { reason: :syntax, .. }
 }
 
+test "a glyph can't be named - alone, but an anchor or a group can" {
+  expect parse("GLYPH - 500") fails Rejection { reason: :syntax, .. }
+  line = each("GLYPH a-b 500", "GLYPH -- 500", "ANCHOR a - 0 0", "MARK a - 0 0", "GROUP FIRST @- a")
+  expect parse(line) is not none
+}
+
 test "a profile has at most 32 bands" {
   bands = " -5..-1".repeat(32)
   expect parse("GLYPH a 0{bands}") is not none
