@@ -2,6 +2,7 @@
 import ./anchors { Mark }
 import ./font { Font, Form, Glyph, GlyphId, Offset, RuleId }
 import ./hosts { Hosts, host_after }
+import ./joiner
 import ./joins { Cluster }
 
 // A spacing shape takes room on its line. Any other is a mark.
@@ -230,7 +231,7 @@ spec fn end_of(last: Shape?) -> Int {
 }
 
 pub proof fn setting_spells(draft: Font, clusters: [Cluster], shapes: [Shape], text: [Char]) {
-  require is_setting(draft, clusters, shapes) and draft.joins.divides(text, clusters)
+  require is_setting(draft, clusters, shapes) and joiner.divides(draft.joins, text, clusters)
   claim spells(draft, shapes, text)
 
   prove every i in 0..shapes.size {

@@ -2,7 +2,7 @@
 import ./collisions { Detector, collisions_in }
 import ./findings { Findings, Report }
 import ./font { Definition, Font }
-import ./joins { Joiner, whole_text }
+import ./joiner { Joiner, clusters_of_all, whole_text }
 import ./layout { Shape, Typesetter, is_setting }
 import ./rejection { Rejection }
 import ./replies
@@ -109,7 +109,7 @@ pub fn Session.settle(edit self, edit out: Text) {
   shapes = @typesetter.feed(@draft, @joiner.flush(@draft.joins))
   emit(@draft, shapes, edit @detector, edit @found, edit out)
   proof {
-    @draft.joins.divides_passages(@joiner.passages)
+    joiner.divides_passages(@draft.joins, @joiner.passages)
     layout.setting_spells(@draft, @joiner.clusters, @found.shapes, whole_text(@joiner.passages))
   }
 }
@@ -187,7 +187,7 @@ spec fn Session.is_settled_after(self, earlier: [List<Char>]) -> Bool {
   passage = @joiner.passages.last() else return false
   @joiner.passages == earlier + [passage]
     and utf8.codes_of(whole_text(earlier) + passage) == utf8_chars(@decoder.received)
-    and is_setting(@draft, @draft.joins.clusters_of_all(@joiner.passages), @found.shapes)
+    and is_setting(@draft, clusters_of_all(@draft.joins, @joiner.passages), @found.shapes)
     and layout.spells(@draft, @found.shapes, whole_text(earlier) + passage)
 }
 
@@ -207,6 +207,6 @@ pub proof fn chunks_never_matter(one: Session, other: Session, earlier: [List<Ch
   mine = one.joiner.passages[earlier.size]
   theirs = other.joiner.passages[earlier.size]
   utf8.same_codes(whole_text(earlier) + mine, whole_text(earlier) + theirs)
-  clusters = one.draft.joins.clusters_of_all(one.joiner.passages)
+  clusters = clusters_of_all(one.draft.joins, one.joiner.passages)
   layout.only_one_setting(one.draft, clusters, one.found.shapes, other.found.shapes)
 }
