@@ -12,6 +12,7 @@ const max_characters = 131_072
 const max_joins = 32_768
 const max_kerns = 262_144
 const max_anchors = 131_072
+const max_ignored = 1024
 
 pub const max_units = 1_000_000
 
@@ -42,6 +43,7 @@ pub type Definition =
   | kern(first: Text, second: Text, amount: Offset)
   | mark(glyph: Text, name: Text, point: Point)
   | anchor(glyph: Text, name: Text, point: Point)
+  | ignore(Char)
 
 pub type Font {
   pub readonly glyphs: List<Glyph> = [],
@@ -55,6 +57,7 @@ pub type Font {
   name_ids: Map<Text, NameId> = Map(),  // for the names of anchors and of marks' points
   pub readonly marks: Map<GlyphId, Mark> = Map(),
   pub readonly anchors: Anchors = Anchors(),
+  pub readonly ignored: Set<Char> = Set(),
 }
   // A name finds the one glyph that has it.
   claim every name, id in @glyph_ids { @glyphs.get(Int(id))?.name == name }
@@ -155,6 +158,7 @@ pub fn Font.define(edit self, take definition: Definition) {
     :kern(first, second, amount) => @add_kern(first, second, amount)
     :mark(glyph, name, point) => @add_mark(glyph, name, point)
     :anchor(glyph, name, point) => @add_anchor(glyph, name, point)
+    :ignore(character) => @add_ignored(character)
   }
 }
 
@@ -249,6 +253,16 @@ fn Font.add_anchor(edit self, glyph_name: Str, name: Text, point: Point) {
   @anchors.add(glyph, name_id, Anchor { point, rule })
 }
 
+fn Font.add_ignored(edit self, character: Char) {
+  if @ignored.has(character) {
+    fail Rejection(:duplicate, "character {spell(character)} is already ignored")
+  }
+
+  check_room(@ignored.size, max_ignored, "ignored characters")
+
+  @ignored.add(character)
+}
+
 fn Font.id_for_name(edit self, name: Text) -> NameId {
   new_id = NameId { number: @name_ids.size }
   @name_ids.get_or_insert(name, new_id)
@@ -318,6 +332,7 @@ pub spec fn Font.has(self, definition: Definition) -> Bool {
       and @marks.get(key.0) == Mark { name: key.1, point }
     :anchor(glyph, name, point) =>
       @point_named(glyph, name) is some(key) and @anchors.rules.get(key)?.point == point
+    :ignore(character) => @ignored.has(character)
   }
 }
 
@@ -343,6 +358,7 @@ pub spec fn Font.allows(self, definition: Definition) -> Bool {
     :anchor(glyph, name, _) => @glyph_ids.has(glyph)
       and not (@point_named(glyph, name) is some(key) and @anchors.rules.has(key))
       and @anchors.rules.size < 131_072
+    :ignore(character) => not @ignored.has(character) and @ignored.size < 1024
   }
 }
 
@@ -355,6 +371,7 @@ pub spec fn Font.is_blank(self) -> Bool {
     and @kerning.rules.is_empty()
     and @marks.is_empty()
     and @anchors.rules.is_empty()
+    and @ignored.is_empty()
 }
 
 pub spec fn adds_only(before: Font, after: Font, definition: Definition) -> Bool {
@@ -393,6 +410,11 @@ pub spec fn adds_only(before: Font, after: Font, definition: Definition) -> Bool
       or (definition is :anchor(glyph, name, _) and after.point_named(glyph, name) == key)
   }
 
+  keeps_ignored = every character: Char {
+    after.ignored.has(character) == before.ignored.has(character)
+      or definition == :ignore(character)
+  }
+
   keeps_glyphs
     and keeps_characters
     and keeps_joins
@@ -400,6 +422,7 @@ pub spec fn adds_only(before: Font, after: Font, definition: Definition) -> Bool
     and keeps_groups
     and keeps_marks
     and keeps_anchors
+    and keeps_ignored
 }
 
 pub spec fn lists_rule(before: Font, after: Font, definition: Definition) -> Bool {
@@ -409,7 +432,8 @@ pub spec fn lists_rule(before: Font, after: Font, definition: Definition) -> Boo
       and gains_rule(before, after, :kern, after.kerning.rules.get(pair)?.rule)
     :anchor(glyph, name, _) => after.point_named(glyph, name) is some(key)
       and gains_rule(before, after, :anchor, after.anchors.rules.get(key)?.rule)
-    :glyph(_) | :character(_, _) | :group(_, _, _) | :mark(_, _, _) => after.rules == before.rules
+    :glyph(_) | :character(_, _) | :group(_, _, _) | :mark(_, _, _) | :ignore(_) =>
+      after.rules == before.rules
   }
 }
 

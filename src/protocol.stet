@@ -31,6 +31,7 @@ pub fn parse(line: [u8]) -> Command? {
     "KERN" => :define(parse_kern(arguments_of(line)))
     "MARK" => :define(parse_mark(arguments_of(line)))
     "ANCHOR" => :define(parse_anchor(arguments_of(line)))
+    "IGNORE" => :define(parse_ignore(arguments_of(line)))
     "TEXT" => parse_text(line)
     "LINE" => parse_line(line)
     "FLUSH" => parse_flush(arguments_of(line))
@@ -120,6 +121,11 @@ fn parse_anchor(arguments: [Str]) -> Definition {
 }
 
 fn parse_point(x: Str, y: Str) -> Point { Point { x: parse_offset(x), y: parse_height(y) } }
+
+fn parse_ignore(arguments: [Str]) -> Definition {
+  [character] = arguments else fail expected("IGNORE character")
+  :ignore(parse_character(character))
+}
 
 fn parse_flush(arguments: [Str]) -> Command {
   if arguments.is_empty() { return :flush(default_max_pairs) }

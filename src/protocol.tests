@@ -9,6 +9,7 @@ expect parse("MARK a top -1000000 1000")
 expect parse("ANCHOR a top 1000000 -1000")
   == :define(:anchor("a", "top", Point { x: 1_000_000, y: -1000 }))
 
+expect parse(each("IGNORE ~", "IGNORE U+007E")) == :define(:ignore('~'))
 expect parse("TEXT 12") == :text(12)
 expect parse(each("TEXT", "TEXT -1", "TEXT 1 2")) fails Rejection { reason: :bad_size, .. }
 expect parse("LINE  # a ") == :line(copy " # a \n".bytes)
@@ -53,6 +54,9 @@ test "a malformed definition is refused" {
     "ANCHOR V top 1000001 0",
     "ANCHOR @a top 0 0",
     "ANCHOR V @top 0 0",
+    "IGNORE",
+    "IGNORE ab",
+    "IGNORE a b",
   )
   expect parse(line) fails Rejection { reason: :syntax, .. }
 }
