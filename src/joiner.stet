@@ -1,8 +1,13 @@
-// Finds the clusters in a text that arrives in chunks.
-import ./joins { Cluster, Joins, MoreText }
+// Finds the clusters in a text that arrives in chunks. A letter here is any character that isn't
+// ignored. Joins only see the letters, and each cluster then takes in the ignored characters that
+// came before any of its own.
+import ./font { Font }
+import ./joins { Cluster, MoreText }
 
 pub type Joiner {
-  pub readonly held: List<Char> = [],  // the end of the text, if a joined form may begin there
+  pub readonly held: List<Char> = [],  // the last letters, if a joined form may begin there
+  sizes: List<Int> = [],               // of each held letter, with the ignored characters before it
+  ignored_run: Cluster? = none,        // the ignored characters since the last letter
 
   // A passage is the text between two flushes.
   pub readonly passages: ProofOnly<List<List<Char>>> = proof_only([]),
@@ -12,48 +17,73 @@ pub type Joiner {
 
 pub fn Joiner.new() -> Joiner { Joiner {} }
 
-pub fn Joiner.feed(edit self, joins: Joins, chunk: [Char]) -> List<Cluster> {
-  claim if (old self).is_for(joins) { @is_for(joins) }
+pub fn Joiner.feed(edit self, draft: Font, chunk: [Char]) -> List<Cluster> {
+  claim if (old self).is_for(draft) { @is_for(draft) }
   claim @passages == old @passages and @unflushed == old @unflushed + chunk
   claim @clusters == old @clusters + result
   claim result.sum(cluster => cluster.size) + @held.size == old @held.size + chunk.size
 
   // Whatever text comes later, these are the clusters that the whole text begins with.
   claim every rest: MoreText {
-    joins.clusters_of(old @held + chunk + rest.text)
-      == result + joins.clusters_of(@held + rest.text)
+    draft.joins.clusters_of(old @held + chunk + rest.text)
+      == result + draft.joins.clusters_of(@held + rest.text)
   }
 
-  text = @held + chunk
-  (clusters, covered) = joins.split(text, is_final: false)
   spec before = self
-  @held = copy text[covered..]
+  @hold(draft, chunk)
+  clusters = @release(draft, is_final: false)
   @unflushed = proof_only(@unflushed + chunk)
   @clusters = proof_only(@clusters + clusters)
   prove every rest: MoreText {
-    if before.is_for(joins) { @leads_to(joins, rest) }
+    if before.is_for(draft) { @leads_to(draft, rest) }
   } by {
-    prove if before.is_for(joins) { before.leads_to(joins, MoreText { text: chunk + rest.text }) }
+    prove if before.is_for(draft) { before.leads_to(draft, MoreText { text: chunk + rest.text }) }
   }
 
   clusters
 }
 
-pub fn Joiner.flush(edit self, joins: Joins) -> List<Cluster> {
-  claim result == joins.clusters_of(old @held) and @held.is_empty()
-  claim if (old self).is_for(joins) {
-    @is_for(joins) and @clusters == clusters_of_all(joins, @passages)
+pub fn Joiner.flush(edit self, draft: Font) -> List<Cluster> {
+  claim result == draft.joins.clusters_of(old @held) and @held.is_empty()
+  claim if (old self).is_for(draft) {
+    @is_for(draft) and @clusters == clusters_of_all(draft, @passages)
   }
 
   claim @passages == old @passages + [old @unflushed] and @unflushed.is_empty()
   claim @clusters == old @clusters + result
 
-  (clusters, _) = joins.split(@held, is_final: true)
-  prove if @is_for(joins) { @leads_to(joins, MoreText { text: [] }) }
-  @held.clear()
+  prove if @is_for(draft) { @leads_to(draft, MoreText { text: [] }) }
+  clusters = @release(draft, is_final: true)
   @passages = proof_only(@passages + [@unflushed])
   @unflushed = proof_only([])
   @clusters = proof_only(@clusters + clusters)
+  clusters
+}
+
+// Ignored characters are only counted, so a run of them can be any length.
+fn Joiner.hold(edit self, draft: Font, chunk: [Char]) {
+  for character in chunk {
+    size = (@ignored_run?.size else 0) + 1
+    if draft.ignored.has(character) {
+      @ignored_run = Cluster { first: @ignored_run?.first else character, size, join: none }
+    } else {
+      @held.push(character)
+      @sizes.push(size)
+      @ignored_run = none
+    }
+  }
+}
+
+fn Joiner.release(edit self, draft: Font, is_final: Bool) -> List<Cluster> {
+  var clusters = draft.joins.split(@held, is_final).0, at = 0
+  for edit cluster in clusters {
+    end = at + cluster.size
+    cluster.size = @sizes[at..end].sum()
+    at = end
+  }
+
+  @held.remove_range(0, at)
+  @sizes.remove_range(0, at)
   clusters
 }
 
@@ -62,64 +92,64 @@ pub fn Joiner.flush(edit self, joins: Joins) -> List<Cluster> {
 pub spec fn whole_text(passages: [List<Char>]) -> [Char] { passages.flat_map(passage => passage) }
 
 // No joined form spans a flush.
-pub spec fn clusters_of_all(joins: Joins, passages: [List<Char>]) -> [Cluster] {
-  passages.flat_map(passage => joins.clusters_of(passage))
+pub spec fn clusters_of_all(draft: Font, passages: [List<Char>]) -> [Cluster] {
+  passages.flat_map(passage => draft.joins.clusters_of(passage))
 }
 
 // Whether the clusters so far are right for these rules, whatever text comes next.
-pub spec fn Joiner.is_for(self, joins: Joins) -> Bool {
-  every rest: MoreText { @leads_to(joins, rest) }
+pub spec fn Joiner.is_for(self, draft: Font) -> Bool {
+  every rest: MoreText { @leads_to(draft, rest) }
 }
 
-spec fn Joiner.leads_to(self, joins: Joins, rest: MoreText) -> Bool {
-  clusters_of_all(joins, @passages) + joins.clusters_of(@unflushed + rest.text)
-    == @clusters + joins.clusters_of(@held + rest.text)
+spec fn Joiner.leads_to(self, draft: Font, rest: MoreText) -> Bool {
+  clusters_of_all(draft, @passages) + draft.joins.clusters_of(@unflushed + rest.text)
+    == @clusters + draft.joins.clusters_of(@held + rest.text)
 }
 
 // Whether each cluster fits the characters at its place, and together they cover the text.
-pub spec fn divides(joins: Joins, text: [Char], clusters: [Cluster]) -> Bool {
+pub spec fn divides(draft: Font, text: [Char], clusters: [Cluster]) -> Bool {
   clusters.sum(cluster => cluster.size) == text.size and every i in 0..clusters.size {
-    joins.fits(text, clusters[..i].sum(cluster => cluster.size), clusters[i])
+    draft.joins.fits(text, clusters[..i].sum(cluster => cluster.size), clusters[i])
   }
 }
 
-pub proof fn divides_passages(joins: Joins, passages: [List<Char>]) {
-  claim divides(joins, whole_text(passages), clusters_of_all(joins, passages))
+pub proof fn divides_passages(draft: Font, passages: [List<Char>]) {
+  claim divides(draft, whole_text(passages), clusters_of_all(draft, passages))
   decreases passages.size
 
   if passages.last() is some(last) {
     earlier = passages[..passages.size - 1]
-    divides_passages(joins, earlier)
-    divides_passage(joins, last)
+    divides_passages(draft, earlier)
+    divides_passage(draft, last)
     divides_both(
-      joins,
+      draft,
       whole_text(earlier),
-      clusters_of_all(joins, earlier),
+      clusters_of_all(draft, earlier),
       last,
-      joins.clusters_of(last),
+      draft.joins.clusters_of(last),
     )
   }
 }
 
-proof fn divides_passage(joins: Joins, text: [Char]) {
-  claim divides(joins, text, joins.clusters_of(text))
+proof fn divides_passage(draft: Font, text: [Char]) {
+  claim divides(draft, text, draft.joins.clusters_of(text))
   decreases text.size
 
   if not text.is_empty() {
-    first = joins.longest(text, text.size)
+    first = draft.joins.longest(text, text.size)
     rest = text[first.size..]
-    divides_passage(joins, rest)
-    divides_both(joins, text[..first.size], [first], rest, joins.clusters_of(rest))
+    divides_passage(draft, rest)
+    divides_both(draft, text[..first.size], [first], rest, draft.joins.clusters_of(rest))
   }
 }
 
 proof fn divides_both(
-  joins: Joins,
+  draft: Font,
   head: [Char],
   first: [Cluster],
   tail: [Char],
   second: [Cluster],
 ) {
-  require divides(joins, head, first) and divides(joins, tail, second)
-  claim divides(joins, head + tail, first + second)
+  require divides(draft, head, first) and divides(draft, tail, second)
+  claim divides(draft, head + tail, first + second)
 }

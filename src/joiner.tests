@@ -20,6 +20,10 @@ const draft_source = """
   IGNORE ~
   """
 
+const unused_join = "UNUSED join f,f,i"
+const unused_kern = "UNUSED kern A,V"
+const unused_anchor = "UNUSED anchor A,top"
+
 test "IGNORE is refused for a line ending, for a second time and after text" {
   var proof = session_with("", draft_source)
   expect define_all(edit proof, "IGNORE U+007E") fails Rejection { reason: :duplicate, .. }
@@ -37,9 +41,84 @@ test "a connection can ignore 1,024 characters" {
   for code in 0x4E00..0x51FF { define_all(edit proof, "IGNORE U+{code.hex(4)}") }
   expect define_all(edit proof, "IGNORE U+51FF") fails Rejection { reason: :limit, .. }
   expect define_all(edit proof, "IGNORE ~") fails Rejection { reason: :duplicate, .. }
+  expect shapes_of(edit proof, "\u{51FE}\u{51FF}") == ["0 2 1 0 <missing> - -"]
+  expect flush_lines(edit proof) == ["MISSING U+51FF 1 0", unused_join, unused_kern, unused_anchor]
 }
 
 test "IGNORE is never listed as unused" {
   var proof = session_with("", "IGNORE ~")
   expect flush_lines(edit proof) == []
+}
+
+// ## Setting
+
+// The shapes of the text, and then its report.
+fn lines_for(text: Str, rules: Str = "") -> List<Text> {
+  var proof = session_with("", "{draft_source}\n{rules}")
+  shapes = shapes_of(edit proof, text)
+  shapes + flush_lines(edit proof)
+}
+
+test "letters are joined across ignored characters" {
+  expect lines_for("~f~f~~iA")
+    == ["0 7 1 0 ffi f,f,i -", "7 1 1 760 A - -", unused_kern, unused_anchor]
+}
+
+test "any number of ignored characters can come in a row" {
+  expect lines_for("f" + "~".repeat(1_000_000) + "fiV")
+    == ["0 1000003 1 0 ffi f,f,i -", "1000003 1 1 760 V - -", unused_kern, unused_anchor]
+}
+
+test "when a join fails, each of its letters keeps the ignored characters before it" {
+  expect lines_for("~f~~f~~~A")[..3] == ["0 2 1 0 f - -", "2 3 1 300 f - -", "5 4 1 600 A - -"]
+}
+
+test "letters are kerned, and collide, across ignored characters" {
+  expect lines_for("A~V~f~V") == [
+    "0 1 1 0 A - -",
+    "1 2 1 520 V - A,V",
+    "3 2 1 1120 f - -",
+    "5 2 1 1420 V - -",
+    "COLLISION f V 1 3 80",
+    unused_join,
+    unused_anchor,
+  ]
+}
+
+test "a mark attaches across ignored characters" {
+  expect lines_for("A~'~V")
+    == ["0 1 1 0 A - -", "1 2 1 300 acute - - 2 A,top", "3 2 1 520 V - A,V", unused_join]
+}
+
+test "a line ending or a missing character takes in the ignored characters before it" {
+  expect lines_for("~\r")[0] == "0 2 1 0 <return> - -"
+  expect lines_for("A~\n~?~V") == [
+    "0 1 1 0 A - -",
+    "1 2 1 600 <newline> - -",
+    "3 2 2 0 <missing> - -",
+    "5 2 2 500 V - -",
+    "MISSING U+003F 1 3",
+    unused_join,
+    unused_kern,
+    unused_anchor,
+  ]
+}
+
+test "IGNORE wins over a CHAR or a JOIN, whichever came first" {
+  rules = """
+    GLYPH hyphen 300
+    CHAR U+00AD hyphen
+    IGNORE U+00AD
+    IGNORE U+FEFF
+    CHAR ~ hyphen
+    JOIN A ~ = hyphen
+    """
+  expect lines_for("\u{FEFF}A~Vf\u{AD}fi", rules) == [
+    "0 2 1 0 A - -",
+    "2 2 1 520 V - A,V",
+    "4 4 1 1120 ffi f,f,i -",
+    unused_anchor,
+    "UNUSED join A,~",
+  ]
+  expect lines_for("ffi\n", "IGNORE i").has(unused_join)
 }

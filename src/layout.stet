@@ -231,7 +231,7 @@ spec fn end_of(last: Shape?) -> Int {
 }
 
 pub proof fn setting_spells(draft: Font, clusters: [Cluster], shapes: [Shape], text: [Char]) {
-  require is_setting(draft, clusters, shapes) and joiner.divides(draft.joins, text, clusters)
+  require is_setting(draft, clusters, shapes) and joiner.divides(draft, text, clusters)
   claim spells(draft, shapes, text)
 
   prove every i in 0..shapes.size {

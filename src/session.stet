@@ -24,7 +24,7 @@ pub type Session {
 
   // Each stage has been given just what the one before it returned.
   claim whole_text(@joiner.passages) + @joiner.unflushed == @decoder.text
-  claim @joiner.is_for(@draft.joins)
+  claim @joiner.is_for(@draft)
   claim is_setting(@draft, @joiner.clusters, @found.shapes)
   claim @typesetter.shapes == @found.shapes and @typesetter.hosts.is_for(@draft)
   claim @detector.shapes == @found.shapes and @detector.is_for(@draft)
@@ -90,7 +90,7 @@ pub fn Session.feed(edit self, chunk: [u8], edit out: Text) {
   @has_text = true
   @owes_report = true
   characters = @decoder.feed(chunk)
-  shapes = @typesetter.feed(@draft, @joiner.feed(@draft.joins, characters))
+  shapes = @typesetter.feed(@draft, @joiner.feed(@draft, characters))
   emit(@draft, shapes, edit @detector, edit @found, edit out)
   if @decoder.is_broken {
     spec set = @found.shapes.size
@@ -106,10 +106,10 @@ pub fn Session.settle(edit self, edit out: Text) {
   claim @typesetter.covered == (old @decoder.text).size
   claim identical(@decoder, old @decoder) and @is_settled_after(old @joiner.passages)
 
-  shapes = @typesetter.feed(@draft, @joiner.flush(@draft.joins))
+  shapes = @typesetter.feed(@draft, @joiner.flush(@draft))
   emit(@draft, shapes, edit @detector, edit @found, edit out)
   proof {
-    joiner.divides_passages(@draft.joins, @joiner.passages)
+    joiner.divides_passages(@draft, @joiner.passages)
     layout.setting_spells(@draft, @joiner.clusters, @found.shapes, whole_text(@joiner.passages))
   }
 }
@@ -187,7 +187,7 @@ spec fn Session.is_settled_after(self, earlier: [List<Char>]) -> Bool {
   passage = @joiner.passages.last() else return false
   @joiner.passages == earlier + [passage]
     and utf8.codes_of(whole_text(earlier) + passage) == utf8_chars(@decoder.received)
-    and is_setting(@draft, clusters_of_all(@draft.joins, @joiner.passages), @found.shapes)
+    and is_setting(@draft, clusters_of_all(@draft, @joiner.passages), @found.shapes)
     and layout.spells(@draft, @found.shapes, whole_text(earlier) + passage)
 }
 
@@ -207,6 +207,6 @@ pub proof fn chunks_never_matter(one: Session, other: Session, earlier: [List<Ch
   mine = one.joiner.passages[earlier.size]
   theirs = other.joiner.passages[earlier.size]
   utf8.same_codes(whole_text(earlier) + mine, whole_text(earlier) + theirs)
-  clusters = clusters_of_all(one.draft.joins, one.joiner.passages)
+  clusters = clusters_of_all(one.draft, one.joiner.passages)
   layout.only_one_setting(one.draft, clusters, one.found.shapes, other.found.shapes)
 }
