@@ -33,7 +33,7 @@ pub type RuleKind = join | kern | anchor
 pub data Rule { kind: RuleKind, name: Text }
 
 // What a shape is drawn as.
-pub type Form = glyph(GlyphId) | missing(Char) | newline | carriage_return
+pub type Form = glyph(GlyphId) | missing(Char) | newline | carriage_return | ignored
 
 pub type Definition =
   | glyph(Glyph)
@@ -82,6 +82,7 @@ pub fn Font.new() -> Font {
 pub fn Font.form_of(self, character: Char) -> Form {
   claim @draws(character, result)
 
+  if @ignored.has(character) { return :ignored }
   match character {
     '\n' => :newline
     '\r' => :carriage_return
@@ -95,7 +96,7 @@ pub fn Font.width_of(self, form: Form) -> Width {
   match form {
     :glyph(id) => @glyphs[id].width
     :missing(_) => if @glyph_ids.get(".notdef") is some(id) { @glyphs[id].width } else { 0 }
-    :newline | :carriage_return => 0
+    :newline | :carriage_return | :ignored => 0
   }
 }
 
@@ -299,18 +300,20 @@ pub spec fn Font.defined_width(self, form: Form) -> Int {
   match form {
     :glyph(id) => @glyphs.get(Int(id))?.width else 0
     :missing(_) => @glyphs.first_where(glyph => glyph.name == ".notdef")?.width else 0
-    :newline | :carriage_return => 0
+    :newline | :carriage_return | :ignored => 0
   }
 }
 
 // Whether this is the form of a character that isn't joined.
 pub spec fn Font.draws(self, character: Char, form: Form) -> Bool {
+  if @ignored.has(character) { return form is :ignored }
   is_ending = character is '\n' | '\r'
   match form {
     :newline => character == '\n'
     :carriage_return => character == '\r'
     :glyph(id) => not is_ending and @characters.get(character) == id
     :missing(named) => not is_ending and named == character and not @characters.has(character)
+    :ignored => false
   }
 }
 

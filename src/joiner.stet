@@ -53,7 +53,10 @@ pub fn Joiner.flush(edit self, draft: Font) -> List<Cluster> {
   claim @clusters == old @clusters + result
 
   prove if @is_for(draft) { @leads_to(draft, MoreText { text: [] }) }
-  clusters = @release(draft, is_final: true)
+  var clusters = @release(draft, is_final: true)
+
+  // Every character needs a shape, and there may never be another letter to take these in.
+  if @ignored_run.take() is some(run) { clusters.push(run) }
   @passages = proof_only(@passages + [@unflushed])
   @unflushed = proof_only([])
   @clusters = proof_only(@clusters + clusters)

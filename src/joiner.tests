@@ -122,3 +122,42 @@ test "IGNORE wins over a CHAR or a JOIN, whichever came first" {
   ]
   expect lines_for("ffi\n", "IGNORE i").has(unused_join)
 }
+
+// ## With no letter after them
+
+test "ignored characters wait for a letter in a later chunk, and hold back no shape" {
+  var proof = session_with("", draft_source)
+  expect shapes_of(edit proof, "A~") == ["0 1 1 0 A - -"]
+  expect shapes_of(edit proof, "~") == []
+  expect shapes_of(edit proof, "V") == ["1 3 1 520 V - A,V"]
+}
+
+test "a flush gives the ignored characters at the end one shape, even if they have a glyph" {
+  rules = each("", "CHAR ~ V", "CHAR ~ acute", "JOIN ~ ~ = V")
+  expect lines_for("~~", rules)[..2] == ["0 2 1 0 <ignored> - -", unused_join]
+  expect lines_for("A~~", rules)[1..3] == ["1 2 1 600 <ignored> - -", unused_join]
+  expect lines_for("A\n~", rules)[2] == "2 1 2 0 <ignored> - -"
+  expect lines_for("~f~", rules)[..2] == ["0 2 1 0 f - -", "2 1 1 300 <ignored> - -"]
+}
+
+test "marks, kerning and collisions carry on across that shape" {
+  var proof = session_with("", draft_source), lines = List<Text>()
+  for text in ["A~", "'~", "V~", "'f~", "V"] {
+    lines.append(shapes_of(edit proof, text))
+    lines.append(flush_lines(edit proof, 0))
+  }
+
+  expect lines.filter(line => not line.starts_with("UNUSED")) == [
+    "0 1 1 0 A - -",
+    "1 1 1 600 <ignored> - -",
+    "2 1 1 300 acute - - 2 A,top",
+    "3 1 1 600 <ignored> - -",
+    "4 1 1 520 V - A,V",
+    "5 1 1 1120 <ignored> - -",
+    "6 1 1 1120 acute - - 0 -",
+    "7 1 1 1120 f - -",
+    "8 1 1 1420 <ignored> - -",
+    "9 1 1 1420 V - -",
+  ]
+  expect flush_lines(edit proof) == ["UNATTACHED V acute 1 6", "COLLISION f V 1 7 80", unused_join]
+}

@@ -5,8 +5,9 @@ import ./hosts { Hosts, host_after }
 import ./joiner
 import ./joins { Cluster }
 
-// A spacing shape takes room on its line. Any other is a mark.
-pub type Role = spacing | attached(anchor: RuleId, host_start: Int) | unattached(Base)
+// A spacing shape takes room on its line, and a mark is attached or unattached. Ignored characters
+// only get a shape of their own if a flush finds them last, and no other shape is placed by it.
+pub type Role = spacing | attached(anchor: RuleId, host_start: Int) | unattached(Base) | ignored
 
 // A mark's base, as a report names it. All missing characters are alike there.
 pub type Base = absent | glyph(GlyphId) | missing | carriage_return
@@ -57,7 +58,9 @@ fn Typesetter.place(edit self, draft: Font, cluster: Cluster) -> Shape {
   claim stands_for(draft, result, cluster) and follows(draft, old @shapes, result)
 
   var shape = @at_end_of_line(draft, cluster)
-  if draft.mark_of(shape.form) is some(mark) {
+  if shape.form is :ignored {
+    shape.role = :ignored
+  } else if draft.mark_of(shape.form) is some(mark) {
     @attach(draft, mark, edit shape)
   } else {
     if @last_spacing is some(left) and draft.kern_between(left.form, shape.form) is some(kern) {
@@ -94,6 +97,7 @@ fn Typesetter.base(self) -> Base {
     :missing(_) => :missing
     :carriage_return => :carriage_return
     :newline => :absent
+    :ignored => panic("an ignored shape isn't a spacing one")
   }
 }
 

@@ -141,10 +141,12 @@ test "a shutdown doesn't wait for an idle client" with scenarios {
   })
 }
 
-test "held letters get their shapes, whatever ends the connection" with scenarios {
+test "held characters get their shapes, whatever ends the connection" with scenarios {
   word = each("unknown_command", "bad_size", "too_long", "idle", "stopping")
+  (text, ending) = each(("f", ""), ("f~", "SHAPE 1 1 1 300 <ignored> - -\n"))
   with_server(() => {
-    expect send("ann", "GLYPH f 300\nCHAR f f\nJOIN f i = f\nTEXT 1\nf") == "OK\n".repeat(4)
+    expect send("ann", "GLYPH f 300\nCHAR f f\nJOIN f i = f\nIGNORE ~\n") == "OK\n".repeat(4)
+    expect send("ann", "TEXT {text.size}\n{text}") == "OK\n"
     var last = ""
     match word {
       "unknown_command" => last = "HELLO\n"
@@ -154,7 +156,7 @@ test "held letters get their shapes, whatever ends the connection" with scenario
       else => send_sigterm()
     }
 
-    expect send_last("ann", last).starts_with("SHAPE 0 1 1 0 f - -\nERR {word} ")
+    expect send_last("ann", last).starts_with("SHAPE 0 1 1 0 f - -\n{ending}ERR {word} ")
   })
 }
 

@@ -12,7 +12,7 @@ pub fn add_shape(edit out: Text, draft: Font, shape: Shape) {
   out.add("{name_of(draft, shape.form)} ")
   out.add("{rule_name(draft, shape.join)} {rule_name(draft, shape.kern)}")
   match shape.role {
-    :spacing => out.push('\n')
+    :spacing | :ignored => out.push('\n')
     :attached(anchor, _) => out.add(" {shape.rise} {rule_name(draft, anchor)}\n")
     :unattached(_) => out.add(" {shape.rise} -\n")
   }
@@ -62,6 +62,7 @@ fn name_of(draft: Font, form: Form) -> Str {
     :missing(_) => "<missing>"
     :newline => "<newline>"
     :carriage_return => "<return>"
+    :ignored => "<ignored>"
   }
 }
 
@@ -93,7 +94,7 @@ spec fn shape_line(draft: Font, shape: Shape) -> [u8] {
 
 spec fn mark_fields(draft: Font, shape: Shape) -> [u8] {
   match shape.role {
-    :spacing => ""
+    :spacing | :ignored => ""
     :attached(anchor, _) => " {shape.rise} " + rule_word(draft, anchor)
     :unattached(_) => " {shape.rise} -"
   }
@@ -137,6 +138,7 @@ spec fn form_word(draft: Font, form: Form) -> [u8] {
     :missing(_) => "<missing>"
     :newline => "<newline>"
     :carriage_return => "<return>"
+    :ignored => "<ignored>"
   }
 }
 

@@ -100,7 +100,8 @@ pub fn Session.feed(edit self, chunk: [u8], edit out: Text) {
   }
 }
 
-// Writes the shapes of the letters that were held back in case a joined form followed.
+// Writes the shapes of the letters that were held back in case a joined form followed, and of any
+// ignored characters after the last letter.
 pub fn Session.settle(edit self, edit out: Text) {
   claim out == old out + @lines_since(old self)
   claim @typesetter.covered == (old @decoder.text).size
