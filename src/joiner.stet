@@ -65,6 +65,9 @@ pub fn Joiner.flush(edit self, draft: Font) -> List<Cluster> {
 
 // Ignored characters are only counted, so a run of them can be any length.
 fn Joiner.hold(edit self, draft: Font, chunk: [Char]) {
+  // A font that ignores nothing shouldn't pay for the sizes.
+  if draft.ignored.is_empty() { return @held.extend(chunk) }
+
   for character in chunk {
     size = (@ignored_run?.size else 0) + 1
     if draft.ignored.has(character) {
@@ -78,15 +81,24 @@ fn Joiner.hold(edit self, draft: Font, chunk: [Char]) {
 }
 
 fn Joiner.release(edit self, draft: Font, is_final: Bool) -> List<Cluster> {
-  var clusters = draft.joins.split(@held, is_final).0, at = 0
+  (clusters, count) = draft.joins.split(@held, is_final)
+  @held.remove_range(0, count)
+  if draft.ignored.is_empty() { return clusters }
+
+  widened = with_sizes(clusters, @sizes)
+  @sizes.remove_range(0, count)
+  widened
+}
+
+// Turns each cluster's count of letters into the sum of their sizes.
+fn with_sizes(take clusters: List<Cluster>, sizes: [Int]) -> List<Cluster> {
+  var at = 0
   for edit cluster in clusters {
     end = at + cluster.size
-    cluster.size = @sizes[at..end].sum()
+    cluster.size = sizes[at..end].sum()
     at = end
   }
 
-  @held.remove_range(0, at)
-  @sizes.remove_range(0, at)
   clusters
 }
 
