@@ -20,6 +20,7 @@ data Draft {
   kerns: Map<Text, Int> = Map(),               // by the rule's name
   marks: Map<Text, (Text, Int, Int)> = Map(),  // from a glyph to its point's name, x and y
   anchors: Map<Text, (Int, Int)> = Map(),      // by the rule's name
+  ignored: List<Char> = [],
 }
 
 data Placed {
@@ -71,6 +72,13 @@ fn random_draft(edit rng: Rng) -> Draft {
     draft.kerns["{first},{second}"] = rng.below(12) - 8
   }
 
+  if rng.below(2) == 0 {
+    draft.ignored.push('~')
+    for character in "cé".chars {
+      if rng.below(4) == 0 { draft.ignored.push(character) }
+    }
+  }
+
   if rng.below(3) == 0 { return draft }
   for glyph in draft.glyphs.keys() {
     if rng.below(3) == 0 {
@@ -106,7 +114,12 @@ fn Draft.source(self) -> Text {
   for name, amount in @kerns { source.add("KERN {name.replace(",", " ")} {amount}\n") }
   for name, (x, y) in @anchors { source.add("ANCHOR {name.replace(",", " ")} {x} {y}\n") }
   for glyph, (name, x, y) in @marks { source.add("MARK {glyph} {name} {x} {y}\n") }
+  for character in @ignored { source.add("IGNORE {character}\n") }
   source
+}
+
+fn Draft.without_ignored(self, text: Str) -> Text {
+  Text.from_chars(text.char_list().filter(character => not @ignored.has(character)))
 }
 
 fn Draft.kern_name(self, first: Str, second: Str) -> Text {
@@ -126,14 +139,14 @@ fn Draft.width(self, shape: Placed) -> Int {
   @glyphs.get(name)?.width else 0
 }
 
-fn Draft.without_marks(self, shapes: [Placed]) -> List<Placed> {
-  shapes.filter(shape => not @marks.has(shape.glyph))
+fn Draft.takes_room(self, shape: Placed) -> Bool {
+  not @marks.has(shape.glyph) and shape.glyph != "<ignored>"
 }
 
 // Moves a mark to its place after these shapes of its line.
 fn Draft.as_mark(self, mark: Placed, line: [Placed]) -> Placed {
   (name, own_x, own_y) = @marks[mark.glyph]
-  base_at = line.find_last_where(shape => not @marks.has(shape.glyph))
+  base_at = line.find_last_where(shape => @takes_room(shape))
   candidates = line[(base_at else 0)..]
   if candidates.last_where(shape => @anchors.has("{shape.glyph},{name}")) is some(host) {
     anchor = "{host.glyph},{name}"
@@ -162,15 +175,23 @@ fn Draft.shapes(self, passages: [Text]) -> List<Placed> {
   var shapes = List<Placed>(), done = "", line_start = 0
   while ends.first_where(end => end > done.size) is some(passage_end) {
     rest = text[done.size..passage_end]
-    joined = copy @joins.keys().filter(word => rest.starts_with(word)).max_by(word => word.size)
-    covered: Text = joined else rest.first_chars(1)
-    glyph: Text = @joins.get(covered) else match covered {
+    visible = @without_ignored(rest)
+    joined = copy @joins.keys().filter(word => visible.starts_with(word)).max_by(word => word.size)
+    shown: Text = joined else visible.first_chars(1)
+    glyph: Text = @joins.get(shown) else match shown {
+      "" => "<ignored>"
       "\n" => "<newline>"
       "\r" => "<return>"
-      else => if letters.has(covered) { covered } else { "<missing>" }
+      else => if letters.has(shown) { shown } else { "<missing>" }
     }
 
-    spacing = @without_marks(shapes[line_start..])
+    var covered = ""
+    for character in rest.chars {
+      covered.push_char(character)
+      if shown != "" and @without_ignored(covered) == shown { break }
+    }
+
+    spacing = shapes[line_start..].filter(shape => @takes_room(shape))
     kern = @kern_name(spacing.last()?.glyph else "none", glyph)
     x = spacing.sum(shape => @width(shape))
       + spacing.sum(shape => @kerns.get(shape.kern) else 0)
@@ -181,13 +202,13 @@ fn Draft.shapes(self, passages: [Text]) -> List<Placed> {
       line: 1 + done.count("\n"),
       x,
       glyph,
-      join: if joined is none { "-" } else { separated(covered, ",") },
+      join: if joined is none { "-" } else { separated(shown, ",") },
       kern,
     }
 
     shapes.push(if @marks.has(glyph) { @as_mark(placed, shapes[line_start..]) } else { placed })
     done.add(covered)
-    if covered == "\n" { line_start = shapes.size }
+    if shown == "\n" { line_start = shapes.size }
   }
 
   shapes
@@ -223,11 +244,14 @@ fn Draft.report(self, shapes: [Placed], max_pairs: Int) -> Text {
   var loose = Map<Text, List<Int>>()
   for at, second in shapes {
     if @marks.has(second.glyph) and second.anchor == "-" {
-      bases = @without_marks(shapes[..at]).filter(shape => shape.line == second.line)
+      bases = shapes[..at].filter(shape => @takes_room(shape) and shape.line == second.line)
       loose.get_or_insert("{bases.last()?.glyph else "-"} {second.glyph}", []).push(second.start)
     }
 
-    if second.glyph == "<missing>" { missing.get_or_insert(second.text, []).push(second.start) }
+    if second.glyph == "<missing>" {
+      missing.get_or_insert(@without_ignored(second.text), []).push(second.start)
+    }
+
     for before, first in shapes[..at] {
       between = shapes[before + 1..at]
       if between.any(shape => shape.glyph is "<newline>" | "<missing>") { continue }
@@ -240,7 +264,7 @@ fn Draft.report(self, shapes: [Placed], max_pairs: Int) -> Text {
 
   var out = ""
   for (text, starts) in missing.into_list().sorted_by(entry => -entry.1.size) {
-    code = if text == "é" { "U+00E9" } else { "U+1F600" }
+    code = if text == "é" { "U+00E9" } else if text == "~" { "U+007E" } else { "U+1F600" }
     out.add("MISSING {code} {starts.size} {starts[0]}\n")
   }
 
@@ -305,6 +329,7 @@ fn mistakes_after(line: Str) -> List<(Text, Text)> {
       ("ANCHOR {glyph} {name} 9 9", "duplicate"),
       ("ANCHOR X {name} 9 9", "undefined"),
     ]
+    ["IGNORE", _] => [(line, "duplicate")]
     else => [("{line.cut('=').0}= K", "duplicate")]
   }
 }
@@ -327,13 +352,14 @@ fn refusal_of(edit proof: Session, line: Str) -> Text? {
   none
 }
 
-fn random_passages(edit rng: Rng) -> List<Text> {
-  rare: List<Text> = if rng.below(3) == 0 { [] } else { ["é", "😀", "\n", "\r"] }
+fn random_passages(edit rng: Rng, draft: Draft) -> List<Text> {
+  rare: List<Text> = if rng.below(3) == 0 { [] } else { ["é", "😀", "~", "\n", "\r"] }
+  ignored = draft.ignored.flat_map(character => ["{character}", "{character}{character}"])
   var passages = List<Text>()
   for _ in 0..=rng.below(4) {
     max_size = [4, 60][rng.below(2)]
     size = rng.below(max_size)
-    passages.push(random_word(edit rng, letters + letters + letters + rare, size))
+    passages.push(random_word(edit rng, letters + letters + letters + rare + ignored, size))
   }
 
   passages
@@ -354,7 +380,7 @@ fn feed_in_chunks(edit rng: Rng, edit proof: Session, text: Str, edit out: Text)
 }
 
 fn compare_with_model(edit rng: Rng, draft: Draft) {
-  passages = random_passages(edit rng)
+  passages = random_passages(edit rng, draft)
   var proof = define_with_mistakes(edit rng, draft)
   for at, passage in passages {
     max_pairs = rng.below(30)
@@ -372,6 +398,40 @@ test "a session agrees with the model, wherever its text is cut" (seed: u64) {
   compare_with_model(edit rng, draft)
 }
 
+// Leaves out each line's place and size, and the shapes that have only ignored characters.
+fn without_places(reply: Str) -> List<Text> {
+  reply.lines().filter(line => not line.contains("<ignored>")).map(line => {
+    var words = line.words().list()
+    match words[0] {
+      "SHAPE" => words.remove_range(1, 3)
+      "MISSING" => words.remove_range(3, 4)
+      "UNATTACHED" | "COLLISION" => words.remove_range(4, 5)
+      else => {}
+    }
+
+    words.join(" ")
+  })
+}
+
+test "ignored characters change nothing but places and sizes" (seed: u64) {
+  var rng = random.new(seed)
+  var draft = random_draft(edit rng)
+  draft.ignored.push_unique('~')
+  var proof = session_with("", draft.source())
+  var bare = session_with("", Draft { ..draft, ignored: [] }.source())
+  for passage in random_passages(edit rng, draft) {
+    max_pairs = u32(rng.below(8))
+    var out = "", bare_out = ""
+    feed_in_chunks(edit rng, edit proof, passage, edit out)
+    bare.feed(draft.without_ignored(passage), edit bare_out)
+    expect without_places(out) == without_places(bare_out)
+
+    proof.flush(max_pairs, edit out)
+    bare.flush(max_pairs, edit bare_out)
+    expect without_places(out) == without_places(bare_out)
+  }
+}
+
 // src/hosts.stet keeps such glyphs apart from the others.
 test "a session agrees with the model when some glyphs have hundreds of anchors" (seed: u64) {
   var rng = random.new(seed)
@@ -387,7 +447,7 @@ test "a session agrees with the model when some glyphs have hundreds of anchors"
 test "text that stops being UTF-8 is set as if it had ended there" (seed: u64) {
   var rng = random.new(seed)
   draft = random_draft(edit rng)
-  text = random_passages(edit rng)[0]
+  text = random_passages(edit rng, draft)[0]
   faults: List<List<u8>> = [[0xFF], [0x80], [0xC3], [0xC0, 0x80], [0xED, 0xA0, 0x80], [0xF0, 0x9F]]
   bytes = concat([text, faults[rng.below(faults.size)], "abc"])
 
@@ -407,7 +467,7 @@ test "text that stops being UTF-8 is set as if it had ended there" (seed: u64) {
 // A random font and text as commands, with the replies that they should get, less the OKs.
 pub fn random_conversation(edit rng: Rng) -> (List<u8>, Text) {
   draft = random_draft(edit rng)
-  passages = random_passages(edit rng)
+  passages = random_passages(edit rng, draft)
   var request = draft.source().into_bytes(), expected = ""
   for at, passage in passages {
     for chunk in passage.bytes.chunks(1 + rng.below(8)) {
