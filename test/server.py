@@ -59,6 +59,15 @@ def check_end_of_input():
     ]
 
 
+def check_end_after_ignored():
+    shape = ["SHAPE 0 1 1 0 <ignored> - -"]
+    assert talk(b"IGNORE ~\nTEXT 1\n~")[2:] == shape + ["OK"]
+    assert talk(b"IGNORE ~\nTEXT 1\n~FLUSH\n")[2:] == shape + ["OK"]
+    assert talk(b"IGNORE ~\nTEXT 2\n~\xc3")[2:] == shape + [
+        "ERR mid_character the text stops in the middle of a character"
+    ]
+
+
 def check_end_of_empty_book():
     font = b"GLYPH f 300\nCHAR f f\nJOIN f i = f\n"
     assert talk(font + b"TEXT 0\n")[4:] == ["UNUSED join f,i", "OK"]
@@ -210,6 +219,21 @@ def check_tall_stack():
     ]
 
 
+def check_long_ignored_runs():
+    """Each run has all 1,024 ignored characters. The second has more than a connection's memory
+    could hold, at 4 bytes each."""
+    ignored = [chr(0x4E00 + n) for n in range(1023)] + ["~"]
+    font = "GLYPH fi 5\nJOIN f i = fi\n" + "".join(f"IGNORE {c}\n" for c in ignored + ["!"])
+    run, count = "".join(ignored), 170_000_000
+    assert talk(font.encode() + text_command(f"{run}f{run}{'~' * count}i{run}"))[1026:] == [
+        "ERR limit a font has at most 1024 ignored characters",
+        f"SHAPE 0 {count + 2050} 1 0 fi f,i -",
+        "OK",
+        f"SHAPE {count + 2050} 1024 1 5 <ignored> - -",
+        "OK",
+    ]
+
+
 def check_many_anchors(each):
     """Shares all the anchors among marks that have this many each. Each mark attaches to the last
     one of its own glyph, which is behind all the others."""
@@ -285,6 +309,7 @@ def largest_proof():
     font += [f"JOIN {(letter(n) + ' ') * 16}= {name(0)}" for n in range(32_768)]
     font += [f"MARK {name(n)} {name(131_072 + n)} 0 0" for n in range(512, 65_536)]
     font += [f"ANCHOR {name(n >> 1)} {name(n)} 0 0" for n in range(131_072)]
+    font += [f"IGNORE {letter(65_536 + n)}" for n in range(1024)]
     for side in ("FIRST", "SECOND"):
         font += [f"GROUP {side} @{name(n)} {name(n)}" for n in range(65_536)]
     font += [f"KERN @{name(512 + (n >> 9))} @{name(n & 511)} 0" for n in range(262_144)]
@@ -341,11 +366,13 @@ def check_pause_on_full_server():
 def main():
     with running_server(gigabytes=16) as server:
         check_end_of_input()
+        check_end_after_ignored()
         check_end_of_empty_book()
         check_book()
         check_longest_line()
         check_quotas()
         check_tall_stack()
+        check_long_ignored_runs()
         for each in (2, 256, 257, 131_072):
             check_many_anchors(each)
         check_both_lists_too_long()
