@@ -2,6 +2,7 @@
 import ./collisions { Collision, collisions_in }
 import ./font { Font, GlyphId, RuleId }
 import ./layout { Shape }
+import ./letters { letters_of }
 import ./unattached { LooseMark, Tally, UnattachedPair, loose_marks_in }
 
 pub const max_colliding_pairs = 262_144  // This quota bounds a connection's memory.
@@ -288,10 +289,13 @@ spec fn has_applied(shapes: [Shape], rule: RuleId) -> Bool {
   }
 }
 
-// A designer who looks up a MISSING line finds that character there, and no glyph for it.
+// A designer who looks up a MISSING line finds that character there, after any ignored ones. It
+// isn't ignored itself, and has no glyph.
 pub proof fn missing_is_in_the_text(draft: Font, shapes: [Shape], text: [Char], missing: Missing) {
   require layout.spells(draft, shapes, text) and missing.is_true_of(shapes)
-  claim text.get(missing.first_at) == missing.character
+  claim 0 <= missing.first_at < text.size
+  claim letters_of(draft, text[missing.first_at..]).first() == missing.character
+  claim not draft.has(:ignore(missing.character))
   claim every glyph: Text { not draft.has(:character(missing.character, glyph)) }
 }
 

@@ -105,7 +105,7 @@ pub spec fn Joins.longest(self, text: [Char], limit: Int) -> Cluster {
   Cluster { first: text[0], size: limit, join }
 }
 
-pub spec fn Joins.fits(self, text: [Char], start: Int, cluster: Cluster) -> Bool {
+spec fn Joins.fits(self, text: [Char], start: Int, cluster: Cluster) -> Bool {
   end = start + cluster.size
   0 <= start < end <= text.size
     and cluster.first == text[start]
@@ -119,7 +119,7 @@ pub spec fn Joins.fits(self, text: [Char], start: Int, cluster: Cluster) -> Bool
 // Text that may come later. Unlike a list in the code, it can be any length.
 pub spec data MoreText { text: List<Char> }
 
-spec fn MoreText.may_follow(self, is_final: Bool) -> Bool { not is_final or @text.is_empty() }
+pub spec fn MoreText.may_follow(self, is_final: Bool) -> Bool { not is_final or @text.is_empty() }
 
 // After letters that no rule goes on from, nothing more can change the longest joined form.
 proof fn Joins.dead_end(self, text: [Char], size: Int, rest: [Char], limit: Int) {

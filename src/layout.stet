@@ -4,6 +4,7 @@ import ./font { Font, Form, Glyph, GlyphId, Offset, RuleId }
 import ./hosts { Hosts, host_after }
 import ./joiner
 import ./joins { Cluster }
+import ./letters { ends_in_letter, letters_of }
 
 // A spacing shape takes room on its line, and a mark is attached or unattached. Ignored characters
 // only get a shape of their own if a flush finds them last, and no other shape is placed by it.
@@ -31,7 +32,7 @@ pub type Typesetter {
   pub readonly shapes: ProofOnly<List<Shape>> = proof_only([]),  // all that it has returned
 }
   claim @covered == end_of(@shapes.last())
-  claim @last_spacing == without_marks(@shapes).last()
+  claim @last_spacing == spacing_shapes(@shapes).last()
   claim @hosts.shapes == @shapes and every shape in @shapes { shape.start < @covered }
 
 pub fn Typesetter.new() -> Typesetter { Typesetter {} }
@@ -149,9 +150,11 @@ spec fn stands_for(draft: Font, shape: Shape, cluster: Cluster) -> Bool {
 }
 
 spec fn follows(draft: Font, earlier: [Shape], shape: Shape) -> Bool {
-  previous = without_marks(earlier).last()
+  previous = spacing_shapes(earlier).last()
   shape.start == end_of(earlier.last())
-    and if draft.mark_of(shape.form) is some(mark) {
+    and if shape.form is :ignored {
+      shape.role is :ignored and shape.rise == 0 and is_spaced_from(draft, previous, shape)
+    } else if draft.mark_of(shape.form) is some(mark) {
       shape.kern is none
         and shape.line == line_after(previous)
         and is_seated(draft, earlier, shape, mark)
@@ -160,11 +163,13 @@ spec fn follows(draft: Font, earlier: [Shape], shape: Shape) -> Bool {
     }
 }
 
-spec fn without_marks(shapes: [Shape]) -> [Shape] { shapes.filter(shape => shape.role is :spacing) }
+spec fn spacing_shapes(shapes: [Shape]) -> [Shape] {
+  shapes.filter(shape => shape.role is :spacing)
+}
 
 // The base of a mark that comes after these shapes.
 spec fn base_after(shapes: [Shape]) -> Shape? {
-  last = try without_marks(shapes).last()
+  last = try spacing_shapes(shapes).last()
   if last.form is :newline { none } else { last }
 }
 
@@ -225,8 +230,12 @@ pub spec fn spells(draft: Font, shapes: [Shape], text: [Char]) -> Bool {
 spec fn shows(draft: Font, shape: Shape, text: [Char]) -> Bool {
   end = shape.start + shape.size
   if not 0 <= shape.start < end <= text.size { return false }
-  rule = shape.join else return shape.size == 1 and draft.draws(text[shape.start], shape.form)
-  join = draft.joins.rules.get(text[shape.start..end]) else return false
+  own = text[shape.start..end]
+  letters = letters_of(draft, own)
+  if letters.is_empty() { return shape.form is :ignored and shape.join is none }
+  if not ends_in_letter(draft, own) { return false }
+  rule = shape.join else return letters.size == 1 and draft.draws(letters[0], shape.form)
+  join = draft.joins.rules.get(letters) else return false
   join.rule == rule and shape.form == :glyph(join.glyph)
 }
 
@@ -247,8 +256,8 @@ pub proof fn setting_spells(draft: Font, clusters: [Cluster], shapes: [Shape], t
 pub proof fn spacing_skips_marks(draft: Font, clusters: [Cluster], shapes: [Shape]) {
   require is_setting(draft, clusters, shapes)
 
-  spec spacing = without_marks(shapes)
-  spec unmarked = unmarked_clusters(draft, clusters)
+  spec spacing = spacing_shapes(shapes)
+  spec unmarked = spacing_clusters(draft, clusters)
   claim every i, shape in spacing { is_spaced_from(draft, spacing.get(i - 1), shape) }
   claim spacing.size == unmarked.size
   claim every i, shape in spacing { stands_for(draft, shape, unmarked[i]) }
@@ -261,8 +270,12 @@ pub proof fn spacing_skips_marks(draft: Font, clusters: [Cluster], shapes: [Shap
   }
 }
 
-spec fn unmarked_clusters(draft: Font, clusters: [Cluster]) -> [Cluster] {
-  clusters.filter(cluster => not is_mark(draft, cluster))
+spec fn spacing_clusters(draft: Font, clusters: [Cluster]) -> [Cluster] {
+  clusters.filter(cluster => not is_mark(draft, cluster) and not is_ignored(draft, cluster))
+}
+
+pub spec fn is_ignored(draft: Font, cluster: Cluster) -> Bool {
+  cluster.join is none and draft.ignored.has(cluster.first)
 }
 
 spec fn is_mark(draft: Font, cluster: Cluster) -> Bool {
@@ -270,19 +283,20 @@ spec fn is_mark(draft: Font, cluster: Cluster) -> Bool {
   draft.marks.has(join.glyph)
 }
 
-// Marks never move a letter. `bare` is how the same text is set if its marks are left out.
+// Marks never move a letter. `bare` is how the same text is set if its marks are left out, along
+// with any shapes of ignored characters.
 pub proof fn marks_move_nothing(draft: Font, clusters: [Cluster], shapes: [Shape], bare: [Shape]) {
   require is_setting(draft, clusters, shapes)
-  require is_setting(draft, unmarked_clusters(draft, clusters), bare)
+  require is_setting(draft, spacing_clusters(draft, clusters), bare)
 
-  spec spacing = without_marks(shapes)
+  spec spacing = spacing_shapes(shapes)
   claim spacing.size == bare.size and every i, shape in spacing { is_set_alike(shape, bare[i]) }
 
-  unmarked = unmarked_clusters(draft, clusters)
+  unmarked = spacing_clusters(draft, clusters)
   spacing_skips_marks(draft, clusters, shapes)
   spacing_skips_marks(draft, unmarked, bare)
   prove every i, shape in bare { not is_mark(draft, unmarked[i]) and shape.role is :spacing }
-  prove without_marks(bare) == bare
+  prove spacing_shapes(bare) == bare
 }
 
 spec fn is_set_alike(one: Shape, other: Shape) -> Bool {
@@ -346,7 +360,7 @@ pub proof fn pair_is_spaced_as_defined(
   require not first.name.starts_with("@") and not second.name.starts_with("@")
   require draft.has(:glyph(first)) and draft.has(:kern(first.name, second.name, amount))
 
-  spec spacing = without_marks(shapes)
+  spec spacing = spacing_shapes(shapes)
   claim every i in 1..spacing.size {
     if is_named(draft, spacing[i - 1], first.name) and is_named(draft, spacing[i], second.name) {
       spacing[i].x == spacing[i - 1].x + first.width + amount

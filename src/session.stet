@@ -19,8 +19,8 @@ pub type Session {
   detector: Detector = Detector(),
   found: Findings = Findings(),
 }
-  // No character is lost or counted twice. It has its shape, or it's waiting for a joined form.
-  claim @typesetter.covered + @joiner.held.size == @decoder.text.size
+  // No character is lost or counted twice. It has its shape, or it's waiting for more text.
+  claim @typesetter.covered + @joiner.waiting.size == @decoder.text.size
 
   // Each stage has been given just what the one before it returned.
   claim whole_text(@joiner.passages) + @joiner.unflushed == @decoder.text
@@ -32,7 +32,7 @@ pub type Session {
 
   // While the font can still change, nothing has been set in it.
   claim @has_text
-    or (@joiner.held.is_empty()
+    or (@joiner.waiting.is_empty()
       and @joiner.unflushed.is_empty()
       and @joiner.clusters.is_empty()
       and every passage in @joiner.passages { passage.is_empty() })
