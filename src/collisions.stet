@@ -129,13 +129,13 @@ pub spec fn collisions_with(draft: Font, earlier: [Shape], shape: Shape) -> [Col
 }
 
 // The shapes that the next one is compared with. The 16 is NOTES.md's, and not the code's.
-spec fn neighbors_after(draft: Font, shapes: [Shape]) -> [Shape] {
+pub spec fn neighbors_after(draft: Font, shapes: [Shape]) -> [Shape] {
   run = inked_run(draft, shapes)
   run[max(run.size - 16, 0)..]
 }
 
 // The shapes that have ink, since the last line feed or missing character.
-spec fn inked_run(draft: Font, shapes: [Shape]) -> [Shape] {
+pub spec fn inked_run(draft: Font, shapes: [Shape]) -> [Shape] {
   last = shapes.last() else return []
   if last.form is :newline | :missing(_) { return [] }
   earlier = inked_run(draft, shapes[..shapes.size - 1])
@@ -152,7 +152,7 @@ spec fn profile_of(draft: Font, id: GlyphId) -> [Ink?] {
 }
 
 // This is empty if the two don't collide.
-spec fn collision_of(draft: Font, left: Shape, right: Shape) -> [Collision] {
+pub spec fn collision_of(draft: Font, left: Shape, right: Shape) -> [Collision] {
   (:glyph(first), :glyph(second)) = (left.form, right.form) else return []
   if is_attached_to(right, left) { return [] }
   bands = profile_of(draft, first)
@@ -161,7 +161,7 @@ spec fn collision_of(draft: Font, left: Shape, right: Shape) -> [Collision] {
   if depth == 0 { [] } else { [Collision { first, second, start: left.start, depth }] }
 }
 
-spec fn is_attached_to(shape: Shape, host: Shape) -> Bool {
+pub spec fn is_attached_to(shape: Shape, host: Shape) -> Bool {
   shape.role is :attached(_, start) and start == host.start
 }
 

@@ -281,7 +281,7 @@ spec fn are_unused(listed: [RuleId], draft: Font, shapes: [Shape]) -> Bool {
   }
 }
 
-spec fn has_applied(shapes: [Shape], rule: RuleId) -> Bool {
+pub spec fn has_applied(shapes: [Shape], rule: RuleId) -> Bool {
   any shape in shapes {
     shape.join == rule
       or shape.kern == rule

@@ -92,7 +92,7 @@ pub spec fn host_after(draft: Font, shapes: [Shape], name: NameId) -> Host? {
   if last.role is :spacing { none } else { host_after(draft, shapes[..shapes.size - 1], name) }
 }
 
-spec fn Host.stands_for(self, shape: Shape) -> Bool {
+pub spec fn Host.stands_for(self, shape: Shape) -> Bool {
   shape.form == :glyph(@glyph) and shape.start == @start and shape.x == @x and shape.rise == @rise
 }
 

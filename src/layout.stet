@@ -163,7 +163,7 @@ spec fn follows(draft: Font, earlier: [Shape], shape: Shape) -> Bool {
     }
 }
 
-spec fn spacing_shapes(shapes: [Shape]) -> [Shape] {
+pub spec fn spacing_shapes(shapes: [Shape]) -> [Shape] {
   shapes.filter(shape => shape.role is :spacing)
 }
 
@@ -239,7 +239,7 @@ spec fn shows(draft: Font, shape: Shape, text: [Char]) -> Bool {
   join.rule == rule and shape.form == :glyph(join.glyph)
 }
 
-spec fn end_of(last: Shape?) -> Int {
+pub spec fn end_of(last: Shape?) -> Int {
   if last is some(shape) { shape.start + shape.size } else { 0 }
 }
 

@@ -2,6 +2,7 @@
 import ./collisions { Detector, collisions_in }
 import ./findings { Findings, Report }
 import ./font { Definition, Font }
+import ./ignoring
 import ./joiner { Joiner, clusters_of_all, whole_text }
 import ./layout { Shape, Typesetter, is_setting }
 import ./rejection { Rejection }
@@ -210,4 +211,26 @@ pub proof fn chunks_never_matter(one: Session, other: Session, earlier: [List<Ch
   utf8.same_codes(whole_text(earlier) + mine, whole_text(earlier) + theirs)
   clusters = clusters_of_all(one.draft, one.joiner.passages)
   layout.only_one_setting(one.draft, clusters, one.found.shapes, other.found.shapes)
+}
+
+// A designer who leaves the ignored characters out of their text, and flushes at the same points,
+// gets the same shapes and findings, apart from places and sizes.
+pub proof fn ignored_never_matter(
+  one: Session,
+  earlier: [List<Char>],
+  bare: Session,
+  bare_earlier: [List<Char>],
+) {
+  require identical(one.draft, bare.draft)
+  require one.is_settled_after(earlier) and bare.is_settled_after(bare_earlier)
+  require ignoring.strips(one.draft, one.joiner.passages, bare.joiner.passages)
+  claim ignoring.are_alike(ignoring.visible(one.found.shapes), bare.found.shapes)
+  claim ignoring.have_same_findings(one.draft, one.found.shapes, bare.found.shapes)
+
+  draft = one.draft
+  clusters = clusters_of_all(draft, one.joiner.passages)
+  bare_clusters = clusters_of_all(draft, bare.joiner.passages)
+  ignoring.passages_join_alike(draft, one.joiner.passages, bare.joiner.passages)
+  ignoring.settings_are_alike(draft, clusters, one.found.shapes, bare_clusters, bare.found.shapes)
+  ignoring.findings_are_the_same(draft, clusters, one.found.shapes, bare.found.shapes)
 }
