@@ -11,7 +11,7 @@ import ./hosts { host_after }
 import ./joiner { clusters_of, clusters_of_all, differ_only_in_size, first_cluster, whole_text }
 import ./joins { Cluster }
 import ./layout { Shape, is_ignored, is_setting, spacing_shapes }
-import ./letters { letters_of, span_cuts, span_of_letters }
+import ./letters { letters_of, span_cuts }
 import ./unattached { LooseMark, loose_marks_in }
 
 // ## Joins
@@ -37,10 +37,6 @@ pub proof fn passages_join_alike(draft: Font, passages: [List<Char>], bare: [Lis
     last = passages.size - 1
     passages_join_alike(draft, passages[..last], bare[..last])
     text_joins_alike(draft, passages[last])
-    prove clusters_of_all(draft, passages)
-      == clusters_of_all(draft, passages[..last]) + clusters_of(draft, passages[last])
-    prove clusters_of_all(draft, bare)
-      == clusters_of_all(draft, bare[..last]) + clusters_of(draft, bare[last])
   }
 }
 
@@ -58,7 +54,6 @@ proof fn text_joins_alike(draft: Font, text: [Char]) {
   if not bare.is_empty() {
     joined = draft.joins.longest(bare, bare.size)
     span_cuts(draft, text, joined.size)
-    span_of_letters(draft, bare, joined.size)
     prove letters_of(draft, bare) == bare
     prove first_cluster(draft, bare) == joined
     prove not is_ignored(draft, first_cluster(draft, text))
@@ -297,7 +292,5 @@ proof fn collide_alike(draft: Font, shapes: [Shape], next: Shape, bare: [Shape],
   if not shapes.is_empty() {
     last = shapes.size - 1
     collide_alike(draft, shapes[..last], next, bare[..last], bare_next)
-    prove unplaced(collision_of(draft, shapes[last], next))
-      == unplaced(collision_of(draft, bare[last], bare_next))
   }
 }

@@ -3,7 +3,7 @@
 // came before any of its own.
 import ./font { Font }
 import ./joins { Cluster, MoreText }
-import ./letters { ends_in_letter, letters_of, span, span_cuts, span_of_both, span_of_letters }
+import ./letters { ends_in_letter, letters_of, span, span_cuts, span_of_both }
 
 pub type Joiner {
   held: List<Char> = [],         // the last letters, if a joined form may begin there
@@ -102,43 +102,19 @@ fn Joiner.release(edit self, draft: Font, is_final: Bool) -> List<Cluster> {
   }
 
   spec text = @waiting
-  spec sizes = @sizes
   (joined, count) = draft.joins.split(@held, is_final)
   spec bare = joined
   var clusters = joined
   @held.remove_range(0, count)
   if not draft.ignored.is_empty() {
+    proof later_sizes(draft, text, @sizes, count)
     resize(edit clusters, @sizes)
     @sizes.remove_range(0, count)
-    proof later_sizes(draft, text, sizes, count)
-    prove widens(draft, text, bare, clusters)
-  } else {
-    prove every n in 0..=text.size { span(draft, text, n) == n } by {
-      span_of_letters(draft, text, n)
-    }
-
-    prove widens(draft, text, bare, clusters)
   }
 
   @waiting = proof_only(text[span(draft, text, count)..])
   proof span_cuts(draft, text, count)
-  prove total_size(clusters) == span(draft, text, count)
-  prove every rest: MoreText {
-    if rest.may_follow(is_final) {
-      clusters_of(draft, text + rest.text) == clusters + clusters_of(draft, @waiting + rest.text)
-    }
-  } by {
-    more = MoreText { text: letters_of(draft, rest.text) }
-    prove more.may_follow(is_final)
-    prove letters_of(draft, text + rest.text) == letters_of(draft, text) + more.text
-    prove bare.is_prefix_of(draft.joins.clusters_of(letters_of(draft, text) + more.text))
-    prove every n in 0..=count { span(draft, text + rest.text, n) == span(draft, text, n) } by {
-      span_of_both(draft, text, rest.text, n)
-    }
-
-    widened_come_first(draft, text + rest.text, bare, clusters)
-  }
-
+  proof widened_are_certain(draft, text, bare, clusters, is_final)
   clusters
 }
 
@@ -153,7 +129,6 @@ fn resize(edit clusters: List<Cluster>, sizes: [Int]) {
 
   var start = 0
   for at in 0..clusters.size {
-    invariant differ_only_in_size(bare, clusters) and clusters[at..] == bare[at..]
     invariant start == total_size(bare[..at])
     invariant every n in 0..=at {
       0 <= total_size(bare[..n]) <= sizes.size
@@ -244,14 +219,13 @@ proof fn later_sizes(draft: Font, text: [Char], sizes: [Int], count: Int) {
 
   spec end = span(draft, text, count)
   claim are_sizes_of(draft, text[end..], sizes[count..])
-    and end + sizes[count..].sum() == sizes.sum()
+  claim end <= sizes.sum() and sizes[count..].sum() == sizes.sum() - end
 
   span_cuts(draft, text, count)
   prove every n in 0..=sizes.size - count {
     sizes[count..][..n].sum() == span(draft, text[end..], n)
   } by {
     span_of_both(draft, text[..end], text[end..], count + n)
-    prove sizes[..count + n] == sizes[..count] + sizes[count..][..n]
   }
 }
 
@@ -261,10 +235,44 @@ pub spec fn differ_only_in_size(one: [Cluster], other: [Cluster]) -> Bool {
   }
 }
 
-// Whether these are the first clusters of the text's letters, each ending at its last letter.
+// Whether each cluster is the bare one, widened to end just after its last letter in the text.
 spec fn widens(draft: Font, text: [Char], bare: [Cluster], clusters: [Cluster]) -> Bool {
   differ_only_in_size(bare, clusters) and every n in 0..=bare.size {
     total_size(clusters[..n]) == span(draft, text, total_size(bare[..n]))
+  }
+}
+
+// If no later text can change the clusters of the letters, it can't change the widened ones.
+proof fn widened_are_certain(
+  draft: Font,
+  text: [Char],
+  bare: [Cluster],
+  clusters: [Cluster],
+  is_final: Bool,
+) {
+  require widens(draft, text, bare, clusters) and total_size(bare) <= letters_of(draft, text).size
+  require every rest: MoreText {
+    if rest.may_follow(is_final) {
+      bare.is_prefix_of(draft.joins.clusters_of(letters_of(draft, text) + rest.text))
+    }
+  }
+
+  spec end = span(draft, text, total_size(bare))
+  claim total_size(clusters) == end
+  claim every rest: MoreText {
+    if rest.may_follow(is_final) {
+      clusters_of(draft, text + rest.text) == clusters + clusters_of(draft, text[end..] + rest.text)
+    }
+  } by {
+    more = MoreText { text: letters_of(draft, rest.text) }
+    prove more.may_follow(is_final)
+    prove every n in 0..=total_size(bare) {
+      span(draft, text + rest.text, n) == span(draft, text, n)
+    } by {
+      span_of_both(draft, text, rest.text, n)
+    }
+
+    widened_come_first(draft, text + rest.text, bare, clusters)
   }
 }
 
@@ -352,7 +360,6 @@ proof fn divides_passage(draft: Font, text: [Char]) {
       span_cuts(draft, text, draft.joins.longest(letters, letters.size).size)
     }
 
-    prove is_made_of(draft, text[..first.size], first)
     divides_passage(draft, rest)
     divides_both(draft, text[..first.size], [first], rest, clusters_of(draft, rest))
   }

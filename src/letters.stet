@@ -12,6 +12,10 @@ pub spec fn ends_in_letter(draft: Font, text: [Char]) -> Bool {
 // How many characters it takes, from the start of the text, to have this many letters.
 pub spec fn span(draft: Font, text: [Char], count: Int) -> Int {
   claim 0 <= result <= text.size
+  claim if text.all(character => not draft.ignored.has(character)) {
+    result == count.clamp(0, text.size)
+  }
+
   decreases text.size
 
   if count <= 0 or text.is_empty() { return 0 }
@@ -30,8 +34,6 @@ pub proof fn span_cuts(draft: Font, text: [Char], count: Int) {
 
   if count > 0 {
     span_cuts(draft, text[1..], if draft.ignored.has(text[0]) { count } else { count - 1 })
-    prove text == [text[0]] + text[1..]
-    prove text[..end] == [text[0]] + text[1..][..end - 1]
   }
 }
 
@@ -48,15 +50,5 @@ pub proof fn span_of_both(draft: Font, head: [Char], tail: [Char], count: Int) {
 
   if count > 0 and not head.is_empty() {
     span_of_both(draft, head[1..], tail, if draft.ignored.has(head[0]) { count } else { count - 1 })
-    prove head == [head[0]] + head[1..]
-    prove (head + tail)[1..] == head[1..] + tail
   }
-}
-
-pub proof fn span_of_letters(draft: Font, text: [Char], count: Int) {
-  require 0 <= count <= text.size and every character in text { not draft.ignored.has(character) }
-  claim span(draft, text, count) == count
-  decreases count
-
-  if count > 0 { span_of_letters(draft, text[1..], count - 1) }
 }
