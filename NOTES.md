@@ -7,7 +7,7 @@
 1. My spacing rule for a specific pair always overrides the rules for its groups, even if it's 0.
 2. How I cut my text into chunks never changes what comes back, so joined forms are found across chunks.
 3. Every character that I send belongs to exactly one shape, in order, even if my font lacks it.
-4. The position of each shape that isn't a mark is the exact sum of the widths and the kerning before it on its line, in whole font units. Marks add nothing to the sum.
+4. The position of each shape that isn't a mark is the exact sum of the widths and the kerning before it on its line, in whole font units. Marks and ignored characters add nothing to the sum.
 5. A report tells the truth. However many pairs collide, it has every missing character and just the rules that never applied. If it ends in `OK`, it has the true most frequent collisions, as many as I asked for.
 6. Nobody else's font or text affects my proof.
 7. A pause of less than 10 minutes never changes what I get back.
@@ -38,7 +38,7 @@
 - A rule that matched but was always overridden is unused. So is a kerning rule that only matched marks, and an anchor until a mark attaches to it.
 - Glyphs and groups have to be defined before they're named, and nothing can be defined twice. A group can gain members, and its rules then cover them too.
 - A flush in the middle of a character is refused.
-- Before any error that closes the connection, the letters that were waiting for a joined form get their shapes.
+- Before any error that closes the connection, the characters that were waiting for more text get their shapes.
 - Once such an error has reached the client's system, the server doesn't wait for more input, so a later send may fail.
 - If the text isn't UTF-8, or the input ends inside a character, the proof ends with an error. Every whole character before that gets its shape first, but there's no report.
 - If the input ends inside a command, the text that has arrived is flushed, and `cut_short` follows that flush's last line. An unfinished line is ignored, even if it's a `LINE`.

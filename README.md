@@ -1,6 +1,6 @@
 # Font Proofing Stream
 
-A TCP server that runs sample text through a draft font's rules. You send widths, edge profiles, joins, kerning, marks and anchors, and then text. Positioned shapes stream back with the rules that made them, and each flush lists missing characters, the most frequent unattached marks and collisions, and unused rules.
+A TCP server that runs sample text through a draft font's rules. You send widths, edge profiles, joins, kerning, marks, anchors and characters to ignore, and then text. Positioned shapes stream back with the rules that made them, and each flush lists missing characters, the most frequent unattached marks and collisions, and unused rules.
 
 ## Run it
 
@@ -53,30 +53,33 @@ Each connection has its own font, which is fixed once there is text. A command i
 
 | Command | Meaning |
 |-|-|
-| `GLYPH name width band...` | A glyph and its edge profile, in horizontal bands from the bottom up. A band is `from..to`, where its ink is, or `-` for none. Every profile has the same number of bands, and a glyph such as a space may have no profile. |
+| `GLYPH name width band...` | A glyph and its edge profile, in horizontal bands from the bottom up. A band is `from..to`, where its ink is, or `-` for none. Every profile has the same number of bands, and a glyph such as a space may have no profile. The name can't be `-` alone. |
 | `CHAR c glyph` | The glyph for a character. Write a character as itself, or like `U+0020`. |
 | `JOIN c c... = glyph` | A joined form for these characters. Text is read from the left, and the longest rule wins. |
 | `GROUP FIRST\|SECOND @name glyph...` | Adds glyphs to a group for that side of a pair. A glyph has at most one group on each side. |
 | `KERN first second amount` | Adjusts the space in a pair. Each side is a glyph or a `@group`. One rule applies: glyph and glyph, or else glyph and group, group and glyph, or group and group. |
 | `ANCHOR glyph name x y` | A named point that marks attach to. `x` is in font units from the glyph's origin, and `y` is in whole bands. Marks may have anchors too. |
 | `MARK glyph name x y` | Makes a glyph a mark, such as an accent, whose own point `x`, `y` goes on an anchor of that name. |
+| `IGNORE c` | Ignores an invisible character, such as a soft hyphen or a byte order mark, whatever a `CHAR` or a `JOIN` says of it. Write it as in `CHAR`. |
 | `TEXT size` | That many bytes of UTF-8 follow the line. A chunk may have any size, and may end anywhere, even inside a character. |
 | `LINE text` | That text and a line feed. A command may end in CR LF, so use `TEXT` to keep a carriage return at the end of a line. |
-| `FLUSH [count]` | Gives any letters that were waiting for a joined form their shapes, and reports on all the text so far, with up to `count` (or 20) unattached pairs and as many collisions. Closing your side of the connection flushes too, if you've added to the font or the text since the last flush. |
+| `FLUSH [count]` | Gives any characters that were waiting for more text their shapes, and reports on all the text so far, with up to `count` (or 20) unattached pairs and as many collisions. Closing your side of the connection flushes too, if you've added to the font or the text since the last flush. |
 
 | Reply | Meaning |
 |-|-|
-| `SHAPE start size line x glyph join kern` | The `size` characters from `start` (counted from 0) are this glyph, at `x` font units on that line (counted from 1). `join` is the rule that formed it, and `kern` the one that spaced it from the last shape that isn't a mark, or `-`. The glyph may be `<missing>`, `<newline>` or `<return>`. A mark has two more fields: its rise in bands, and its anchor as `glyph,name`, or `-`. |
+| `SHAPE start size line x glyph join kern` | The `size` characters from `start` (counted from 0) are this glyph, at `x` font units on that line (counted from 1). `join` is the rule that formed it, and `kern` the one that spaced it from the last shape that isn't a mark or `<ignored>`, or `-`. The glyph may be `<missing>`, `<newline>`, `<return>` or `<ignored>`. A mark has two more fields: its rise in bands, and its anchor as `glyph,name`, or `-`. |
 | `MISSING code count first` | A character with no glyph, how often it came, and where it first did. |
 | `UNATTACHED base mark count first` | A mark that found no anchor on this base, how often, and where the mark first was. `base` is named as in `SHAPE`, or is `-` for none. |
 | `COLLISION left right count first depth` | Two glyphs whose ink overlaps, how often, where they first did, and the furthest that the right one would have to move to clear the bands that overlap. A shape is only compared with the 16 inked shapes before it on its line, and nothing collides across a missing character. A mark's ink moves by its rise, even beyond the profile's bands, and never collides with the shape that it's attached to. |
 | `UNUSED join\|kern\|anchor rule` | A rule that has never applied. |
 
-A mark's base is the last shape before it on its line that isn't a mark. It attaches to the latest shape that has an anchor of its name, among its base and all the marks since, or among the line's earlier marks if it has no base. If there's none, it's unattached, and goes at its base's `x` plus width, or at 0, with no rise. A mark takes no room and is never kerned, and the shapes around a run of marks are kerned as a pair.
+A mark's base is the last shape before it on its line that isn't a mark or `<ignored>`. It attaches to the latest shape that has an anchor of its name, among its base and all the marks since, or among the line's earlier marks if it has no base. If there's none, it's unattached, and goes at its base's `x` plus width, or at 0, with no rise. A mark takes no room and is never kerned, and the shapes around a run of marks are kerned as a pair.
+
+An ignored character takes no room and is never missing, and the text around it is set and checked as if it weren't there. It goes into the shape of the next character that isn't ignored, whose `start` and `size` count it. A report's places are shapes' starts, so one may point at an ignored character. If a flush or the end of the connection comes before that next character, the ignored ones that were waiting get one `<ignored>` shape, which affects no other.
 
 Once more than 262,144 different pairs have collided, a flush sends no `COLLISION` lines, and ends with `ERR too_many_collisions` in place of `OK`. In every other way it's a flush as usual, with all its other lists, and you can carry on. `FLUSH 0` asks for no collisions, so it still ends with `OK`. Past 65,536 different unattached pairs, the same goes for the `UNATTACHED` lines, with `ERR too_many_unattached`. If both limits are passed, both lists are left out, and the error is `too_many_collisions`.
 
-After the errors `syntax`, `undefined`, `duplicate`, `bands`, `too_late`, `mid_character` and `limit`, nothing has changed and you can carry on. The others close the connection: `unknown_command`, `too_long`, `bad_size`, `encoding`, `cut_short`, `full`, `idle` and `stopping`. Letters that were waiting for a joined form get their shapes first.
+After the errors `syntax`, `undefined`, `duplicate`, `bands`, `too_late`, `mid_character` and `limit`, nothing has changed and you can carry on. The others close the connection: `unknown_command`, `too_long`, `bad_size`, `encoding`, `cut_short`, `full`, `idle` and `stopping`. Characters that were waiting for more text get their shapes first.
 
 You can pause for up to 10 minutes at a time, between commands, inside one or in your reading. After 10 minutes in which you've neither sent nor read anything, you're dropped. Your system only tells the server of your reading in steps, which can be a few hundred KB, so reading less than that doesn't end a pause.
 
@@ -86,13 +89,15 @@ A text can be any length, but read the replies as you go if you send more than 1
 
 The proofs are about a session (src/session.stet). They begin with definitions that have been parsed and the bytes of the text, and end with the lines that the session writes.
 
-- **Your font is what you defined.** It starts empty. Before there is text, a valid definition is accepted if its quota has room. It's then kept, and adds no glyph, character, join, group member, kerning, mark or anchor that it doesn't name. A refused one changes nothing.
+- **Your font is what you defined.** It starts empty. Before there is text, a valid definition is accepted if its quota has room. It's then kept, and adds no glyph, character, join, group member, kerning, mark, anchor or ignored character that it doesn't name. A refused one changes nothing.
 - **A pair's rule wins.** Two glyphs that aren't marks, and have a rule of their own, are spaced by it, whatever their groups say. Any other such pair gets the most specific rule that covers it.
 - **Chunks don't matter.** The same font, bytes and flushes give the same shapes, however the bytes are cut. The joined forms are those of all the text between two flushes, taking the longest from the left. Valid UTF-8 is never refused as text.
-- **Every character is in exactly one shape.** After a flush, or a fault in the UTF-8, the shapes cover all the characters before it, in order. Each is the joined form for the characters at its place, or else that character's own glyph, a line ending, or `<missing>` if it has none. Each is written as one line, once and in order.
-- **Positions are exact.** A shape that isn't a mark is at the sum of the widths and kerning before it on its line, with the widths that you gave, `.notdef`'s for a missing character, and nothing for a mark.
+- **Every character is in exactly one shape.** After a flush, or a fault in the UTF-8, the shapes cover all the characters before it, in order. Each is the joined form for the characters at its place, or else that character's own glyph, a line ending, or `<missing>` if it has none. That leaves out its ignored characters, and only an `<ignored>` shape, which has no others, ends in one. Each is written as one line, once and in order.
+- **Positions are exact.** A shape that isn't a mark is at the sum of the widths and kerning before it on its line, with the widths that you gave, `.notdef`'s for a missing character, and nothing for a mark or an ignored character.
 - **Marks never move your letters.** Every other shape has the line, position and kerning that it would have if the marks' shapes were left out.
 - **A mark's point is exactly on its anchor,** however many are stacked. It attaches to the latest shape with an anchor of its name, back as far as its base, and is only unattached if there's none.
+- **Ignored characters never change how the rest is set.** Apart from any `<ignored>` shapes, you get the glyphs, lines, positions, rises and rules that the text would have without them, if it were flushed at the same points.
+- **Nor do they change what a report counts.** The same rules are used, and the same missing characters, unattached marks and collisions come in the same order, with the same depths. Only their places differ.
 - **A report is true of all the shapes so far.**
   - Each missing character is listed once, with its count and first place.
   - A shape is compared with the 16 inked shapes before it, back to the last line feed or missing character. Two collide just when they cover the same unit in some band, once each has moved by its rise, and the later one isn't attached to the earlier.
@@ -105,12 +110,12 @@ The compiler also checks that a connection uses no port but the network, tasks, 
 
 ## What's checked at run time
 
-It isn't proved that the server never panics. Overflow, which would take a line of trillions of shapes, lookups by a glyph's, an anchor's or a rule's id, and that two profiles have the same number of bands are checked as it runs. A failure would end just that connection.
+It isn't proved that the server never panics. Overflow, which would take a line of trillions of shapes, lookups by a glyph's, an anchor's or a rule's id, that a mark's base isn't `<ignored>`, and that two profiles have the same number of bands are checked as it runs. A failure would end just that connection.
 
 ## What's only tested
 
 - Parsing commands, the names that rules are given, how a character's code is spelled, and which error a refusal or a flush gets.
-- That a shape is sent as soon as it's certain, and which pairs are left out when a tie crosses the end of the list.
-- All that a connection does (src/talk.stet and src/wire.stet): handing the bytes to the session, sending its lines, waiting out a pause, flushing at the end of the input, and giving held letters their shapes before it closes.
+- That a shape is sent as soon as it's certain, and which pairs are left out when a tie crosses the end of the list, with or without ignored characters.
+- All that a connection does (src/talk.stet and src/wire.stet): handing the bytes to the session, sending its lines, waiting out a pause, flushing at the end of the input, and giving held characters their shapes before it closes.
 
-Sessions are compared with an independent slow model, on random fonts with refused definitions, and on texts that are cut at random bytes, flushed several times, or stop being UTF-8. Three simulated clients at once are compared with it too, one that pauses at random places is compared with one that doesn't, and others check timeouts and shutdown. test/server.py runs the built server with a 3 MB book, every quota filled, a stack of a million marks, a glyph with all 131,072 anchors, eight clients at a time, and a full server on which every client has the largest font and report. slow/pauses.py pauses in real time, which takes 12 minutes, so it's run by hand.
+Sessions are compared with an independent slow model, on random fonts with refused definitions, and on texts that are cut at random bytes, flushed several times, or stop being UTF-8. A text's replies are compared with those that it gets without its ignored characters. Three simulated clients at once are compared with the model too, one that pauses at random places is compared with one that doesn't, and others check timeouts and shutdown. test/server.py runs the built server with a 3 MB book, every quota filled, a stack of a million marks, 170 million ignored characters in a row, a glyph with all 131,072 anchors, eight clients at a time, and a full server on which every client has the largest font and report. slow/pauses.py pauses in real time, which takes 12 minutes, so it's run by hand.
