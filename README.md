@@ -87,35 +87,37 @@ A text can be any length, but read the replies as you go if you send more than 1
 
 ## What's proved
 
-The proofs are about a session (src/session.stet). They begin with definitions that have been parsed and the bytes of the text, and end with the lines that the session writes.
+The proofs are about a session, which is one connection's font and text (src/session.stet). They begin with definitions that have been parsed and the bytes of the text, and end with the lines for shapes and reports. Reading your commands and sending those lines are only tested.
 
 - **Your font is what you defined.** It starts empty. Before there is text, a valid definition is accepted if its quota has room. It's then kept, and adds no glyph, character, join, group member, kerning, mark, anchor or ignored character that it doesn't name. A refused one changes nothing.
 - **A pair's rule wins.** Two glyphs that aren't marks, and have a rule of their own, are spaced by it, whatever their groups say. Any other such pair gets the most specific rule that covers it.
 - **Chunks don't matter.** The same font, bytes and flushes give the same shapes, however the bytes are cut. The joined forms are those of all the text between two flushes, taking the longest from the left. Valid UTF-8 is never refused as text.
-- **Every character is in exactly one shape.** After a flush, or a fault in the UTF-8, the shapes cover all the characters before it, in order. Each is the joined form for the characters at its place, or else that character's own glyph, a line ending, or `<missing>` if it has none. That leaves out its ignored characters, and only an `<ignored>` shape, which has no others, ends in one. Each is written as one line, once and in order.
+- **Every character is in exactly one shape.** After a flush, or a fault in the UTF-8, the shapes cover all the characters before it, in order. Each shape is the joined form for its characters, or else one character's own glyph, a line ending, or `<missing>`. An ignored character goes into the shape of the next one that isn't ignored, or into an `<ignored>` shape if a flush or the end of the text comes first. Each shape is written as one line, once and in order.
 - **Positions are exact.** A shape that isn't a mark is at the sum of the widths and kerning before it on its line, with the widths that you gave, `.notdef`'s for a missing character, and nothing for a mark or an ignored character.
-- **Marks never move your letters.** Every other shape has the line, position and kerning that it would have if the marks' shapes were left out.
+- **Marks never move your letters.** Every other shape has the line, position and kerning that it would have if the marks' shapes were left out. Joins are found first, though, so an accent between `f` and `i` still keeps them from joining, which can move what follows.
 - **A mark's point is exactly on its anchor,** however many are stacked. It attaches to the latest shape with an anchor of its name, back as far as its base, and is only unattached if there's none.
 - **Ignored characters never change how the rest is set.** Apart from any `<ignored>` shapes, you get the glyphs, lines, positions, rises and rules that the text would have without them, if it were flushed at the same points.
-- **Nor do they change what a report counts.** The same rules are used, and the same missing characters, unattached marks and collisions come in the same order, with the same depths. Only their places differ.
+- **Nor do they change what a report counts.** With or without them, the text uses the same rules, and meets the same missing characters, unattached marks and collisions, in the same order and with the same depths. Only the places differ.
 - **A report is true of all the shapes so far.**
   - Each missing character is listed once, with its count and first place.
-  - A shape is compared with the 16 inked shapes before it, back to the last line feed or missing character. Two collide just when they cover the same unit in some band, once each has moved by its rise, and the later one isn't attached to the earlier.
+  - A shape is compared with the 16 inked shapes before it, back to the last line feed or missing character. It collides with one of those just when their ink overlaps in some band, once each has moved by its rise, and it isn't attached to that one. An overlap with a shape further back isn't reported.
   - Each listed pair, unattached or colliding, has its true count and first place, and a collision has its worst depth. In a flush that gives no error, a pair is only left out if its list is full of pairs that came at least as often.
-  - Those three lists have the most frequent first, and ties in the order that they were met.
+  - Missing characters, unattached pairs and collisions are each listed most frequent first, with ties in the order that they were met.
   - The unused rules are just those that no shape names, in the order that they were defined.
   - A flush after valid text always writes a report. It gives an error just when its count isn't 0, and more than 262,144 different pairs collided or more than 65,536 were unattached. A list that's past its limit is then empty, and the others are as usual.
 
-The compiler also checks that a connection uses no port but the network, tasks, the clock and the log, so it shares no font or text with another.
+The last two rules share a gap. If a list has room for only some of several equally frequent pairs, it keeps those that were met first, with or without ignored characters. That choice is only tested.
+
+The compiler also checks that a connection reaches nothing outside itself but the network, the task scheduler, the clock and the log, so it shares no font or text with another.
 
 ## What's checked at run time
 
-It isn't proved that the server never panics. Overflow, which would take a line of trillions of shapes, lookups by a glyph's, an anchor's or a rule's id, that a mark's base isn't `<ignored>`, and that two profiles have the same number of bands are checked as it runs. A failure would end just that connection.
+It isn't proved that a connection never panics or runs out of memory. As it runs, the server checks that no number overflows, which would take a line of trillions of shapes, that each glyph, anchor and rule that it looks up exists, that a mark's base isn't `<ignored>`, and that two profiles have the same number of bands. A failed check would end just that connection.
 
 ## What's only tested
 
-- Parsing commands, the names that rules are given, how a character's code is spelled, and which error a refusal or a flush gets.
-- That a shape is sent as soon as it's certain, and which pairs are left out when a tie crosses the end of the list, with or without ignored characters.
+- Parsing commands, the names of rules in `SHAPE` and `UNUSED` lines, the codes in `MISSING` lines, and which error a refusal or a flush gets.
+- That a shape is sent as soon as it's certain.
 - All that a connection does (src/talk.stet and src/wire.stet): handing the bytes to the session, sending its lines, waiting out a pause, flushing at the end of the input, and giving held characters their shapes before it closes.
 
 Sessions are compared with an independent slow model, on random fonts with refused definitions, and on texts that are cut at random bytes, flushed several times, or stop being UTF-8. A text's replies are compared with those that it gets without its ignored characters. Three simulated clients at once are compared with the model too, one that pauses at random places is compared with one that doesn't, and others check timeouts and shutdown. test/server.py runs the built server with a 3 MB book, every quota filled, a stack of a million marks, 170 million ignored characters in a row, a glyph with all 131,072 anchors, eight clients at a time, and a full server on which every client has the largest font and report. slow/pauses.py pauses in real time, which takes 12 minutes, so it's run by hand.
