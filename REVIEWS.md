@@ -55,3 +55,54 @@ All of it was on the built server, over real sockets.
 - Sizes: 15 million letters that each collide with 16 others in 32 bands (27 s), a million letters after a run of marks with 128,000 anchors, and the largest font with reports of over 100 MB on a 1 GiB server (about 530 MB at most).
 - Callers: twelve heavy clients, beside which others were answered within 0.1 s, 500 reconnections in a row to a server with one place, clients that vanish with replies unread, and a shutdown inside a chunk, inside a line and with a slow reader.
 - Pauses, in real time: 9 minutes inside an ignored character inside a joined form, and being dropped as idle with characters still waiting.
+
+## 2027-01-08, at 4bf1664
+
+This is a second look at the same code, in places that the review above left out. I found no wrong answer, lost character or panic. There is one bug, which only costs time. It's like the one above, but no pair collides in it, so check a fix against both.
+
+### Bug: a flush that lists nothing is slow if the font has many rules, or many marks are unattached
+
+**Input.** A designer kerns every pair of 500 glyphs, and proofs each pair once, so no rule is unused. Then comes a book, with a flush after each line. Run this script with the argument `kerning`, send its 10 MB of output on one connection, and read the replies as they come. With `marks`, the font has no kerning but 125 marks that lack their anchors, and the book has 46,905 different unattached pairs. Both are within the limits.
+
+```python
+import random, sys
+random.seed(1)
+chars = [chr(0x4E00 + n) for n in range(500)]
+for n, c in enumerate(chars):
+    print(f"GLYPH g{n} 1000\nCHAR {c} g{n}")
+if sys.argv[1] == "kerning":
+    for a in range(500):
+        for b in range(500):
+            print(f"KERN g{a} g{b} -5")
+    for a in chars:
+        print("LINE " + "".join(a + b for b in chars))
+else:
+    for n in range(125):
+        print(f"MARK g{n} top 0 0")
+for _ in range(30_000):
+    print("LINE " + "".join(random.choices(chars, k=40)) + "\nFLUSH 0")
+```
+
+**Right answer.** The replies in a few seconds. Each flush follows just 41 new characters, and its whole reply is `OK`. With one flush at the end, `kerning` takes 2.4 s and `marks` 0.4 s. With all the flushes but no `KERN` lines, `kerning` takes 0.7 s.
+
+**What it did.** `kerning` took 75 s, or 82 s with plain `FLUSH`, and `marks` took 21 s. Twenty clients that sent `marks` at once, on four cores, took up to 4.5 minutes.
+
+### For the owner to decide
+
+These add to the six above.
+
+1. **A client that's steadily reading can be dropped as idle, and lose its font.** Mine read the replies to a 3 MB text quickly, which made its system's buffer grow. It then sent 70,000 more letters, whose 2.3 MB of replies all fitted in that buffer, and read 150 KB a minute. After 10 minutes and about 1.5 MB it was dropped with `ERR idle`, so its `FLUSH` got no report. The server can't see such reading, and NOTES.md's rule on pauses allows this. But README.md puts the reading that can go unseen at "a few hundred KB", and doesn't say that a blank line would keep the connection.
+2. **A first line that looks like an HTTP request closes the connection, with no reply at all.** A font file that begins with the comment `# Proofing HTTP/2` gets no bytes back, not even an error, while `# Proofing the HTTP/2` works. So it goes for `LINE Understanding HTTP/1.1`, if that's the first line. This is the server library's defense against web pages, so it isn't a bug, but neither README.md nor NOTES.md gives it.
+
+### What I tried
+
+All of it was on the built server, over real sockets. Apart from the above, it behaved as documented.
+
+- Every Unicode character but the line endings, in a `CHAR`, a `JOIN`, the text and an error's detail. None split a reply's line or a shape's fields.
+- About 40 odd definitions and commands, with signs, other digits, malformed bands and codes, and values at their limits. `GROUP FIRST @g a a` is accepted although it names a member twice, which does no harm.
+- Filling the 16 MiB of unread input with a 100 MB text, 2 million one-byte chunks, 8 million short lines and 16 million blank ones.
+- Memory: the largest font and report eight times in a row on a 1 GiB server (about 520 MB at most, and not growing), four at the same moment on a 4 GiB one, and a client that trickles its text after such a report.
+- Places: 40 clients connecting at once at seven sizes of memory, reconnecting to a server with one place after four of the errors that close a connection, and newcomers beside 20 busy clients, who were answered within 0.01 s.
+- Starting on port 0, a host name, IPv6 and a port that's in use.
+- 44 shutdowns, during a closing report, a flush, a chunk, queued lines and a final error, with clients up to 6 s behind. Each got all its replies or a reset, and never a short reply with a normal close.
+- Pauses, in real time: 9 minutes 57 seconds before the first byte, inside a verb, between CR and LF and with replies unread, and either side of 10 minutes with 40 MB to send and nothing read. A client that never read lost its place after 10 minutes.
