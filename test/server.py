@@ -1,43 +1,11 @@
 #!/usr/bin/env python3
 """Checks the built server on real sockets."""
-import os
 import socket
-import subprocess
 import time
 from concurrent.futures import ThreadPoolExecutor
 from contextlib import ExitStack, contextmanager
 
-PORT = int(os.environ["PORT"])
-
-
-@contextmanager
-def running_server(gigabytes):
-    """The server's memory decides how many clients it takes, so that isn't left to the machine."""
-    command = [os.environ["PROGRAM"], "--listen", f"127.0.0.1:{PORT}"]
-    settings = {**os.environ, "STET_MEMORY": f"{gigabytes}G"}
-    with subprocess.Popen(command, stdout=subprocess.PIPE, env=settings) as server:
-        try:
-            assert server.stdout.readline().startswith(b"listening on")
-            yield server
-        finally:
-            server.kill()
-
-
-def talk(request):
-    """Returns the lines of the reply. It reads nothing until the whole request is sent, unless
-    that's more than the 16 MiB that the server will hold."""
-    def send():
-        client.sendall(request if isinstance(request, bytes) else request.encode())
-        client.shutdown(socket.SHUT_WR)
-
-    with socket.create_connection(("127.0.0.1", PORT), timeout=120) as client:
-        with ThreadPoolExecutor(1) as pool:
-            sending = pool.submit(send)
-            if len(request) <= 16 << 20:
-                sending.result()
-            reply = client.makefile("rb").read()
-            sending.result()
-            return reply.decode().splitlines()
+from harness import PORT, running_server, talk, text_command
 
 
 def check_end_of_input():
@@ -72,11 +40,6 @@ def check_end_of_empty_book():
     font = b"GLYPH f 300\nCHAR f f\nJOIN f i = f\n"
     assert talk(font + b"TEXT 0\n")[4:] == ["UNUSED join f,i", "OK"]
     assert talk(font + b"FLUSH\nKERN f f 1\n")[6:] == ["UNUSED join f,i", "UNUSED kern f,f", "OK"]
-
-
-def text_command(text):
-    encoded = text.encode()
-    return b"TEXT %d\n%s" % (len(encoded), encoded)
 
 
 def check_book():
