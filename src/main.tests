@@ -382,46 +382,49 @@ fn lines_after_all_pairs(glyph_count: Int, commands: Str) -> List<Text> {
   rest.lines().map(line => copy line)
 }
 
-test "too many colliding pairs cost only the collisions, in a flush or a close" with scenarios {
+// In that text each pair collides once, so a list begins with those that were met first.
+fn first_collisions(count: Size) -> List<Text> {
+  List.filled_by(count, n => "COLLISION g0 g{n} 1 {2 + 3 * n} 1")
+}
+
+test "too many colliding pairs still get their list, in a flush or a close" with scenarios {
+  (commands, count) = each(("FLUSH 1\n", 1), ("", 20))
   with_server(() => {
-    expect lines_after_all_pairs(513, each("FLUSH 1\n", ""))
-      == ["SHAPE 789509 1 263171 0 f - -", "MISSING U+003F 1 0", "UNUSED join f,i", too_many]
+    lines = lines_after_all_pairs(513, commands)
+    expect lines[..2] == ["SHAPE 789509 1 263171 0 f - -", "MISSING U+003F 1 0"]
+    expect lines[2..] == first_collisions(count) + ["UNUSED join f,i", too_many]
   })
 }
 
 test "after too many colliding pairs, only a flush that asks for none is OK" with scenarios {
   with_server(() => {
     lines = lines_after_all_pairs(513, "FLUSH 1\nFLUSH 0\nFLUSH\n")
-    expect lines.size == 10
-    expect lines[4..7] == ["MISSING U+003F 1 0", "UNUSED join f,i", "OK"]
-    expect lines[7..] == ["MISSING U+003F 1 0", "UNUSED join f,i", too_many]
+    expect lines[5..9] == ["MISSING U+003F 1 0", "UNUSED join f,i", "OK", "MISSING U+003F 1 0"]
+    expect lines[9..] == first_collisions(20) + ["UNUSED join f,i", too_many]
   })
 }
 
 test "the text carries on after a flush with too many colliding pairs" with scenarios {
   with_server(() => {
     lines = lines_after_all_pairs(513, "FLUSH 1\nLINE ifi\n")
-    expect lines.size == 11
-    expect lines[4..] == [
+    expect lines[5..11] == [
       "SHAPE 789510 1 263171 3 <missing> - -",
       "SHAPE 789511 2 263171 3 f_i f,i -",
       "SHAPE 789513 1 263171 8 <newline> - -",
       "OK",
       "MISSING U+003F 1 0",
       "MISSING U+0069 1 789510",
-      too_many,
     ]
+    expect lines[11..] == first_collisions(20) + [too_many]
   })
 }
 
 test "cut_short follows a closing report with too many colliding pairs" with scenarios {
   with_server(() => {
-    expect lines_after_all_pairs(513, "FLU")[1..] == [
-      "MISSING U+003F 1 0",
-      "UNUSED join f,i",
-      too_many,
-      "ERR cut_short the input ended in the middle of a command",
-    ]
+    lines = lines_after_all_pairs(513, "FLU")
+    expect lines[1] == "MISSING U+003F 1 0" and lines[2..22] == first_collisions(20)
+    expect lines[22..]
+      == ["UNUSED join f,i", too_many, "ERR cut_short the input ended in the middle of a command"]
   })
 }
 
@@ -469,13 +472,13 @@ const unused_rules: List<Text> = [
   "UNUSED anchor acute,top",
 ]
 
-test "too many unattached pairs cost only their own list" with scenarios {
+test "too many unattached pairs still get their list" with scenarios {
   with_server(() => {
     lines = lines_after_loose_marks(257, "FLUSH 1\nFLUSH 0\n")
-    expect lines[..2] == ["MISSING U+003F 1 3", "COLLISION acute V 1 1 50"]
-    expect lines[2..6] == unused_rules
-    expect lines[6] == "ERR too_many_unattached more than 65536 different pairs are unattached"
-    expect lines[7] == "MISSING U+003F 1 3" and lines[8..] == unused_rules + ["OK"]
+    expect lines[..3] == ["MISSING U+003F 1 3", "UNATTACHED b0 m0 1 5", "COLLISION acute V 1 1 50"]
+    expect lines[3..7] == unused_rules
+    expect lines[7] == "ERR too_many_unattached more than 65536 different pairs are unattached"
+    expect lines[8] == "MISSING U+003F 1 3" and lines[9..] == unused_rules + ["OK"]
   })
 }
 

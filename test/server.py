@@ -130,22 +130,25 @@ def check_quotas():
 
     assert reply[: len(expected)] == expected
     assert count("MISSING") == 3 * len(missing)
-    assert count("COLLISION") == 262_144
+    assert count("COLLISION") == 262_144 + 20
     assert count("UNUSED join") == 3 * 32_768
     assert count("UNUSED anchor") == 3 * 131_072
     assert count("UNUSED") == 3 * 163_840
 
-    # Just the collisions are refused, and the text carries on.
+    # The pairs that were counted are still listed, and the text carries on.
     size = len(missing) + 3 * len(pairs) + 2
-    report = [f"MISSING U+{ord(character):04X} 1 {at}" for at, character in enumerate(missing)]
-    report += [line for line in reply if line.startswith("UNUSED")][:163_840]  # as in the first
+    absent = [f"MISSING U+{ord(character):04X} 1 {at}" for at, character in enumerate(missing)]
+    unused = [line for line in reply if line.startswith("UNUSED")][:163_840]  # as in the first
     ending = [
         f"SHAPE {size - 2} 1 {len(pairs) + 1} 0 {name(0)} - -",
-        *report,
+        *absent,
+        *[f"COLLISION {name(0)} {name(n)} 1 {len(missing) + 3 * n} 1" for n in range(20)],
+        *unused,
         "ERR too_many_collisions more than 262144 different pairs collide",
         f"SHAPE {size - 1} 1 {len(pairs) + 1} 1 <newline> - -",
         "OK",
-        *report,
+        *absent,
+        *unused,
         "OK",
     ]
     assert count("SHAPE") == size
@@ -219,9 +222,11 @@ def check_both_lists_too_long():
     font = [f"GLYPH g{n} 1 0..2\nCHAR {letter(n)} g{n}\n" for n in range(1025)]
     font += [f"MARK g{n} top 0 0\n" for n in range(512)]
     pairs = [letter(512 + (n >> 9)) + letter(n & 511) + "\n" for n in range(513 * 512)]
-    assert talk("".join(font).encode() + text_command("?" + "".join(pairs)))[-3:] == [
+    assert talk("".join(font).encode() + text_command("?" + "".join(pairs)))[-43:] == [
         "OK",
         "MISSING U+003F 1 0",
+        *[f"UNATTACHED g512 g{n} 1 {2 + 3 * n}" for n in range(20)],
+        *[f"COLLISION g512 g{n} 1 {1 + 3 * n} 1" for n in range(20)],
         "ERR too_many_collisions more than 262144 different pairs collide",
     ]
 
