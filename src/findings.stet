@@ -121,14 +121,11 @@ pub fn Findings.report(self, draft: Font, max_pairs: u32) -> Report {
 // Ties stay in the order that they were met. This is empty if some pair went uncounted, since that
 // may have been the most frequent.
 fn Findings.most_frequent_collisions(self, max_count: u32) -> List<CollidingPair> {
-  claim if count_pairs(@collisions) > 262_144 {
-    result.is_empty()
-  } else {
-    are_most_frequent(result, @collisions, max_count)
-  }
+  claim are_most_frequent(result, @collisions, max_count)
 
   if @has_too_many_pairs { return [] }
 
+  proof few_are_all_counted(@collisions)
   var ranked = @pairs.values()
   ranked.sort_by(pair => -pair.count)
   prove every one in @collisions {
@@ -165,21 +162,10 @@ fn Findings.unused_rules(self, draft: Font) -> List<RuleId> {
 pub spec fn Report.is_true_of(self, draft: Font, shapes: [Shape], max_pairs: Int) -> Bool {
   are_all_missing(@missing, shapes)
     and are_unused(@unused, draft, shapes)
-    and @has_true_unattached(shapes, max_pairs)
-    and if can_list_collisions(draft, shapes, max_pairs) {
-      not @lacks_pairs and are_most_frequent(@pairs, collisions_in(draft, shapes), max_pairs)
-    } else {
-      @lacks_pairs and @pairs.is_empty()
-    }
-}
-
-spec fn Report.has_true_unattached(self, shapes: [Shape], max_pairs: Int) -> Bool {
-  if unattached.can_list(shapes, max_pairs) {
-    not @lacks_unattached
-      and unattached.are_most_frequent(@unattached, loose_marks_in(shapes), max_pairs)
-  } else {
-    @lacks_unattached and @unattached.is_empty()
-  }
+    and unattached.are_most_frequent(@unattached, loose_marks_in(shapes), max_pairs)
+    and are_most_frequent(@pairs, collisions_in(draft, shapes), max_pairs)
+    and @lacks_unattached == not unattached.can_list(shapes, max_pairs)
+    and @lacks_pairs == not can_list_collisions(draft, shapes, max_pairs)
 }
 
 pub spec fn can_list_collisions(draft: Font, shapes: [Shape], max_pairs: Int) -> Bool {
@@ -224,13 +210,14 @@ spec fn places_of(shapes: [Shape], character: Char) -> [Shape] {
   shapes.filter(shape => shape.form == :missing(character))
 }
 
-// A pair is only left out if the list is full of pairs that collided at least as often.
+// These are the most frequent of the pairs that are counted, with their figures over all the text.
 spec fn are_most_frequent(listed: [CollidingPair], all: [Collision], max_count: Int) -> Bool {
-  are_true = every pair in listed { pair.is_true_of(all) }
+  are_true = every pair in listed {
+    pair.is_true_of(all) and is_counted(all, pair.first, pair.second)
+  }
+
   are_complete = every one in all {
-    count = collisions_of(all, one.first, one.second).size
-    (any pair in listed { pair.first == one.first and pair.second == one.second })
-      or (listed.size == max_count and every pair in listed { pair.count >= count })
+    if is_counted(all, one.first, one.second) { is_listed_or_beaten(one, listed, all, max_count) }
   }
 
   are_ranked = every j in 0..listed.size {
@@ -243,6 +230,24 @@ spec fn are_most_frequent(listed: [CollidingPair], all: [Collision], max_count: 
   }
 
   listed.size <= max_count and are_true and are_complete and are_ranked
+}
+
+// A pair is only left out if the list is full of pairs that collided at least as often.
+spec fn is_listed_or_beaten(
+  one: Collision,
+  listed: [CollidingPair],
+  all: [Collision],
+  max_count: Int,
+) -> Bool {
+  count = collisions_of(all, one.first, one.second).size
+  (any pair in listed { pair.first == one.first and pair.second == one.second })
+    or (listed.size == max_count and every pair in listed { pair.count >= count })
+}
+
+// Whether it's among the first 262,144 different pairs to collide.
+spec fn is_counted(all: [Collision], first: GlyphId, second: GlyphId) -> Bool {
+  at = all.find_where(one => one.first == first and one.second == second) else return false
+  count_pairs(all[..at]) < 262_144
 }
 
 spec fn CollidingPair.is_true_of(self, all: [Collision]) -> Bool {
@@ -267,6 +272,16 @@ spec fn count_pairs(all: [Collision]) -> Int {
   earlier = all[..all.size - 1]
   count_pairs(earlier)
     + if collisions_of(earlier, last.first, last.second).is_empty() { 1 } else { 0 }
+}
+
+proof fn few_are_all_counted(all: [Collision]) {
+  claim if count_pairs(all) <= 262_144 {
+    every one in all { is_counted(all, one.first, one.second) }
+  }
+
+  decreases all.size
+
+  if not all.is_empty() { few_are_all_counted(all[..all.size - 1]) }
 }
 
 proof fn first_are_most_frequent(ranked: [CollidingPair], all: [Collision], count: Int) {
@@ -299,18 +314,36 @@ pub proof fn missing_is_in_the_text(draft: Font, shapes: [Shape], text: [Char], 
   claim every glyph: Text { not draft.has(:character(missing.character, glyph)) }
 }
 
-// A faulty font never gets a report that looks clean, however many of its pairs collide.
+// A faulty font never gets an empty list, however many of its pairs collide.
 pub proof fn no_fault_is_hidden(draft: Font, shapes: [Shape], report: Report, max_pairs: Int) {
   require report.is_true_of(draft, shapes, max_pairs)
   claim if report.missing.is_empty() {
     every shape in shapes { shape.form is not :missing(_) }
   }
 
-  claim if max_pairs > 0 and report.pairs.is_empty() and not report.lacks_pairs {
-    collisions_in(draft, shapes).is_empty()
-  }
+  claim if max_pairs > 0 and report.pairs.is_empty() { collisions_in(draft, shapes).is_empty() }
 
-  claim if max_pairs > 0 and report.unattached.is_empty() and not report.lacks_unattached {
+  claim if max_pairs > 0 and report.unattached.is_empty() {
     every shape in shapes { (shape.role, shape.form) is not (:unattached(_), :glyph(_)) }
   }
+}
+
+// A list that gets no error lacks no pair that's more frequent than one of its own, counted or not.
+pub proof fn ok_hides_no_pair(draft: Font, shapes: [Shape], report: Report, max_pairs: Int) {
+  require report.is_true_of(draft, shapes, max_pairs)
+
+  spec all = collisions_in(draft, shapes)
+  spec marks = loose_marks_in(shapes)
+  claim if not report.lacks_pairs {
+    every one in all { is_listed_or_beaten(one, report.pairs, all, max_pairs) }
+  }
+
+  claim if not report.lacks_unattached {
+    every one in marks {
+      unattached.is_listed_or_beaten(one, report.unattached, marks, max_pairs)
+    }
+  }
+
+  few_are_all_counted(all)
+  unattached.few_are_all_counted(marks)
 }

@@ -48,14 +48,11 @@ pub fn Tally.add(edit self, loose: LooseMark) {
 // Ties stay in the order that they were met. This is empty if some pair went uncounted, since that
 // may have been the most frequent.
 pub fn Tally.most_frequent(self, max_count: u32) -> List<UnattachedPair> {
-  claim if count_pairs(@marks) > 65_536 {
-    result.is_empty()
-  } else {
-    are_most_frequent(result, @marks, max_count)
-  }
+  claim are_most_frequent(result, @marks, max_count)
 
   if @has_too_many { return [] }
 
+  proof few_are_all_counted(@marks)
   var ranked = @pairs.values()
   ranked.sort_by(pair => -pair.count)
   prove every one in @marks {
@@ -84,13 +81,14 @@ pub spec fn can_list(shapes: [Shape], max_count: Int) -> Bool {
   max_count == 0 or count_pairs(loose_marks_in(shapes)) <= 65_536
 }
 
-// A pair is only left out if the list is full of pairs that came at least as often.
+// These are the most frequent of the pairs that are counted, with their figures over all the text.
 pub spec fn are_most_frequent(listed: [UnattachedPair], all: [LooseMark], max_count: Int) -> Bool {
-  are_true = every pair in listed { pair.is_true_of(all) }
+  are_true = every pair in listed {
+    pair.is_true_of(all) and is_counted(all, pair.base, pair.mark)
+  }
+
   are_complete = every one in all {
-    count = marks_of(all, one.base, one.mark).size
-    (any pair in listed { pair.base == one.base and pair.mark == one.mark })
-      or (listed.size == max_count and every pair in listed { pair.count >= count })
+    if is_counted(all, one.base, one.mark) { is_listed_or_beaten(one, listed, all, max_count) }
   }
 
   are_ranked = every j in 0..listed.size {
@@ -102,6 +100,24 @@ pub spec fn are_most_frequent(listed: [UnattachedPair], all: [LooseMark], max_co
   }
 
   listed.size <= max_count and are_true and are_complete and are_ranked
+}
+
+// A pair is only left out if the list is full of pairs that came at least as often.
+pub spec fn is_listed_or_beaten(
+  one: LooseMark,
+  listed: [UnattachedPair],
+  all: [LooseMark],
+  max_count: Int,
+) -> Bool {
+  count = marks_of(all, one.base, one.mark).size
+  (any pair in listed { pair.base == one.base and pair.mark == one.mark })
+    or (listed.size == max_count and every pair in listed { pair.count >= count })
+}
+
+// Whether it's among the first 65,536 different pairs.
+spec fn is_counted(all: [LooseMark], base: Base, mark: GlyphId) -> Bool {
+  at = all.find_where(one => one.base == base and one.mark == mark) else return false
+  count_pairs(all[..at]) < 65_536
 }
 
 spec fn UnattachedPair.is_true_of(self, all: [LooseMark]) -> Bool {
@@ -122,6 +138,16 @@ spec fn count_pairs(all: [LooseMark]) -> Int {
   last = all.last() else return 0
   earlier = all[..all.size - 1]
   count_pairs(earlier) + if marks_of(earlier, last.base, last.mark).is_empty() { 1 } else { 0 }
+}
+
+pub proof fn few_are_all_counted(all: [LooseMark]) {
+  claim if count_pairs(all) <= 65_536 {
+    every one in all { is_counted(all, one.base, one.mark) }
+  }
+
+  decreases all.size
+
+  if not all.is_empty() { few_are_all_counted(all[..all.size - 1]) }
 }
 
 proof fn first_are_most_frequent(ranked: [UnattachedPair], all: [LooseMark], count: Int) {
