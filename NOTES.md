@@ -8,12 +8,12 @@
 2. How I cut my text into chunks never changes what comes back, so joined forms are found across chunks.
 3. Every character that I send belongs to exactly one shape, in order, even if my font lacks it.
 4. The position of each shape that isn't a mark is the exact sum of the widths and the kerning before it on its line, in whole font units. Marks and ignored characters add nothing to the sum.
-5. A report tells the truth. However many pairs collide, it has every missing character and just the rules that never applied. If it ends in `OK`, it has the true most frequent collisions, as many as I asked for.
+5. A report tells the truth. However many pairs collide, it has every missing character and just the rules that never applied. Its collisions have their true figures over all my text, and are the most frequent of the pairs that are counted, as many as I asked for. If it may lack a more frequent one, it never ends in `OK`.
 6. Nobody else's font or text affects my proof.
 7. A pause of less than 10 minutes never changes what I get back.
 8. Marks never move my letters: every other shape has the position and kerning that it would have if the marks' shapes were left out.
 9. An attached mark's point lies exactly on its anchor, however many marks are stacked.
-10. A report that ends in `OK` has the true most frequent unattached marks, as many as I asked for.
+10. A report's unattached marks have their true figures over all my text, and are the most frequent of the pairs that are counted, as many as I asked for. If it may lack a more frequent one, it never ends in `OK`.
 11. Ignored characters never change how the rest of my text is set. It has the glyphs, lines, positions, rises and rules that it would have without them.
 12. Ignored characters never change a report, other than the places in it.
 

@@ -77,7 +77,7 @@ A mark's base is the last shape before it on its line that isn't a mark or `<ign
 
 An ignored character takes no room and is never missing, and the text around it is set and checked as if it weren't there. It goes into the shape of the next character that isn't ignored, whose `start` and `size` count it. A report's places are shapes' starts, so one may point at an ignored character. If a flush or the end of the connection comes before that next character, the ignored ones that were waiting get one `<ignored>` shape, which affects no other.
 
-Once more than 262,144 different pairs have collided, a flush sends no `COLLISION` lines, and ends with `ERR too_many_collisions` in place of `OK`. In every other way it's a flush as usual, with all its other lists, and you can carry on. `FLUSH 0` asks for no collisions, so it still ends with `OK`. Past 65,536 different unattached pairs, the same goes for the `UNATTACHED` lines, with `ERR too_many_unattached`. If both limits are passed, both lists are left out, and the error is `too_many_collisions`.
+Only the first 262,144 different pairs to collide are counted. Once there are more, a flush lists the most frequent of those, each with its true count, first place and depth over all the text. A pair that was first met later is never listed, however often it comes, so the list may lack even the most frequent collision of all. The flush therefore ends with `ERR too_many_collisions` in place of `OK`. In every other way it's a flush as usual, and you can carry on. `FLUSH 0` asks for no collisions, so it still ends with `OK`. The same goes for the `UNATTACHED` lines, with the first 65,536 different pairs and `ERR too_many_unattached`. If both limits are passed, both lists come, and the error is `too_many_collisions`.
 
 After the errors `syntax`, `undefined`, `duplicate`, `bands`, `too_late`, `mid_character` and `limit`, nothing has changed and you can carry on. The others close the connection: `unknown_command`, `too_long`, `bad_size`, `encoding`, `cut_short`, `full`, `idle` and `stopping`. Characters that were waiting for more text get their shapes first.
 
@@ -101,10 +101,11 @@ The proofs are about a session, which is one connection's font and text (src/ses
 - **A report is true of all the shapes so far.**
   - Each missing character is listed once, with its count and first place.
   - A shape is compared with the 16 inked shapes before it, back to the last line feed or missing character. It collides with one of those just when their ink overlaps in some band, once each has moved by its rise, and it isn't attached to that one. An overlap with a shape further back isn't reported.
-  - Each listed pair, unattached or colliding, has its true count and first place, and a collision has its worst depth. In a flush that gives no error, a pair is only left out if its list is full of pairs that came at least as often.
+  - Each listed pair, unattached or colliding, has its true count and first place, and a collision has its worst depth, even past the limits.
+  - Only pairs that are counted are listed, and one of those is only left out if its list is full of pairs that came at least as often. In a flush that gives no error, that goes for every pair.
   - Missing characters, unattached pairs and collisions are each listed most frequent first, with ties in the order that they were met.
   - The unused rules are just those that no shape names, in the order that they were defined.
-  - A flush after valid text always writes a report. It gives an error just when its count isn't 0, and more than 262,144 different pairs collided or more than 65,536 were unattached. A list that's past its limit is then empty, and the others are as usual.
+  - A flush after valid text always writes a report. It gives an error just when its count isn't 0, and more than 262,144 different pairs collided or more than 65,536 were unattached.
 
 The last two rules share a gap. If a list has room for only some of several equally frequent pairs, it keeps those that were met first, with or without ignored characters. That choice is only tested.
 

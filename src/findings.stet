@@ -26,8 +26,8 @@ pub data Report {
   unattached: List<UnattachedPair>,
   pairs: List<CollidingPair>,
   unused: List<RuleId>,
-  lacks_pairs: Bool,       // Some were asked for, but too many collided to count.
-  lacks_unattached: Bool,  // Likewise, too many pairs were unattached.
+  may_lack_pairs: Bool,       // Some were asked for, but too many collided to count them all.
+  may_lack_unattached: Bool,  // Likewise, too many pairs were unattached.
 }
 
 pub type Findings {
@@ -47,12 +47,13 @@ pub type Findings {
 
   claim @unattached.marks == loose_marks_in(@shapes)
   claim @has_too_many_pairs == (count_pairs(@collisions) > max_colliding_pairs)
-  claim @has_too_many_pairs or @pairs.size == count_pairs(@collisions)
-  claim @has_too_many_pairs or every key: (GlyphId, GlyphId) {
+  claim @pairs.size == min(count_pairs(@collisions), max_colliding_pairs)
+  claim every key: (GlyphId, GlyphId) { @pairs.has(key) == is_counted(@collisions, key.0, key.1) }
+  claim every key: (GlyphId, GlyphId) {
     if @pairs.get(key) is some(pair) {
       (pair.first, pair.second) == key and pair.is_true_of(@collisions)
     } else {
-      collisions_of(@collisions, key.0, key.1).is_empty()
+      @has_too_many_pairs or collisions_of(@collisions, key.0, key.1).is_empty()
     }
   }
 
@@ -63,7 +64,7 @@ pub type Findings {
     }
   }
 
-  claim @has_too_many_pairs or every j, later in @pairs.entry_list() {
+  claim every j, later in @pairs.entry_list() {
     every i in 0..j {
       collided_at(@collisions, @pairs.entry_list()[i].value) < collided_at(@collisions, later.value)
     }
@@ -113,23 +114,19 @@ pub fn Findings.report(self, draft: Font, max_pairs: u32) -> Report {
     missing: @missing_characters(),
     unattached: @unattached.most_frequent(max_pairs),
     unused: @unused_rules(draft),
-    lacks_pairs: @has_too_many_pairs and max_pairs > 0,
-    lacks_unattached: @unattached.has_too_many and max_pairs > 0,
+    may_lack_pairs: @has_too_many_pairs and max_pairs > 0,
+    may_lack_unattached: @unattached.has_too_many and max_pairs > 0,
   }
 }
 
-// Ties stay in the order that they were met. This is empty if some pair went uncounted, since that
-// may have been the most frequent.
+// Ties stay in the order that they were met.
 fn Findings.most_frequent_collisions(self, max_count: u32) -> List<CollidingPair> {
   claim are_most_frequent(result, @collisions, max_count)
 
-  if @has_too_many_pairs { return [] }
-
-  proof few_are_all_counted(@collisions)
   var ranked = @pairs.values()
   ranked.sort_by(pair => -pair.count)
   prove every one in @collisions {
-    @pairs.get((one.first, one.second)) is some(pair) and ranked.has(pair)
+    if @pairs.get((one.first, one.second)) is some(pair) { ranked.has(pair) }
   }
 
   prove are_most_frequent(ranked, @collisions, ranked.size + 1)
@@ -164,11 +161,11 @@ pub spec fn Report.is_true_of(self, draft: Font, shapes: [Shape], max_pairs: Int
     and are_unused(@unused, draft, shapes)
     and unattached.are_most_frequent(@unattached, loose_marks_in(shapes), max_pairs)
     and are_most_frequent(@pairs, collisions_in(draft, shapes), max_pairs)
-    and @lacks_unattached == not unattached.can_list(shapes, max_pairs)
-    and @lacks_pairs == not can_list_collisions(draft, shapes, max_pairs)
+    and @may_lack_unattached == not unattached.can_vouch_for(shapes, max_pairs)
+    and @may_lack_pairs == not can_vouch_for_collisions(draft, shapes, max_pairs)
 }
 
-pub spec fn can_list_collisions(draft: Font, shapes: [Shape], max_pairs: Int) -> Bool {
+pub spec fn can_vouch_for_collisions(draft: Font, shapes: [Shape], max_pairs: Int) -> Bool {
   max_pairs == 0 or count_pairs(collisions_in(draft, shapes)) <= 262_144
 }
 
@@ -334,11 +331,11 @@ pub proof fn ok_hides_no_pair(draft: Font, shapes: [Shape], report: Report, max_
 
   spec all = collisions_in(draft, shapes)
   spec marks = loose_marks_in(shapes)
-  claim if not report.lacks_pairs {
+  claim if not report.may_lack_pairs {
     every one in all { is_listed_or_beaten(one, report.pairs, all, max_pairs) }
   }
 
-  claim if not report.lacks_unattached {
+  claim if not report.may_lack_unattached {
     every one in marks {
       unattached.is_listed_or_beaten(one, report.unattached, marks, max_pairs)
     }

@@ -238,7 +238,8 @@ fn Draft.has_ink(self, shape: Placed) -> Bool {
   @glyphs.get(shape.glyph) is some(glyph) and glyph.bands.any(band => band is not none)
 }
 
-// These few glyphs can't make too many pairs for a list, so src/main.tests has those cases.
+// These few glyphs can't make too many pairs to count, so src/main.tests and test/reports.py have
+// those cases.
 fn Draft.report(self, shapes: [Placed], max_pairs: Int) -> Text {
   var missing = Map<Text, List<Int>>(), collisions = Map<Text, List<(Int, Int)>>()
   var loose = Map<Text, List<Int>>()
@@ -268,11 +269,12 @@ fn Draft.report(self, shapes: [Placed], max_pairs: Int) -> Text {
     out.add("MISSING {code} {starts.size} {starts[0]}\n")
   }
 
-  for (pair, starts) in loose.into_list().sorted_by(entry => -entry.1.size).first_items(max_pairs) {
+  ranked_loose = loose.into_list().first_items(65_536).sorted_by(entry => -entry.1.size)
+  for (pair, starts) in ranked_loose.first_items(max_pairs) {
     out.add("UNATTACHED {pair} {starts.size} {starts[0]}\n")
   }
 
-  ranked = collisions.into_list().sorted_by(entry => -entry.1.size)
+  ranked = collisions.into_list().first_items(262_144).sorted_by(entry => -entry.1.size)
   for (pair, found) in ranked.first_items(max_pairs) {
     worst = found.map(one => one.1).max() else panic("a listed pair has collided")
     out.add("COLLISION {pair} {found.size} {found[0].0} {worst}\n")

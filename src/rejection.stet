@@ -12,7 +12,7 @@ pub table Reason      | ends_connection: Bool {
   too_late            | false
   mid_character       | false
   limit               | false
-  too_many_collisions | false  // The rest of the report has been written.
+  too_many_collisions | false  // The report has been written, of the pairs that were counted.
   too_many_unattached | false  // So it has here.
 }
 

@@ -116,8 +116,8 @@ pub fn Session.settle(edit self, edit out: Text) {
   }
 }
 
-// Settles the text, and then writes the report. If that lacks its collisions or its unattached
-// marks, this fails afterwards.
+// Settles the text, and then writes the report. If a list in that may lack a more frequent pair,
+// this fails afterwards.
 pub fn Session.flush(edit self, max_pairs: u32, edit out: Text) {
   spec is_between_characters = (old @decoder.partial).is_empty()
   claim identical(@decoder, old @decoder)
@@ -130,8 +130,8 @@ pub fn Session.flush(edit self, max_pairs: u32, edit out: Text) {
       and @is_settled_after(old @joiner.passages)
       and not @owes_report
       and succeeds
-        == (findings.can_list_collisions(@draft, @found.shapes, max_pairs)
-          and unattached.can_list(@found.shapes, max_pairs))
+        == (findings.can_vouch_for_collisions(@draft, @found.shapes, max_pairs)
+          and unattached.can_vouch_for(@found.shapes, max_pairs))
   }
 
   // However many pairs there are, a report is written that's true of all the shapes so far.
@@ -150,12 +150,12 @@ pub fn Session.flush(edit self, max_pairs: u32, edit out: Text) {
   written = @found.report(@draft, max_pairs)
   replies.add_report(edit out, @draft, written)
   @owes_report = false
-  if written.lacks_pairs {
+  if written.may_lack_pairs {
     detail = "more than {findings.max_colliding_pairs} different pairs collide"
     fail Rejection(:too_many_collisions, detail)
   }
 
-  if written.lacks_unattached {
+  if written.may_lack_unattached {
     detail = "more than {unattached.max_different_pairs} different pairs are unattached"
     fail Rejection(:too_many_unattached, detail)
   }

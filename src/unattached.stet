@@ -13,17 +13,18 @@ pub type Tally {
   pub readonly marks: ProofOnly<List<LooseMark>> = proof_only([]),
 }
   claim @has_too_many == (count_pairs(@marks) > max_different_pairs)
-  claim @has_too_many or @pairs.size == count_pairs(@marks)
-  claim @has_too_many or every key: (Base, GlyphId) {
+  claim @pairs.size == min(count_pairs(@marks), max_different_pairs)
+  claim every key: (Base, GlyphId) { @pairs.has(key) == is_counted(@marks, key.0, key.1) }
+  claim every key: (Base, GlyphId) {
     if @pairs.get(key) is some(pair) {
       (pair.base, pair.mark) == key and pair.is_true_of(@marks)
     } else {
-      marks_of(@marks, key.0, key.1).is_empty()
+      @has_too_many or marks_of(@marks, key.0, key.1).is_empty()
     }
   }
 
   // The map is in the order that its keys were met, which settles ties.
-  claim @has_too_many or every j, later in @pairs.entry_list() {
+  claim every j, later in @pairs.entry_list() {
     every i in 0..j {
       met_at(@marks, @pairs.entry_list()[i].value) < met_at(@marks, later.value)
     }
@@ -45,18 +46,14 @@ pub fn Tally.add(edit self, loose: LooseMark) {
   @pairs.get_or_insert((base, mark), unseen).count += 1
 }
 
-// Ties stay in the order that they were met. This is empty if some pair went uncounted, since that
-// may have been the most frequent.
+// Ties stay in the order that they were met.
 pub fn Tally.most_frequent(self, max_count: u32) -> List<UnattachedPair> {
   claim are_most_frequent(result, @marks, max_count)
 
-  if @has_too_many { return [] }
-
-  proof few_are_all_counted(@marks)
   var ranked = @pairs.values()
   ranked.sort_by(pair => -pair.count)
   prove every one in @marks {
-    @pairs.get((one.base, one.mark)) is some(pair) and ranked.has(pair)
+    if @pairs.get((one.base, one.mark)) is some(pair) { ranked.has(pair) }
   }
 
   prove are_most_frequent(ranked, @marks, ranked.size + 1)
@@ -77,7 +74,7 @@ spec fn if_loose(shape: Shape) -> [LooseMark] {
   [LooseMark { base, mark, start: shape.start }]
 }
 
-pub spec fn can_list(shapes: [Shape], max_count: Int) -> Bool {
+pub spec fn can_vouch_for(shapes: [Shape], max_count: Int) -> Bool {
   max_count == 0 or count_pairs(loose_marks_in(shapes)) <= 65_536
 }
 
