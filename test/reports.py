@@ -1,5 +1,5 @@
 #!/usr/bin/env python3
-"""Checks the built server's reports at their limits and past them."""
+"""Checks the built server's reports at their limits and past them, and how long they take."""
 import time
 
 from harness import running_server, talk
@@ -72,9 +72,48 @@ def check_past_the_limits():
     ]
 
 
+def check_flushes_with_many_collisions():
+    flushes = (line(g(511), g(511)) + "FLUSH 1\n") * 30_000
+    assert reports([FONT, *letter_pairs(512), flushes]) == [
+        [f"COLLISION g511 g511 {count} 786429 1", "OK"] for count in range(2, 30_002)
+    ]
+
+
+def check_flushes_with_many_unattached():
+    flushes = (line(g(255), m(255)) + "FLUSH 1\n") * 30_000
+    assert reports([FONT, *mark_pairs(256), flushes]) == [
+        [f"UNATTACHED g255 m255 {count} 196606", "OK"] for count in range(2, 30_002)
+    ]
+
+
+def check_flushes_with_many_rules():
+    font = [f"GLYPH g{n} 1\nCHAR {g(n)} g{n}\n" for n in range(500)]
+    font += [f"KERN g{first} g{second} -5\n" for first in range(500) for second in range(500)]
+    *pairs, last_pair = letter_pairs(500)
+    flushes = (line(g(0), g(0)) + "FLUSH\n") * 30_000
+    expected = [["UNUSED kern g499,g499", "OK"]] * 30_000 + [["OK"]]
+    assert reports([*font, *pairs, flushes, last_pair, "FLUSH\n"]) == expected
+
+
+def check_changing_ranks():
+    forward, back = line(g(0), g(1)), line(g(1), g(0))
+    commands = [FONT, forward, "FLUSH 1\n", back, back, "FLUSH 0\nFLUSH 1\n"]
+    assert reports(commands + [forward, "FLUSH 1\nFLUSH 5\n"]) == [
+        ["COLLISION g0 g1 1 0 1", "OK"],
+        ["OK"],
+        ["COLLISION g1 g0 2 3 1", "OK"],
+        ["COLLISION g0 g1 2 0 1", "OK"],
+        ["COLLISION g0 g1 2 0 1", "COLLISION g1 g0 2 3 1", "OK"],
+    ]
+
+
 def main():
     with running_server(gigabytes=4):
         check_past_the_limits()
+        check_changing_ranks()
+        check_flushes_with_many_collisions()
+        check_flushes_with_many_unattached()
+        check_flushes_with_many_rules()
 
 
 main()
