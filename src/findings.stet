@@ -1,4 +1,5 @@
 // What a proof has found so far, which each flush reports.
+import cost
 import ./collisions { Collision, collisions_in }
 import ./font { Font, GlyphId, RuleId }
 import ./layout { Shape }
@@ -109,6 +110,9 @@ pub fn Findings.report(self, draft: Font, max_pairs: u32) -> Report {
   proved require @collisions == collisions_in(draft, @shapes)
   claim result.is_true_of(draft, @shapes, max_pairs)
 
+  // Its work goes with its lines, whatever the size of the font or the text.
+  claim cost.steps() <= 1000 * (result.line_count() + 1)
+
   Report {
     pairs: @most_frequent_collisions(max_pairs),
     missing: @missing_characters(),
@@ -163,6 +167,10 @@ pub spec fn Report.is_true_of(self, draft: Font, shapes: [Shape], max_pairs: Int
     and are_most_frequent(@pairs, collisions_in(draft, shapes), max_pairs)
     and @may_lack_unattached == not unattached.can_vouch_for(shapes, max_pairs)
     and @may_lack_pairs == not can_vouch_for_collisions(draft, shapes, max_pairs)
+}
+
+spec fn Report.line_count(self) -> Int {
+  @missing.size + @unattached.size + @pairs.size + @unused.size
 }
 
 pub spec fn can_vouch_for_collisions(draft: Font, shapes: [Shape], max_pairs: Int) -> Bool {

@@ -1,8 +1,10 @@
 #!/usr/bin/env python3
 """Checks the built server's reports at their limits and past them, and how long they take."""
+import random
+import socket
 import time
 
-from harness import running_server, talk
+from harness import PORT, running_server, talk, text_command
 
 TOO_MANY_COLLISIONS = "ERR too_many_collisions more than 262144 different pairs collide"
 TOO_MANY_UNATTACHED = "ERR too_many_unattached more than 65536 different pairs are unattached"
@@ -107,6 +109,62 @@ def check_changing_ranks():
     ]
 
 
+def crowded_proof(past_limits):
+    """Returns a font and a text that leave a connection with much of everything that a flush needn't
+    list: glyphs, groups, rules of each kind that have all applied, and both kinds of pairs."""
+    font, text = [FONT], []
+    for first in range(512):
+        for second in range(512):
+            font.append(f"KERN g{first} g{second} 0\n")
+            text.append(f"{g(first)}{g(second)}\n")
+
+    for n in range(32_768):
+        base, mark = chr(0x10000 + n), chr(0x20000 + n)
+        font.append(f"JOIN {base} {base} = g0\n")
+        text.append(f"{base}{base}\n")
+        if n < 32_000:  # That nearly fills the quota of glyphs.
+            font.append(f"GLYPH b{n} 1\nCHAR {base} b{n}\nGROUP FIRST @b{n} b{n}\n")
+            font.append(f"GLYPH a{n} 0\nCHAR {mark} a{n}\nMARK a{n} {n} 0 0\nANCHOR b{n} {n} 0 0\n")
+            text.append(f"{base}{mark}\n")
+
+    text += [f"{g(base)}{m(mark)}\n" for base in range(256) for mark in range(256)]
+    if past_limits:
+        text.append(f"{g(512)}{g(0)}\n{g(512)}{m(0)}\n")
+    return "".join(font).encode() + text_command("".join(text))
+
+
+def drawn_line(rng):
+    """Some of its pairs are common and some rare, but all of them are within the limits."""
+    def number(count):
+        return rng.randrange(rng.choice([4, 32, count]))
+
+    words = [g(number(512)) + g(number(256)) + m(number(256)) for _ in range(rng.randrange(8))]
+    return line(*words)
+
+
+def check_cost_of_flushes(past_limits):
+    """Whatever a connection holds, a flush after each line of a book adds little to its time."""
+    def seconds_for(commands, limit):
+        started = time.monotonic()
+        client.sendall(commands + b"IGNORE ~\n")  # Its refusal marks the end of the replies.
+        for text in reply:
+            seconds = time.monotonic() - started
+            assert seconds < limit, f"the book was still going after {seconds:.1f} seconds"
+            if text.startswith(b"ERR too_late"):
+                return seconds
+            assert not text.startswith((b"MISSING", b"UNUSED"))
+        raise AssertionError("the connection was closed")
+
+    rng = random.Random(past_limits)
+    book = [drawn_line(rng) for _ in range(30_000)]
+    flushed = [f"{text}FLUSH {rng.randrange(4)}\n" for text in book]
+    with socket.create_connection(("127.0.0.1", PORT), timeout=120) as client:
+        reply = client.makefile("rb")
+        seconds_for(crowded_proof(past_limits) + b"FLUSH 262144\n", limit=120)
+        unflushed = seconds_for("".join(book).encode(), limit=120)
+        seconds_for("".join(flushed).encode(), limit=2 + 4 * unflushed)
+
+
 def main():
     with running_server(gigabytes=4):
         check_past_the_limits()
@@ -114,6 +172,8 @@ def main():
         check_flushes_with_many_collisions()
         check_flushes_with_many_unattached()
         check_flushes_with_many_rules()
+        for past_limits in (False, True):
+            check_cost_of_flushes(past_limits)
 
 
 main()
