@@ -4,6 +4,7 @@ import ./collisions { Collision, collisions_in }
 import ./font { Font, GlyphId, RuleId }
 import ./layout { Shape }
 import ./letters { letters_of }
+import ./ranking { Ranking }
 import ./unattached { LooseMark, Tally, UnattachedPair, loose_marks_in }
 
 pub const max_colliding_pairs = 262_144  // This quota bounds a connection's memory.
@@ -36,6 +37,7 @@ pub type Findings {
   missing: Map<Char, Missing> = Map(),
   unattached: Tally = Tally(),
   pairs: Map<(GlyphId, GlyphId), CollidingPair> = Map(),
+  ranking: Ranking = Ranking(),  // of the pairs, by their positions in that map
   has_too_many_pairs: Bool = false,
   pub readonly shapes: ProofOnly<List<Shape>> = proof_only([]),
   pub readonly collisions: ProofOnly<List<Collision>> = proof_only([]),
@@ -57,6 +59,9 @@ pub type Findings {
       @has_too_many_pairs or collisions_of(@collisions, key.0, key.1).is_empty()
     }
   }
+
+  claim @ranking.counts.size == @pairs.size
+  claim every at, entry in @pairs.entry_list() { @ranking.counts.get(at) == entry.value.count }
 
   // The maps are in the order that their keys were met, which settles ties.
   claim every j, later in @missing.entry_list() {
@@ -101,13 +106,23 @@ pub fn Findings.add_collision(edit self, collision: Collision) {
   }
 
   unseen = CollidingPair { first, second, count: 0, first_at: start, worst_depth: depth }
-  edit pair = @pairs.get_or_insert((first, second), unseen)
+  at = @pairs.position_or_insert((first, second), unseen)
+  edit pair = @pairs.value_at(at)
   pair.count += 1
   pair.worst_depth = max(pair.worst_depth, depth)
+  @ranking.raise(at, pair.count)
+}
+
+// Readies the lists for a report. This only works on what has changed since the last one.
+pub fn Findings.catch_up(edit self) {
+  claim @is_caught_up() and @shapes == old @shapes and @collisions == old @collisions
+
+  @ranking.catch_up(at => @pairs.value_at(at).count)
+  @unattached.catch_up()
 }
 
 pub fn Findings.report(self, draft: Font, max_pairs: u32) -> Report {
-  proved require @collisions == collisions_in(draft, @shapes)
+  proved require @is_caught_up() and @collisions == collisions_in(draft, @shapes)
   claim result.is_true_of(draft, @shapes, max_pairs)
 
   // Its work goes with its lines, whatever the size of the font or the text.
@@ -125,23 +140,33 @@ pub fn Findings.report(self, draft: Font, max_pairs: u32) -> Report {
 
 // Ties stay in the order that they were met.
 fn Findings.most_frequent_collisions(self, max_count: u32) -> List<CollidingPair> {
+  proved require @ranking.is_caught_up()
   claim are_most_frequent(result, @collisions, max_count)
+  claim cost.steps() <= 200 * (result.size + 1)
 
-  var ranked = @pairs.values()
-  ranked.sort_by(pair => -pair.count)
-  prove every one in @collisions {
-    if @pairs.get((one.first, one.second)) is some(pair) { ranked.has(pair) }
+  top = @ranking.top(max_count)
+  listed = top.map(at => @pairs.value_at(at))
+  prove every at, entry in @pairs.entry_list() {
+    if top.has(at) {
+      listed.has(entry.value)
+    } else {
+      listed.size == max_count and every pair in listed { pair.count >= entry.value.count }
+    }
   }
 
-  prove are_most_frequent(ranked, @collisions, ranked.size + 1)
-  proof first_are_most_frequent(ranked, @collisions, max_count)
-  ranked.truncate(max_count)
-  ranked
+  prove every one in @collisions {
+    if @pairs.has((one.first, one.second)) {
+      is_listed_or_beaten(one, listed, @collisions, max_count)
+    }
+  }
+
+  listed
 }
 
 // The most frequent come first, and ties stay in the order that they were met.
 fn Findings.missing_characters(self) -> List<Missing> {
   claim are_all_missing(result, @shapes)
+  claim cost.steps() <= 1000 * result.size + 100
 
   @missing.values().sorted_by(missing => -missing.count)
 }
@@ -159,6 +184,10 @@ fn Findings.unused_rules(self, draft: Font) -> List<RuleId> {
 }
 
 // ## What the claims compare with
+
+pub spec fn Findings.is_caught_up(self) -> Bool {
+  @ranking.is_caught_up() and @unattached.is_caught_up()
+}
 
 pub spec fn Report.is_true_of(self, draft: Font, shapes: [Shape], max_pairs: Int) -> Bool {
   are_all_missing(@missing, shapes)
@@ -287,11 +316,6 @@ proof fn few_are_all_counted(all: [Collision]) {
   decreases all.size
 
   if not all.is_empty() { few_are_all_counted(all[..all.size - 1]) }
-}
-
-proof fn first_are_most_frequent(ranked: [CollidingPair], all: [Collision], count: Int) {
-  require count >= 0 and are_most_frequent(ranked, all, ranked.size + 1)
-  claim are_most_frequent(ranked[..min(count, ranked.size)], all, count)
 }
 
 // Just the font's rules that no shape names are listed, in the order that they were defined.

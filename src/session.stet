@@ -147,6 +147,7 @@ pub fn Session.flush(edit self, max_pairs: u32, edit out: Text) {
   }
 
   @settle(edit out)
+  @found.catch_up()
   written = @found.report(@draft, max_pairs)
   replies.add_report(edit out, @draft, written)
   @owes_report = false

@@ -1,6 +1,8 @@
 // Counts the marks that found no anchor, by their base and their glyph.
+import cost
 import ./font { GlyphId }
 import ./layout { Base, Shape }
+import ./ranking { Ranking }
 
 pub const max_different_pairs = 65_536  // This quota bounds a connection's memory.
 
@@ -9,6 +11,7 @@ pub data UnattachedPair { base: Base, mark: GlyphId, count: Int, first_at: Int }
 
 pub type Tally {
   pairs: Map<(Base, GlyphId), UnattachedPair> = Map(),
+  ranking: Ranking = Ranking(),  // of the pairs, by their positions in that map
   pub readonly has_too_many: Bool = false,
   pub readonly marks: ProofOnly<List<LooseMark>> = proof_only([]),
 }
@@ -22,6 +25,9 @@ pub type Tally {
       @has_too_many or marks_of(@marks, key.0, key.1).is_empty()
     }
   }
+
+  claim @ranking.counts.size == @pairs.size
+  claim every at, entry in @pairs.entry_list() { @ranking.counts.get(at) == entry.value.count }
 
   // The map is in the order that its keys were met, which settles ties.
   claim every j, later in @pairs.entry_list() {
@@ -43,26 +49,44 @@ pub fn Tally.add(edit self, loose: LooseMark) {
   }
 
   unseen = UnattachedPair { base, mark, count: 0, first_at: start }
-  @pairs.get_or_insert((base, mark), unseen).count += 1
+  at = @pairs.position_or_insert((base, mark), unseen)
+  edit pair = @pairs.value_at(at)
+  pair.count += 1
+  @ranking.raise(at, pair.count)
+}
+
+pub fn Tally.catch_up(edit self) {
+  claim @is_caught_up() and @marks == old @marks
+
+  @ranking.catch_up(at => @pairs.value_at(at).count)
 }
 
 // Ties stay in the order that they were met.
 pub fn Tally.most_frequent(self, max_count: u32) -> List<UnattachedPair> {
+  proved require @is_caught_up()
   claim are_most_frequent(result, @marks, max_count)
+  claim cost.steps() <= 200 * (result.size + 1)
 
-  var ranked = @pairs.values()
-  ranked.sort_by(pair => -pair.count)
-  prove every one in @marks {
-    if @pairs.get((one.base, one.mark)) is some(pair) { ranked.has(pair) }
+  top = @ranking.top(max_count)
+  listed = top.map(at => @pairs.value_at(at))
+  prove every at, entry in @pairs.entry_list() {
+    if top.has(at) {
+      listed.has(entry.value)
+    } else {
+      listed.size == max_count and every pair in listed { pair.count >= entry.value.count }
+    }
   }
 
-  prove are_most_frequent(ranked, @marks, ranked.size + 1)
-  proof first_are_most_frequent(ranked, @marks, max_count)
-  ranked.truncate(max_count)
-  ranked
+  prove every one in @marks {
+    if @pairs.has((one.base, one.mark)) { is_listed_or_beaten(one, listed, @marks, max_count) }
+  }
+
+  listed
 }
 
 // ## What the claims compare with
+
+pub spec fn Tally.is_caught_up(self) -> Bool { @ranking.is_caught_up() }
 
 pub spec fn loose_marks_in(shapes: [Shape]) -> [LooseMark] {
   shapes.flat_map(shape => if_loose(shape))
@@ -145,9 +169,4 @@ pub proof fn few_are_all_counted(all: [LooseMark]) {
   decreases all.size
 
   if not all.is_empty() { few_are_all_counted(all[..all.size - 1]) }
-}
-
-proof fn first_are_most_frequent(ranked: [UnattachedPair], all: [LooseMark], count: Int) {
-  require count >= 0 and are_most_frequent(ranked, all, ranked.size + 1)
-  claim are_most_frequent(ranked[..min(count, ranked.size)], all, count)
 }
