@@ -16,6 +16,7 @@
 10. A report's unattached marks have their true figures over all my text, and are the most frequent of the pairs that are counted, as many as I asked for. If it may lack a more frequent one, it never ends in `OK`.
 11. Ignored characters never change how the rest of my text is set. It has the glyphs, lines, positions, rises and rules that it would have without them.
 12. Ignored characters never change a report, other than the places in it.
+13. A flush's time goes with the text since the last flush and the lines that it writes, rather than with my whole font or all the earlier text.
 
 ## Other rules
 - A flush doesn't end the text. No joined form spans it, but the line, its kerning and its collisions carry on. A report covers all of the connection's text.

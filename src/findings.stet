@@ -34,6 +34,8 @@ pub data Report {
 
 pub type Findings {
   used: Set<RuleId> = Set(),
+  unused: List<RuleId> = [],          // as of the last report, in the order that they were defined
+  pub readonly rule_count: Size = 0,  // how many rules the font had then
   missing: Map<Char, Missing> = Map(),
   unattached: Tally = Tally(),
   pairs: Map<(GlyphId, GlyphId), CollidingPair> = Map(),
@@ -43,6 +45,14 @@ pub type Findings {
   pub readonly collisions: ProofOnly<List<Collision>> = proof_only([]),
 }
   claim every rule: RuleId { @used.has(rule) == has_applied(@shapes, rule) }
+  claim every rule in @unused { Int(rule) < @rule_count }
+  claim every rule: RuleId {
+    Int(rule) >= @rule_count or @used.has(rule) or @unused.has(rule)
+  }
+  claim every j, later in @unused {
+    every i in 0..j { @unused[i] < later }
+  }
+
   claim every character: Char { @missing.has(character) == is_missing(@shapes, character) }
   claim every character, missing in @missing {
     missing.character == character and missing.is_true_of(@shapes)
@@ -113,16 +123,22 @@ pub fn Findings.add_collision(edit self, collision: Collision) {
   @ranking.raise(at, pair.count)
 }
 
-// Readies the lists for a report. This only works on what has changed since the last one.
-pub fn Findings.catch_up(edit self) {
-  claim @is_caught_up() and @shapes == old @shapes and @collisions == old @collisions
+// Readies the lists for a report. It only looks at the pairs that have come since the last one, and
+// at the rules that are new or were listed there. Each of those has applied since, or is listed
+// now.
+pub fn Findings.catch_up(edit self, draft: Font) {
+  proved require @rule_count <= draft.rules.size
+  claim @is_caught_up(draft) and @shapes == old @shapes and @collisions == old @collisions
 
   @ranking.catch_up(at => @pairs.value_at(at).count)
   @unattached.catch_up()
+  for at in @rule_count..draft.rules.size { @unused.push(RuleId.at(draft.rules, at)) }
+  @rule_count = draft.rules.size
+  @unused.retain(rule => not @used.has(rule))
 }
 
 pub fn Findings.report(self, draft: Font, max_pairs: u32) -> Report {
-  proved require @is_caught_up() and @collisions == collisions_in(draft, @shapes)
+  proved require @is_caught_up(draft) and @collisions == collisions_in(draft, @shapes)
   claim result.is_true_of(draft, @shapes, max_pairs)
 
   // Its work goes with its lines, whatever the size of the font or the text.
@@ -132,7 +148,7 @@ pub fn Findings.report(self, draft: Font, max_pairs: u32) -> Report {
     pairs: @most_frequent_collisions(max_pairs),
     missing: @missing_characters(),
     unattached: @unattached.most_frequent(max_pairs),
-    unused: @unused_rules(draft),
+    unused: @unused,
     may_lack_pairs: @has_too_many_pairs and max_pairs > 0,
     may_lack_unattached: @unattached.has_too_many and max_pairs > 0,
   }
@@ -171,22 +187,13 @@ fn Findings.missing_characters(self) -> List<Missing> {
   @missing.values().sorted_by(missing => -missing.count)
 }
 
-// These are in the order that they were defined.
-fn Findings.unused_rules(self, draft: Font) -> List<RuleId> {
-  claim are_unused(result, draft, @shapes)
-
-  var unused = List<RuleId>()
-  for rule: RuleId, _ in draft.rules {
-    if not @used.has(rule) { unused.push(rule) }
-  }
-
-  unused
-}
-
 // ## What the claims compare with
 
-pub spec fn Findings.is_caught_up(self) -> Bool {
-  @ranking.is_caught_up() and @unattached.is_caught_up()
+pub spec fn Findings.is_caught_up(self, draft: Font) -> Bool {
+  @ranking.is_caught_up()
+    and @unattached.is_caught_up()
+    and @rule_count == draft.rules.size
+    and every rule in @unused { not @used.has(rule) }
 }
 
 pub spec fn Report.is_true_of(self, draft: Font, shapes: [Shape], max_pairs: Int) -> Bool {

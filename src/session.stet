@@ -30,6 +30,7 @@ pub type Session {
   claim @typesetter.shapes == @found.shapes and @typesetter.hosts.is_for(@draft)
   claim @detector.shapes == @found.shapes and @detector.is_for(@draft)
   claim @found.collisions == collisions_in(@draft, @found.shapes)
+  claim @found.rule_count <= @draft.rules.size
 
   // While the font can still change, nothing has been set in it.
   claim @has_text
@@ -147,7 +148,7 @@ pub fn Session.flush(edit self, max_pairs: u32, edit out: Text) {
   }
 
   @settle(edit out)
-  @found.catch_up()
+  @found.catch_up(@draft)
   written = @found.report(@draft, max_pairs)
   replies.add_report(edit out, @draft, written)
   @owes_report = false

@@ -167,3 +167,13 @@ test "a flush before any text lists every rule, and leaves the font open" {
   expect flush_lines(edit proof) == ["UNUSED kern a,a"]
   define_all(edit proof, "GLYPH b 1")
 }
+
+test "a rule that's defined after a flush is listed once, after the earlier ones" {
+  var proof = session_with("ab", "KERN a a 1")
+  _ = flush_lines(edit proof)
+  define_all(edit proof, "KERN a b 1\nKERN b b 1")
+  expect flush_lines(edit proof) == ["UNUSED kern a,a", "UNUSED kern a,b", "UNUSED kern b,b"]
+  define_all(edit proof, "KERN b a 1")
+  _ = shapes_of(edit proof, "aba")
+  expect flush_lines(edit proof) == ["UNUSED kern a,a", "UNUSED kern b,b"]
+}
