@@ -130,7 +130,7 @@ pub fn Findings.catch_up(edit self, draft: Font) {
   proved require @rule_count <= draft.rules.size
   claim @is_caught_up(draft) and @shapes == old @shapes and @collisions == old @collisions
 
-  @ranking.catch_up(at => @pairs.value_at(at).count)
+  while @ranking.next_waiting() is some(at) { @ranking.file_next(@pairs.value_at(at).count) }
   @unattached.catch_up()
   for at in @rule_count..draft.rules.size { @unused.push(RuleId.at(draft.rules, at)) }
   @rule_count = draft.rules.size

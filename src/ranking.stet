@@ -51,25 +51,16 @@ pub fn Ranking.raise(edit self, number: Size, count: Int) {
   }
 }
 
-pub fn Ranking.catch_up(edit self, count_of: fn(Int) -> Int) {
-  proved require every number, count in @counts { count_of(number) == count }
-  claim @is_caught_up() and @counts == old @counts
+// Returns the number of the next item to file, or none once the ranking has caught up.
+pub fn Ranking.next_waiting(self) -> Size? { @waiting.last() }
 
-  for at, number in @waiting {
-    invariant @order.is_valid() and @is_filed.size == @counts.size
-    invariant every other, count in @counts {
-      if @is_filed[other] { @order.has((-count, other)) } else { @waiting[at..].has(other) }
-    }
+pub fn Ranking.file_next(edit self, count: Int) {
+  proved require @waiting.last() is some(number) and @counts[number] == count
+  claim @counts == old @counts
 
-    invariant every entry in @order.entries() {
-      @is_filed.get(entry.key.1) == true and @counts.get(entry.key.1) == -entry.key.0
-    }
-
-    _ = @order.put((-count_of(number), number), ())
-    @is_filed[number] = true
-  }
-
-  @waiting.clear()
+  number = @waiting.remove(@waiting.size - 1)
+  _ = @order.put((-count, number), ())
+  @is_filed[number] = true
 }
 
 // Returns the numbers of the most frequent items, in order.

@@ -11,7 +11,7 @@ test "a ranking agrees with sorting all the counts, whenever it's read" (steps: 
         ranking.raise(number, counts[number])
       }
       :list(max_count) => {
-        ranking.catch_up(number => counts[number])
+        while ranking.next_waiting() is some(number) { ranking.file_next(counts[number]) }
         ranked = counts.keys().sorted_by(number => -counts[number])
         expect ranking.top(u32(max_count)) == ranked.first_items(max_count)
       }

@@ -58,7 +58,7 @@ pub fn Tally.add(edit self, loose: LooseMark) {
 pub fn Tally.catch_up(edit self) {
   claim @is_caught_up() and @marks == old @marks
 
-  @ranking.catch_up(at => @pairs.value_at(at).count)
+  while @ranking.next_waiting() is some(at) { @ranking.file_next(@pairs.value_at(at).count) }
 }
 
 // Ties stay in the order that they were met.
