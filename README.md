@@ -102,12 +102,10 @@ The proofs are about a session, which is one connection's font and text (src/ses
   - Each missing character is listed once, with its count and first place.
   - A shape is compared with the 16 inked shapes before it, back to the last line feed or missing character. It collides with one of those just when their ink overlaps in some band, once each has moved by its rise, and it isn't attached to that one. An overlap with a shape further back isn't reported.
   - Each listed pair, unattached or colliding, has its true count and first place, and a collision has its worst depth, even past the limits.
-  - Only pairs that are counted are listed, and one of those is only left out if its list is full of pairs that came at least as often. In a flush that gives no error, that goes for every pair.
+  - Only pairs that are counted are listed, and one of those is only left out if its list is full of pairs that came more often, or as often and were met earlier. In a flush that gives no error, that goes for every pair.
   - Missing characters, unattached pairs and collisions are each listed most frequent first, with ties in the order that they were met.
   - The unused rules are just those that no shape names, in the order that they were defined.
   - A flush after valid text always writes a report. It gives an error just when its count isn't 0, and more than 262,144 different pairs collided or more than 65,536 were unattached.
-
-The last two rules share a gap. If a list has room for only some of several equally frequent pairs, it keeps those that were met first, with or without ignored characters. That choice is only tested.
 
 The compiler also checks that a connection reaches nothing outside itself but the network, the task scheduler, the clock and the log, so it shares no font or text with another.
 

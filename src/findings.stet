@@ -166,7 +166,11 @@ fn Findings.most_frequent_collisions(self, max_count: u32) -> List<CollidingPair
     if top.has(at) {
       listed.has(entry.value)
     } else {
-      listed.size == max_count and every pair in listed { pair.count >= entry.value.count }
+      listed.size == max_count and every pair in listed {
+        pair.count > entry.value.count
+          or (pair.count == entry.value.count
+            and collided_at(@collisions, pair) < collided_at(@collisions, entry.value))
+      }
     }
   }
 
@@ -273,7 +277,8 @@ spec fn are_most_frequent(listed: [CollidingPair], all: [Collision], max_count: 
   listed.size <= max_count and are_true and are_complete and are_ranked
 }
 
-// A pair is only left out if the list is full of pairs that collided at least as often.
+// A pair is only left out if the list is full of pairs that came more often, or as often and
+// sooner.
 spec fn is_listed_or_beaten(
   one: Collision,
   listed: [CollidingPair],
@@ -281,8 +286,12 @@ spec fn is_listed_or_beaten(
   max_count: Int,
 ) -> Bool {
   count = collisions_of(all, one.first, one.second).size
+  at = all.find_where(other => other.first == one.first and other.second == one.second)
+    else all.size
   (any pair in listed { pair.first == one.first and pair.second == one.second })
-    or (listed.size == max_count and every pair in listed { pair.count >= count })
+    or (listed.size == max_count and every pair in listed {
+      pair.count > count or (pair.count == count and collided_at(all, pair) < at)
+    })
 }
 
 // Whether it's among the first 262,144 different pairs to collide.

@@ -73,7 +73,11 @@ pub fn Tally.most_frequent(self, max_count: u32) -> List<UnattachedPair> {
     if top.has(at) {
       listed.has(entry.value)
     } else {
-      listed.size == max_count and every pair in listed { pair.count >= entry.value.count }
+      listed.size == max_count and every pair in listed {
+        pair.count > entry.value.count
+          or (pair.count == entry.value.count
+            and met_at(@marks, pair) < met_at(@marks, entry.value))
+      }
     }
   }
 
@@ -123,7 +127,8 @@ pub spec fn are_most_frequent(listed: [UnattachedPair], all: [LooseMark], max_co
   listed.size <= max_count and are_true and are_complete and are_ranked
 }
 
-// A pair is only left out if the list is full of pairs that came at least as often.
+// A pair is only left out if the list is full of pairs that came more often, or as often and
+// sooner.
 pub spec fn is_listed_or_beaten(
   one: LooseMark,
   listed: [UnattachedPair],
@@ -131,8 +136,11 @@ pub spec fn is_listed_or_beaten(
   max_count: Int,
 ) -> Bool {
   count = marks_of(all, one.base, one.mark).size
+  at = all.find_where(other => other.base == one.base and other.mark == one.mark) else all.size
   (any pair in listed { pair.base == one.base and pair.mark == one.mark })
-    or (listed.size == max_count and every pair in listed { pair.count >= count })
+    or (listed.size == max_count and every pair in listed {
+      pair.count > count or (pair.count == count and met_at(all, pair) < at)
+    })
 }
 
 // Whether it's among the first 65,536 different pairs.
