@@ -1,5 +1,6 @@
 #!/usr/bin/env python3
 """Checks the built server's reports at their limits and past them, and how long they take."""
+import heapq
 import random
 import socket
 import time
@@ -74,6 +75,67 @@ def check_past_the_limits():
     ]
 
 
+class ModelList:
+    """The figures of every pair, in the order that they were met, and what a flush says of them."""
+
+    def __init__(self, word, limit, error):
+        self.word, self.limit, self.error, self.pairs = word, limit, error, {}
+
+    def add(self, pair, place, *depth):
+        count, first, *worst = self.pairs.get(pair, (0, place))
+        self.pairs[pair] = (count + 1, first, *max(worst, list(depth)))
+
+    def lines(self, count):
+        counted = list(self.pairs.items())[: self.limit]
+        listed = heapq.nlargest(count, counted, key=lambda entry: entry[1][0])  # It's stable.
+        return [" ".join([self.word, pair, *map(str, figures)]) for pair, figures in listed]
+
+    def errors(self, count):
+        return [self.error] if count > 0 and len(self.pairs) > self.limit else []
+
+
+def check_crossing_the_limits():
+    """Nearly fills both lists, and then draws old and new pairs, with flushes among them."""
+    def add_letters(first, second, depth=1):
+        colliding.add(f"g{first} g{second}", size, depth)
+        add_line(g(first), *"<" * (depth - 1), g(second))
+
+    def add_mark(base, mark):
+        loose.add(f"g{base} m{mark}", size + 1)
+        add_line(g(base), m(mark))
+
+    def add_line(*characters):
+        nonlocal size
+        size += len(characters) + 1
+        commands.append(line(*characters))
+
+    colliding = ModelList("COLLISION", 262_144, TOO_MANY_COLLISIONS)
+    loose = ModelList("UNATTACHED", 65_536, TOO_MANY_UNATTACHED)
+    letters = " ".join(f"g{n}" for n in range(513))
+    deepen = f"GLYPH back 0\nCHAR < back\nGROUP FIRST @all {letters}\nKERN @all back -1\n"
+    commands, size, expected = [FONT, deepen], 0, []
+    add_letters(0, 0, depth=2)
+    for n in range(262_144 - 15):
+        add_letters(n >> 9, n & 511)
+    for n in range(65_536 - 8):
+        add_mark(n >> 8, n & 255)
+
+    rng = random.Random(1)
+    for _ in range(40):
+        for _ in range(rng.randrange(6)):
+            depth = rng.choice([1, 1, 1, 2])
+            add_letters(rng.choice([0, 511, 512]), rng.randrange(500, 513), depth)
+            add_mark(rng.choice([0, 255, 256]), rng.randrange(250, 256))
+
+        count = rng.choice([0, 1, 5, 50])
+        commands.append(f"FLUSH {count}\n")
+        ending = (colliding.errors(count) + loose.errors(count) + ["OK"])[0]
+        expected.append(loose.lines(count) + colliding.lines(count) + [ending])
+
+    assert {lines[-1] for lines in expected} == {"OK", TOO_MANY_COLLISIONS, TOO_MANY_UNATTACHED}
+    assert reports(commands) == expected
+
+
 def check_flushes_with_many_collisions():
     flushes = (line(g(511), g(511)) + "FLUSH 1\n") * 30_000
     assert reports([FONT, *letter_pairs(512), flushes]) == [
@@ -110,8 +172,8 @@ def check_changing_ranks():
 
 
 def crowded_proof(past_limits):
-    """Returns a font and a text that leave a connection with much of everything that a flush needn't
-    list: glyphs, groups, rules of each kind that have all applied, and both kinds of pairs."""
+    """Returns a font and a text that leave a connection with much of all that a flush needn't list:
+    glyphs, groups, rules of each kind that have all applied, and both kinds of pairs."""
     font, text = [FONT], []
     for first in range(512):
         for second in range(512):
@@ -168,6 +230,7 @@ def check_cost_of_flushes(past_limits):
 def main():
     with running_server(gigabytes=4):
         check_past_the_limits()
+        check_crossing_the_limits()
         check_changing_ranks()
         check_flushes_with_many_collisions()
         check_flushes_with_many_unattached()
