@@ -72,6 +72,22 @@ test "a line that isn't a command closes the connection" with scenarios {
   })
 }
 
+test "a first line that looks like an HTTP request gets no reply, unless a blank one comes first"
+    with scenarios {
+  first = each("# Proofing HTTP/2", "LINE Understanding HTTP/1.1", "## Über HTTP/1.1\r")
+  with_server(() => {
+    expect send_last("ann", "{first}\nFLUSH\n") == ""
+    expect send("bob", "\n{first}\nFLUSH\n").ends_with("OK\n")
+  })
+}
+
+test "a font can begin with any other comment about HTTP" with scenarios {
+  opening = each("\n# Proofing HTTP/2", "# Proofing the HTTP/2", "# On HTTP/2 fonts", "# HTTP/2")
+  with_server(() => {
+    expect send("ann", "{opening}\nGLYPH a 5\nFLUSH\n") == "OK\nOK\n"
+  })
+}
+
 // With `only: []` there are no faults, and just the order of the server's tasks changes.
 test "designers who proof at the same time don't affect each other" with scenarios {
   with_server(() => {
