@@ -83,7 +83,7 @@ After the errors `syntax`, `undefined`, `duplicate`, `bands`, `too_late`, `mid_c
 
 So that a web page can't make your browser send commands, a first line that looks like an HTTP request closes the connection, with no reply at all. That's a word that could be an HTTP method (as any command or `#` could), a space, any one word, a space, and then `HTTP/` with only digits and dots after it, such as `# Proofing HTTP/2` or `LINE Understanding HTTP/1.1`. Either word may be empty. A connection that begins like a TLS handshake or a STUN message is closed too. Only the first line is checked, so begin with a blank line to avoid this.
 
-You can pause for up to 10 minutes at a time, between commands, inside one or in your reading. After 10 minutes in which you've neither sent nor read anything, you're dropped. Your system only tells the server of your reading in steps, which can be a few hundred KB, so reading less than that doesn't end a pause.
+You can pause for up to 10 minutes at a time, between commands, inside one or in your reading. After 10 minutes in which the server has seen you neither send nor read anything, you're dropped, and your font is lost. It only sees your reading when your system takes more of the replies from it. So reading what your system already holds may not end a pause, even if that's megabytes. Sending a blank line between commands does, and gets no reply.
 
 A text can be any length, but read the replies as you go if you send more than 16 MiB. Otherwise each side waits for the other, and after 10 minutes the connection is reset, with no error. NOTES.md has the other limits and the finer rules.
 

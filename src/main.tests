@@ -310,6 +310,26 @@ test "a client keeps its place for 10 minutes and no more, however much it has l
   })
 }
 
+test "reading what the client's system already holds doesn't end a pause, but a blank line does"
+    with scenarios {
+  (nudge, ending) = each(("", "ERR idle the connection was silent for too long\n"), ("\n", "OK\n"))
+  with_server(() => {
+    client = connect()
+    upload(client, "{one_letter}TEXT 500\n" + "a".repeat(500))
+    var reply = List<u8>()
+    for _ in 0..3 {
+      wait(3m)
+      expect Net.read(client, edit reply, 1000) is :ok(_)
+      if not nudge.is_empty() { upload(client, nudge) }
+    }
+
+    wait(3m)
+    Net.shutdown(client)
+    rest = read_to_close(client) else panic("the connection was reset")
+    expect rest.ends_with("SHAPE 499 1 1 2495 a - -\nOK\n{ending}")
+  })
+}
+
 test "an error that closes the connection waits for a designer who is behind" with scenarios {
   with_server(() => {
     client = connect()
