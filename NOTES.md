@@ -1,8 +1,5 @@
 # Notes
 
-## Open question
-- An ignored character goes into the shape of the next one that isn't ignored, but what if none has come by a flush, or by the end of the connection? Rule 3 still calls for a shape, and any flush may be the last. For now such a run gets one `<ignored>` shape of its own, even if more text follows. Should it wait through a `FLUSH` instead? A flush's shapes would then no longer cover all the text before it.
-
 ## Rules that must always hold
 1. My spacing rule for a specific pair always overrides the rules for its groups, even if it's 0.
 2. How I cut my text into chunks never changes what comes back, so joined forms are found across chunks.
@@ -29,6 +26,7 @@
 - A missing character is as wide as the glyph `.notdef`, or 0 if there is none. Nothing is kerned or collides across it.
 - Only a line feed begins a new line, and lines never wrap. A carriage return has no width, and nothing is kerned across it. Neither can have a glyph, be in a join or be ignored.
 - `IGNORE` wins over a `CHAR` or a `JOIN` that names the character, whichever came first. Those are still accepted, and such a join is unused. `IGNORE` itself is never listed as unused.
+- A flush's shapes cover all the text before it, so ignored characters never wait through one. A run that's last at a flush, or at the end of the connection, gets one `<ignored>` shape, even if more text follows.
 - An `<ignored>` shape is where the next letter would go before any kerning. It isn't a mark's base, and kerning, marks and collisions carry on across it.
 - Joins are found before marks are set. A shape is a mark if its glyph is, even if a join formed it.
 - A missing character or a carriage return can be a mark's base. Neither is a mark or has anchors, whatever is defined for `.notdef`.
