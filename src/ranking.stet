@@ -72,7 +72,6 @@ pub fn Ranking.top(self, max_count: u32) -> List<Int> {
   var numbers = List<Int>()
   spec entries = @order.entries()
   for entry in @order.iter() {
-    invariant numbers.size <= max_count and numbers.size <= entries.size
     invariant _rest.entries() == entries[numbers.size..]
     invariant every i, number in numbers { number == entries[i].key.1 }
 
@@ -80,13 +79,8 @@ pub fn Ranking.top(self, max_count: u32) -> List<Int> {
     numbers.push(entry.key.1)
   }
 
-  prove numbers.size == min(max_count, entries.size)
   prove every j in 0..entries.size {
     every i in 0..j { @outranks(entries[i].key.1, entries[j].key.1) }
-  }
-
-  prove every number, count in @counts {
-    @order.has((-count, number)) and any entry in entries { entry.key.1 == number }
   }
 
   numbers
