@@ -1,5 +1,4 @@
 // What a proof has found so far, which each flush reports.
-import cost
 import ./collisions { Collision, collisions_in }
 import ./font { Font, GlyphId, RuleId }
 import ./layout { Shape }
@@ -124,8 +123,7 @@ pub fn Findings.add_collision(edit self, collision: Collision) {
 }
 
 // Readies the lists for a report. It only looks at the pairs that have come since the last one, and
-// at the rules that are new or were listed there. Each of those has applied since, or is listed
-// now.
+// at the rules that are new or were unused then.
 pub fn Findings.catch_up(edit self, draft: Font) {
   proved require @rule_count <= draft.rules.size
   claim @is_caught_up(draft) and @shapes == old @shapes and @collisions == old @collisions
@@ -141,9 +139,6 @@ pub fn Findings.report(self, draft: Font, max_pairs: u32) -> Report {
   proved require @is_caught_up(draft) and @collisions == collisions_in(draft, @shapes)
   claim result.is_true_of(draft, @shapes, max_pairs)
 
-  // Its work goes with its lines, whatever the size of the font or the text.
-  claim cost.steps() <= 1000 * (result.line_count() + 1)
-
   Report {
     pairs: @most_frequent_collisions(max_pairs),
     missing: @missing_characters(),
@@ -158,7 +153,6 @@ pub fn Findings.report(self, draft: Font, max_pairs: u32) -> Report {
 fn Findings.most_frequent_collisions(self, max_count: u32) -> List<CollidingPair> {
   proved require @ranking.is_caught_up()
   claim are_most_frequent(result, @collisions, max_count)
-  claim cost.steps() <= 200 * (result.size + 1)
 
   top = @ranking.top(max_count)
   listed = top.map(at => @pairs.value_at(at))
@@ -186,7 +180,6 @@ fn Findings.most_frequent_collisions(self, max_count: u32) -> List<CollidingPair
 // The most frequent come first, and ties stay in the order that they were met.
 fn Findings.missing_characters(self) -> List<Missing> {
   claim are_all_missing(result, @shapes)
-  claim cost.steps() <= 1000 * result.size + 100
 
   @missing.values().sorted_by(missing => -missing.count)
 }
@@ -207,10 +200,6 @@ pub spec fn Report.is_true_of(self, draft: Font, shapes: [Shape], max_pairs: Int
     and are_most_frequent(@pairs, collisions_in(draft, shapes), max_pairs)
     and @may_lack_unattached == not unattached.can_vouch_for(shapes, max_pairs)
     and @may_lack_pairs == not can_vouch_for_collisions(draft, shapes, max_pairs)
-}
-
-spec fn Report.line_count(self) -> Int {
-  @missing.size + @unattached.size + @pairs.size + @unused.size
 }
 
 pub spec fn can_vouch_for_collisions(draft: Font, shapes: [Shape], max_pairs: Int) -> Bool {

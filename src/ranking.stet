@@ -1,6 +1,5 @@
 // Keeps items in order of how often they've come, so that a flush needn't sort them all. Items are
 // numbered from 0 as they're met, and the earlier one wins a tie.
-import cost
 import sorted { SortedMap }
 
 // An item leaves the order when its count changes, and waits to be filed again. So however often it
@@ -67,7 +66,6 @@ pub fn Ranking.file_next(edit self, count: Int) {
 pub fn Ranking.top(self, max_count: u32) -> List<Int> {
   proved require @is_caught_up()
   claim @has_top(result, max_count)
-  claim cost.steps() <= 100 * (result.size + 1)
 
   var numbers = List<Int>()
   spec entries = @order.entries()

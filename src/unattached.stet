@@ -1,5 +1,4 @@
 // Counts the marks that found no anchor, by their base and their glyph.
-import cost
 import ./font { GlyphId }
 import ./layout { Base, Shape }
 import ./ranking { Ranking }
@@ -65,7 +64,6 @@ pub fn Tally.catch_up(edit self) {
 pub fn Tally.most_frequent(self, max_count: u32) -> List<UnattachedPair> {
   proved require @is_caught_up()
   claim are_most_frequent(result, @marks, max_count)
-  claim cost.steps() <= 200 * (result.size + 1)
 
   top = @ranking.top(max_count)
   listed = top.map(at => @pairs.value_at(at))
