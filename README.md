@@ -77,6 +77,8 @@ A mark's base is the last shape before it on its line that isn't a mark or `<ign
 
 An ignored character takes no room and is never missing, and the text around it is set and checked as if it weren't there. It goes into the shape of the next character that isn't ignored, whose `start` and `size` count it. A report's places are shapes' starts, so one may point at an ignored character. If a flush or the end of the connection comes before that next character, the ignored ones that were waiting get one `<ignored>` shape, which affects no other.
 
+You can flush as often as you like, even after each line of a book. A flush's time goes with the text since the last one and the lines that it writes.
+
 Only the first 262,144 different pairs to collide are counted. Once there are more, a flush lists the most frequent of those, each with its true count, first place and depth over all the text. A pair that was first met later is never listed, however often it comes, so the list may lack even the most frequent collision of all. The flush therefore ends with `ERR too_many_collisions` in place of `OK`. In every other way it's a flush as usual, and you can carry on. `FLUSH 0` asks for no collisions, so it still ends with `OK`. The same goes for the `UNATTACHED` lines, with the first 65,536 different pairs and `ERR too_many_unattached`. If both limits are passed, both lists come, and the error is `too_many_collisions`.
 
 After the errors `syntax`, `undefined`, `duplicate`, `bands`, `too_late`, `mid_character` and `limit`, nothing has changed and you can carry on. The others close the connection: `unknown_command`, `too_long`, `bad_size`, `encoding`, `cut_short`, `full`, `idle` and `stopping`. Characters that were waiting for more text get their shapes first.
@@ -119,6 +121,7 @@ It isn't proved that a connection never panics or runs out of memory. As it runs
 
 - Parsing commands, the names of rules in `SHAPE` and `UNUSED` lines, the codes in `MISSING` lines, and which error a refusal or a flush gets.
 - That a shape is sent as soon as it's certain.
+- How long a flush takes.
 - All that a connection does (src/talk.stet and src/wire.stet): handing the bytes to the session, sending its lines, waiting out a pause, flushing at the end of the input, and giving held characters their shapes before it closes.
 
-Sessions are compared with an independent slow model, on random fonts with refused definitions, and on texts that are cut at random bytes, flushed several times, or stop being UTF-8. A text's replies are compared with those that it gets without its ignored characters. Three simulated clients at once are compared with the model too, one that pauses at random places is compared with one that doesn't, and others check timeouts and shutdown. test/server.py runs the built server with a 3 MB book, every quota filled, a stack of a million marks, 170 million ignored characters in a row, a glyph with all 131,072 anchors, eight clients at a time, and a full server on which every client has the largest font and report. slow/pauses.py pauses in real time, which takes 12 minutes, so it's run by hand.
+Sessions are compared with an independent slow model, on random fonts with refused definitions, and on texts that are cut at random bytes, flushed several times, or stop being UTF-8. A text's replies are compared with those that it gets without its ignored characters. Three simulated clients at once are compared with the model too, one that pauses at random places is compared with one that doesn't, and others check timeouts and shutdown. test/server.py runs the built server with a 3 MB book, every quota filled, a stack of a million marks, 170 million ignored characters in a row, a glyph with all 131,072 anchors, eight clients at a time, and a full server on which every client has the largest font and report. test/reports.py compares reports with a model while both limits on pairs are being passed, and times books with a flush after each line, on connections that hold hundreds of thousands of rules and pairs. slow/pauses.py pauses in real time, which takes 12 minutes, so it's run by hand.
