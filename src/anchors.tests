@@ -1,4 +1,4 @@
-import ./helpers { accented, define_all, flush_lines, session_with, shapes_of }
+import ./helpers { accented, define_all, flush_lines, proofed, session_with, shapes_of }
 import ./rejection { Rejection }
 
 test "an anchor is listed among the unused rules, in the order of definition" {
@@ -32,17 +32,16 @@ test "a glyph has one point as a mark, and one anchor of each name" {
 
 // ## Setting
 
-fn shapes_in(text: Str, rules: Str = "") -> List<Text> {
-  var proof = session_with("", "{accented}\n{rules}")
-  shapes_of(edit proof, text)
-}
-
 // A mark takes no room and is never kerned, and the shapes around it are kerned as a pair.
-expect shapes_in("V';A", "KERN V acute -1\nKERN acute hook -2\nKERN hook A -3\nKERN V A -70")
+expect proofed(
+  accented,
+  "V';A",
+  "KERN V acute -1\nKERN acute hook -2\nKERN hook A -3\nKERN V A -70",
+).shapes
   == ["0 1 1 0 V - -", "1 1 1 600 acute - - 0 -", "2 1 1 600 hook - - 0 -", "3 1 1 530 A - V,A"]
 
 // A mark's base is on its own line.
-expect shapes_in("'A\n'V") == [
+expect proofed(accented, "'A\n'V").shapes == [
   "0 1 1 0 acute - - 0 -",
   "1 1 1 0 A - -",
   "2 1 1 600 <newline> - -",
@@ -51,13 +50,16 @@ expect shapes_in("'A\n'V") == [
 ]
 
 // A carriage return or a missing character is a base, and only takes its width from .notdef.
-expect shapes_in("A\r'")[2] == "2 1 1 600 acute - - 0 -"
+expect proofed(accented, "A\r'").shapes[2] == "2 1 1 600 acute - - 0 -"
 
-expect shapes_in("A?'", "GLYPH .notdef 50\nMARK .notdef top 0 0\nANCHOR .notdef top 0 0")[1..]
-  == ["1 1 1 600 <missing> - -", "2 1 1 650 acute - - 0 -"]
+expect proofed(
+  accented,
+  "A?'",
+  "GLYPH .notdef 50\nMARK .notdef top 0 0\nANCHOR .notdef top 0 0",
+).shapes[1..] == ["1 1 1 600 <missing> - -", "2 1 1 650 acute - - 0 -"]
 
 // A joined form is a mark if its glyph is.
-expect shapes_in("ViiA", "JOIN i i = acute")[1..]
+expect proofed(accented, "ViiA", "JOIN i i = acute").shapes[1..]
   == ["1 2 1 600 acute i,i - 0 -", "3 1 1 600 A - -"]
 
 test "an accent sits on its letter, which is still kerned, and a refused definition changes nothing" {
@@ -94,7 +96,7 @@ test "a mark's base, and the kerning around it, carry on across a flush" {
 }
 
 // A mark goes on the latest anchor of its name, but never looks past its base.
-expect shapes_in("A';'V") == [
+expect proofed(accented, "A';'V").shapes == [
   "0 1 1 0 A - -",
   "1 1 1 150 acute - - 1 A,top",
   "2 1 1 350 hook - - 0 A,low",
@@ -102,12 +104,12 @@ expect shapes_in("A';'V") == [
   "4 1 1 520 V - A,V",
 ]
 
-expect shapes_in("A" + ";".repeat(100) + "'")[101] == "101 1 1 150 acute - - 1 A,top"
-expect shapes_in("A'V'")[3] == "3 1 1 1120 acute - - 0 -"
+expect proofed(accented, "A" + ";".repeat(100) + "'").shapes[101] == "101 1 1 150 acute - - 1 A,top"
+expect proofed(accented, "A'V'").shapes[3] == "3 1 1 1120 acute - - 0 -"
 
 // An unattached mark can carry others, even with no base.
-expect shapes_in("V''")[2] == "2 1 1 610 acute - - 1 acute,top"
-expect shapes_in("';'")[2] == "2 1 1 10 acute - - 1 acute,top"
+expect proofed(accented, "V''").shapes[2] == "2 1 1 610 acute - - 1 acute,top"
+expect proofed(accented, "';'").shapes[2] == "2 1 1 10 acute - - 1 acute,top"
 
 test "a glyph's other anchors don't change where marks go, however many they are" {
   var spare = ""
@@ -117,17 +119,10 @@ test "a glyph's other anchors don't change where marks go, however many they are
 
   text = "A';';;''V;'A;'\n;'"
   rule = "ANCHOR hook top 7 -3"
-  expect shapes_in(text, spare + rule) == shapes_in(text, rule)
+  expect proofed(accented, text, spare + rule).shapes == proofed(accented, text, rule).shapes
 }
 
 // ## Reports
-
-// The report's lines that begin with this word, without it.
-fn listed(word: Str, text: Str, rules: Str = "", count: u32 = 20) -> List<Text> {
-  var proof = session_with("", "{accented}\n{rules}")
-  _ = shapes_of(edit proof, text)
-  flush_lines(edit proof, count).filter_map(line => copy try line.strip_prefix("{word} "))
-}
 
 test "a mark never collides with the shape that it's attached to" {
   var proof = session_with("", accented)
@@ -136,12 +131,13 @@ test "a mark never collides with the shape that it's attached to" {
 }
 
 test "a mark collides with its neighbors" {
-  expect shapes_in("i'V") == ["0 1 1 0 i - -", "1 1 1 -50 acute - - 0 i,top", "2 1 1 200 V - -"]
-  expect listed("COLLISION", "i'V") == ["acute V 1 1 50"]
+  expect proofed(accented, "i'V").shapes
+    == ["0 1 1 0 i - -", "1 1 1 -50 acute - - 0 i,top", "2 1 1 200 V - -"]
+  expect proofed(accented, "i'V").listed("COLLISION") == ["acute V 1 1 50"]
 }
 
 test "stacked marks meet above the profile's bands" {
-  expect shapes_in("i'''i'''") == [
+  expect proofed(accented, "i'''i'''").shapes == [
     "0 1 1 0 i - -",
     "1 1 1 -50 acute - - 0 i,top",
     "2 1 1 -40 acute - - 1 acute,top",
@@ -151,21 +147,23 @@ test "stacked marks meet above the profile's bands" {
     "6 1 1 160 acute - - 1 acute,top",
     "7 1 1 170 acute - - 2 acute,top",
   ]
-  expect listed("COLLISION", "i'''i'''") == ["acute acute 3 1 100"]
+  expect proofed(accented, "i'''i'''").listed("COLLISION") == ["acute acute 3 1 100"]
 }
 
 // They meet below the bands too, but only at the same height.
-expect listed("COLLISION", "i;V;", "ANCHOR i low 200 -9\nANCHOR V low 30 -9")
+expect proofed(accented, "i;V;", "ANCHOR i low 200 -9\nANCHOR V low 30 -9").listed("COLLISION")
   == ["hook hook 1 1 70"]
 
-expect listed("COLLISION", "i;V;", "ANCHOR i low 200 -9\nANCHOR V low 30 -8") == []
+expect proofed(accented, "i;V;", "ANCHOR i low 200 -9\nANCHOR V low 30 -8").listed("COLLISION")
+  == []
 
 // A mark that's attached to another can collide with their base.
-expect listed("COLLISION", "A;;", "ANCHOR hook low 0 0") == ["A hook 1 0 350"]
+expect proofed(accented, "A;;", "ANCHOR hook low 0 0").listed("COLLISION") == ["A hook 1 0 350"]
 
 test "marks count among the 16 shapes that a shape is compared with" {
-  expect listed("COLLISION", "A" + "'".repeat(15) + "i", "KERN A i -60") == ["A i 1 0 10"]
-  expect listed("COLLISION", "A" + "'".repeat(16) + "i", "KERN A i -60") == []
+  expect proofed(accented, "A" + "'".repeat(15) + "i", "KERN A i -60").listed("COLLISION")
+    == ["A i 1 0 10"]
+  expect proofed(accented, "A" + "'".repeat(16) + "i", "KERN A i -60").listed("COLLISION") == []
 }
 
 test "unattached marks are listed between the missing characters and the collisions" {
@@ -212,12 +210,12 @@ test "joins are found first, and a mark attaches to the joined form" {
 }
 
 // Bases are told apart as SHAPE names them.
-expect listed("UNATTACHED", ";?;!;\r;\n;")
+expect proofed(accented, ";?;!;\r;\n;").listed("UNATTACHED")
   == ["- hook 2 0", "<missing> hook 2 2", "<return> hook 1 6"]
 
 test "a flush's count limits the unattached marks and the collisions separately" {
   text = "'V\ni;i;?!"
-  expect listed("UNATTACHED", text, count: 1) == ["i hook 2 4"]
-  expect listed("COLLISION", text, count: 1) == ["i hook 2 3 50"]
-  expect listed("MISSING", text, count: 1).size == 2
+  expect proofed(accented, text, max_pairs: 1).listed("UNATTACHED") == ["i hook 2 4"]
+  expect proofed(accented, text, max_pairs: 1).listed("COLLISION") == ["i hook 2 3 50"]
+  expect proofed(accented, text, max_pairs: 1).listed("MISSING").size == 2
 }

@@ -53,3 +53,20 @@ pub fn flush_lines(edit proof: Session, max_pairs: u32 = 20) -> List<Text> {
   proof.flush(max_pairs, edit out)
   out.lines().map(line => copy line.trim_prefix("SHAPE "))
 }
+
+// What a session wrote for a text, and then for the flush after it.
+pub data Proofed { shapes: List<Text>, flushed: List<Text> }
+
+// Sends a text and a flush to a new session, which has what `font` and then `rules` define.
+pub fn proofed(font: Str, text: Str, rules: Str = "", max_pairs: u32 = 20) -> Proofed {
+  var proof = session_with("", "{font}\n{rules}")
+  shapes = shapes_of(edit proof, text)
+  Proofed { shapes, flushed: flush_lines(edit proof, max_pairs) }
+}
+
+pub fn Proofed.lines(self) -> List<Text> { @shapes + @flushed }
+
+// The report's lines that begin with this word, without it.
+pub fn Proofed.listed(self, word: Str) -> List<Text> {
+  @flushed.filter_map(line => copy try line.strip_prefix("{word} "))
+}

@@ -1,4 +1,4 @@
-import ./helpers { define_all, flush_lines, session_with, shapes_of }
+import ./helpers { define_all, flush_lines, proofed, session_with, shapes_of }
 import ./rejection { Rejection }
 
 // The ~ stands in for an invisible character.
@@ -52,29 +52,23 @@ test "IGNORE is never listed as unused" {
 
 // ## Setting
 
-// The shapes of the text, and then its report.
-fn lines_for(text: Str, rules: Str = "") -> List<Text> {
-  var proof = session_with("", "{draft_source}\n{rules}")
-  shapes = shapes_of(edit proof, text)
-  shapes + flush_lines(edit proof)
-}
-
 test "letters are joined across ignored characters" {
-  expect lines_for("~f~f~~iA")
+  expect proofed(draft_source, "~f~f~~iA").lines()
     == ["0 7 1 0 ffi f,f,i -", "7 1 1 760 A - -", unused_kern, unused_anchor]
 }
 
 test "any number of ignored characters can come in a row" {
-  expect lines_for("f" + "~".repeat(1_000_000) + "fiV")
+  expect proofed(draft_source, "f" + "~".repeat(1_000_000) + "fiV").lines()
     == ["0 1000003 1 0 ffi f,f,i -", "1000003 1 1 760 V - -", unused_kern, unused_anchor]
 }
 
 test "when a join fails, each of its letters keeps the ignored characters before it" {
-  expect lines_for("~f~~f~~~A")[..3] == ["0 2 1 0 f - -", "2 3 1 300 f - -", "5 4 1 600 A - -"]
+  expect proofed(draft_source, "~f~~f~~~A").lines()[..3]
+    == ["0 2 1 0 f - -", "2 3 1 300 f - -", "5 4 1 600 A - -"]
 }
 
 test "letters are kerned, and collide, across ignored characters" {
-  expect lines_for("A~V~f~V") == [
+  expect proofed(draft_source, "A~V~f~V").lines() == [
     "0 1 1 0 A - -",
     "1 2 1 520 V - A,V",
     "3 2 1 1120 f - -",
@@ -86,13 +80,13 @@ test "letters are kerned, and collide, across ignored characters" {
 }
 
 test "a mark attaches across ignored characters" {
-  expect lines_for("A~'~V")
+  expect proofed(draft_source, "A~'~V").lines()
     == ["0 1 1 0 A - -", "1 2 1 300 acute - - 2 A,top", "3 2 1 520 V - A,V", unused_join]
 }
 
 test "a line ending or a missing character takes in the ignored characters before it" {
-  expect lines_for("~\r")[0] == "0 2 1 0 <return> - -"
-  expect lines_for("A~\n~?~V") == [
+  expect proofed(draft_source, "~\r").lines()[0] == "0 2 1 0 <return> - -"
+  expect proofed(draft_source, "A~\n~?~V").lines() == [
     "0 1 1 0 A - -",
     "1 2 1 600 <newline> - -",
     "3 2 2 0 <missing> - -",
@@ -113,14 +107,14 @@ test "IGNORE wins over a CHAR or a JOIN, whichever came first" {
     CHAR ~ hyphen
     JOIN A ~ = hyphen
     """
-  expect lines_for("\u{FEFF}A~Vf\u{AD}fi", rules) == [
+  expect proofed(draft_source, "\u{FEFF}A~Vf\u{AD}fi", rules).lines() == [
     "0 2 1 0 A - -",
     "2 2 1 520 V - A,V",
     "4 4 1 1120 ffi f,f,i -",
     unused_anchor,
     "UNUSED join A,~",
   ]
-  expect lines_for("ffi\n", "IGNORE i").has(unused_join)
+  expect proofed(draft_source, "ffi\n", "IGNORE i").lines().has(unused_join)
 }
 
 // ## With no letter after them
@@ -134,10 +128,12 @@ test "ignored characters wait for a letter in a later chunk, and hold back no sh
 
 test "a flush gives the ignored characters at the end one shape, even if they have a glyph" {
   rules = each("", "CHAR ~ V", "CHAR ~ acute", "JOIN ~ ~ = V")
-  expect lines_for("~~", rules)[..2] == ["0 2 1 0 <ignored> - -", unused_join]
-  expect lines_for("A~~", rules)[1..3] == ["1 2 1 600 <ignored> - -", unused_join]
-  expect lines_for("A\n~", rules)[2] == "2 1 2 0 <ignored> - -"
-  expect lines_for("~f~", rules)[..2] == ["0 2 1 0 f - -", "2 1 1 300 <ignored> - -"]
+  expect proofed(draft_source, "~~", rules).lines()[..2] == ["0 2 1 0 <ignored> - -", unused_join]
+  expect proofed(draft_source, "A~~", rules).lines()[1..3]
+    == ["1 2 1 600 <ignored> - -", unused_join]
+  expect proofed(draft_source, "A\n~", rules).lines()[2] == "2 1 2 0 <ignored> - -"
+  expect proofed(draft_source, "~f~", rules).lines()[..2]
+    == ["0 2 1 0 f - -", "2 1 1 300 <ignored> - -"]
 }
 
 test "marks, kerning and collisions carry on across that shape" {

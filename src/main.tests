@@ -396,13 +396,23 @@ test "no pause under 10 minutes changes the replies, wherever it comes" (seed: u
   })
 }
 
-// ## Too many colliding pairs
+// ## Too many pairs
+
+// Sends a font, a text and then the commands, and closes. Returns the lines after the text's OK,
+// which has to follow a shape whose line ends with `last_shape`.
+fn lines_after_text(font: Str, text: Str, commands: Str, last_shape: Str) -> List<Text> {
+  client = connect()
+  upload(client, "{font}TEXT {text.size}\n{text}{commands}")
+  Net.shutdown(client)
+  reply = read_to_close(client) else panic("the connection was reset")
+  rest = reply.cut_text("{last_shape}\nOK\n").1 else panic("the text wasn't accepted")
+  rest.lines().map(line => copy line)
+}
 
 const too_many = "ERR too_many_collisions more than 262144 different pairs collide"
 
-// Sends a text in which every pair of this many glyphs collides, and which ends in a held f. Then
-// it sends the commands and closes, and returns the lines that came after the text's OK.
-fn lines_after_all_pairs(glyph_count: Int, commands: Str) -> List<Text> {
+// In this text every pair of so many glyphs collides, and then an f is held.
+fn lines_after_collisions(glyph_count: Int, commands: Str) -> List<Text> {
   letters = List.filled_by(glyph_count, n => Char.of(u32(0x4E00 + n)) else panic("it's CJK"))
   var font = "GLYPH f 3\nGLYPH f_i 5\nCHAR f f\nJOIN f i = f_i\n", text = "?\n"
   for n, letter in letters {
@@ -410,12 +420,7 @@ fn lines_after_all_pairs(glyph_count: Int, commands: Str) -> List<Text> {
     for next in letters { text.add("{letter}{next}\n") }
   }
 
-  client = connect()
-  upload(client, "{font}TEXT {text.size + 1}\n{text}f{commands}")
-  Net.shutdown(client)
-  reply = read_to_close(client) else panic("the connection was reset")
-  rest = reply.cut_text("<newline> - -\nOK\n").1 else panic("the text wasn't accepted")
-  rest.lines().map(line => copy line)
+  lines_after_text(font, "{text}f", commands, last_shape: "<newline> - -")
 }
 
 // In that text each pair collides once, so a list begins with those that were met first.
@@ -426,7 +431,7 @@ fn first_collisions(count: Size) -> List<Text> {
 test "too many colliding pairs still get their list, in a flush or a close" with scenarios {
   (commands, count) = each(("FLUSH 1\n", 1), ("", 20))
   with_server(() => {
-    lines = lines_after_all_pairs(513, commands)
+    lines = lines_after_collisions(513, commands)
     expect lines[..2] == ["SHAPE 789509 1 263171 0 f - -", "MISSING U+003F 1 0"]
     expect lines[2..] == first_collisions(count) + ["UNUSED join f,i", too_many]
   })
@@ -434,7 +439,7 @@ test "too many colliding pairs still get their list, in a flush or a close" with
 
 test "after too many colliding pairs, only a flush that asks for none is OK" with scenarios {
   with_server(() => {
-    lines = lines_after_all_pairs(513, "FLUSH 1\nFLUSH 0\nFLUSH\n")
+    lines = lines_after_collisions(513, "FLUSH 1\nFLUSH 0\nFLUSH\n")
     expect lines[5..9] == ["MISSING U+003F 1 0", "UNUSED join f,i", "OK", "MISSING U+003F 1 0"]
     expect lines[9..] == first_collisions(20) + ["UNUSED join f,i", too_many]
   })
@@ -442,7 +447,7 @@ test "after too many colliding pairs, only a flush that asks for none is OK" wit
 
 test "the text carries on after a flush with too many colliding pairs" with scenarios {
   with_server(() => {
-    lines = lines_after_all_pairs(513, "FLUSH 1\nLINE ifi\n")
+    lines = lines_after_collisions(513, "FLUSH 1\nLINE ifi\n")
     expect lines[5..11] == [
       "SHAPE 789510 1 263171 3 <missing> - -",
       "SHAPE 789511 2 263171 3 f_i f,i -",
@@ -457,7 +462,7 @@ test "the text carries on after a flush with too many colliding pairs" with scen
 
 test "cut_short follows a closing report with too many colliding pairs" with scenarios {
   with_server(() => {
-    lines = lines_after_all_pairs(513, "FLU")
+    lines = lines_after_collisions(513, "FLU")
     expect lines[1] == "MISSING U+003F 1 0" and lines[2..22] == first_collisions(20)
     expect lines[22..]
       == ["UNUSED join f,i", too_many, "ERR cut_short the input ended in the middle of a command"]
@@ -466,7 +471,7 @@ test "cut_short follows a closing report with too many colliding pairs" with sce
 
 test "262,144 colliding pairs aren't too many" with scenarios {
   with_server(() => {
-    expect lines_after_all_pairs(512, "FLUSH 1\n") == [
+    expect lines_after_collisions(512, "FLUSH 1\n") == [
       "SHAPE 786434 1 262146 0 f - -",
       "MISSING U+003F 1 0",
       "COLLISION g0 g0 1 2 1",
@@ -476,11 +481,8 @@ test "262,144 colliding pairs aren't too many" with scenarios {
   })
 }
 
-// ## Too many unattached pairs
-
-// Sends a text with each of 256 marks after each of this many bases, which have no anchors. Then it
-// sends the commands and closes, and returns the lines that came after the text's OK.
-fn lines_after_loose_marks(base_count: Int, commands: Str) -> List<Text> {
+// This text has each of 256 marks after each of so many bases, which have no anchors.
+fn lines_after_unattached(base_count: Int, commands: Str) -> List<Text> {
   bases = List.filled_by(257, n => Char.of(u32(0x4E00 + n)) else panic("it's CJK"))
   marks = List.filled_by(256, n => Char.of(u32(0x5000 + n)) else panic("it's CJK"))
   var font = "{accented}\n", text = "i'V?"
@@ -493,12 +495,7 @@ fn lines_after_loose_marks(base_count: Int, commands: Str) -> List<Text> {
     for mark in marks { text.add("{base}{mark}") }
   }
 
-  client = connect()
-  upload(client, "{font}TEXT {text.size}\n{text}{commands}")
-  Net.shutdown(client)
-  reply = read_to_close(client) else panic("the connection was reset")
-  rest = reply.cut_text("m255 - - 0 -\nOK\n").1 else panic("the text wasn't accepted")
-  rest.lines().map(line => copy line)
+  lines_after_text(font, text, commands, last_shape: "m255 - - 0 -")
 }
 
 const unused_rules: List<Text> = [
@@ -510,7 +507,7 @@ const unused_rules: List<Text> = [
 
 test "too many unattached pairs still get their list" with scenarios {
   with_server(() => {
-    lines = lines_after_loose_marks(257, "FLUSH 1\nFLUSH 0\n")
+    lines = lines_after_unattached(257, "FLUSH 1\nFLUSH 0\n")
     expect lines[..3] == ["MISSING U+003F 1 3", "UNATTACHED b0 m0 1 5", "COLLISION acute V 1 1 50"]
     expect lines[3..7] == unused_rules
     expect lines[7] == "ERR too_many_unattached more than 65536 different pairs are unattached"
@@ -520,7 +517,7 @@ test "too many unattached pairs still get their list" with scenarios {
 
 test "65,536 unattached pairs aren't too many" with scenarios {
   with_server(() => {
-    lines = lines_after_loose_marks(256, "FLUSH 1\n")
+    lines = lines_after_unattached(256, "FLUSH 1\n")
     expect lines[..3] == ["MISSING U+003F 1 3", "UNATTACHED b0 m0 1 5", "COLLISION acute V 1 1 50"]
     expect lines[3..] == unused_rules + ["OK"]
   })
