@@ -22,6 +22,18 @@ pub const accented = """
   ANCHOR acute top 160 2
   """
 
+pub const ligatures = """
+  GLYPH f_i 150
+  GLYPH f_f_i 240
+  JOIN f i = f_i
+  JOIN f f i = f_f_i
+  """
+
+pub const groups = """
+  GROUP FIRST @tall T V
+  GROUP SECOND @round o e
+  """
+
 // Defines what each line of `source` says.
 pub fn define_all(edit proof: Session, source: Str) {
   for line in source.lines() {
