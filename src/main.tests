@@ -209,6 +209,14 @@ fn read_to_close(client: net.Conn) -> Text? {
   }
 }
 
+// Sends the whole request on a new connection, closes its sending side and returns the reply.
+fn exchange(request: [u8]) -> Text {
+  client = connect()
+  upload(client, request)
+  Net.shutdown(client)
+  read_to_close(client) else panic("the connection was reset")
+}
+
 fn has_every_shape(reply: Text?, count: Int) -> Bool {
   reply
     == "OK\nOK\n"
@@ -396,15 +404,107 @@ test "no pause under 10 minutes changes the replies, wherever it comes" (seed: u
   })
 }
 
+// ## Finer points of the protocol
+
+const plain_font = """
+  GLYPH .notdef 500
+  GLYPH A 600 0..600 200..400
+  GLYPH V 600 200..400 0..600
+  GLYPH f 300 50..200 50..380
+  GLYPH ffi 760
+  CHAR A A
+  CHAR V V
+  CHAR f f
+  """
+
+// Sends that font and the commands, and closes. The expected lines leave out each OK.
+fn expect_replies(commands: Str, expected: [Str]) {
+  with_server(() => {
+    reply = exchange("{plain_font}\n{commands}")
+    expect reply.lines().filter(line => line != "OK") == expected
+  })
+}
+
+test "a flush inside a word leaves its findings in every later report" with scenarios {
+  expect_replies("JOIN f f i = ffi\nTEXT 2\nffFLUSH\nTEXT 1\niFLUSH\nTEXT 3\nffiFLUSH\n", [
+    "SHAPE 0 1 1 0 f - -",
+    "SHAPE 1 1 1 300 f - -",
+    "COLLISION f f 1 0 30",
+    "UNUSED join f,f,i",
+    "SHAPE 2 1 1 600 <missing> - -",
+    "MISSING U+0069 1 2",
+    "COLLISION f f 1 0 30",
+    "UNUSED join f,f,i",
+    "SHAPE 3 3 1 1100 ffi f,f,i -",
+    "MISSING U+0069 1 2",
+    "COLLISION f f 1 0 30",
+  ])
+}
+
+test "an empty chunk leaves the font open, but an empty line fixes it" with scenarios {
+  expect_replies("TEXT 0\nKERN A V -80\nLINE\nKERN V A -80\nFLUSH\n", [
+    "SHAPE 0 1 1 0 <newline> - -",
+    "ERR too_late the font can't change once there is text",
+    "UNUSED kern A,V",
+  ])
+}
+
+test "shapes collide across a carriage return, but aren't kerned" with scenarios {
+  expect_replies("KERN f V 100\nTEXT 3\nf\rVFLUSH\n", [
+    "SHAPE 0 1 1 0 f - -",
+    "SHAPE 1 1 1 300 <return> - -",
+    "SHAPE 2 1 1 300 V - -",
+    "COLLISION f V 1 0 80",
+    "UNUSED kern f,V",
+  ])
+}
+
+test "a join's name has codes for separators and accents, but not for letters" with scenarios {
+  expect_replies("JOIN , U+0020 = ffi\nJOIN U+0041 U+0301 = A\nTEXT 2\n, FLUSH\n", [
+    "SHAPE 0 2 1 0 ffi U+002C,U+0020 -",
+    "UNUSED join A,U+0301",
+  ])
+}
+
+test "groups of one name on the two sides are separate" with scenarios {
+  expect_replies("GROUP FIRST @x A\nGROUP SECOND @x V\nKERN @x @x -80\nTEXT 3\nAVAFLUSH\n", [
+    "SHAPE 0 1 1 0 A - -",
+    "SHAPE 1 1 1 520 V - @x,@x",
+    "SHAPE 2 1 1 1120 A - -",
+  ])
+}
+
+test ".notdef is kerned as a character's own glyph, but not for a missing one" with scenarios {
+  expect_replies("CHAR ! .notdef\nKERN A .notdef -50\nTEXT 4\nA?A!FLUSH\n", [
+    "SHAPE 0 1 1 0 A - -",
+    "SHAPE 1 1 1 600 <missing> - -",
+    "SHAPE 2 1 1 1100 A - -",
+    "SHAPE 3 1 1 1650 .notdef - A,.notdef",
+    "MISSING U+003F 1 1",
+  ])
+}
+
+test "a flush with a bad count doesn't break a join" with scenarios {
+  expect_replies("JOIN f f i = ffi\nTEXT 2\nffFLUSH 4294967296\nTEXT 1\niFLUSH 4294967295\n", [
+    "ERR syntax expected FLUSH, or FLUSH count",
+    "SHAPE 0 3 1 0 ffi f,f,i -",
+  ])
+}
+
+test "neither a command's CR nor an unfinished LINE is text" with scenarios {
+  expect_replies("LINE A\r\nLINE V", [
+    "SHAPE 0 1 1 0 A - -",
+    "SHAPE 1 1 1 600 <newline> - -",
+    "ERR cut_short the input ended in the middle of a command",
+  ])
+}
+
 // ## Too many pairs
 
 // Sends a font, a text and then the commands, and closes. Returns the lines after the text's OK,
 // which has to follow a shape whose line ends with `last_shape`.
 fn lines_after_text(font: Str, text: Str, commands: Str, last_shape: Str) -> List<Text> {
-  client = connect()
-  upload(client, "{font}TEXT {text.size}\n{text}{commands}")
-  Net.shutdown(client)
-  reply = read_to_close(client) else panic("the connection was reset")
+  reply = exchange("{font}TEXT {text.size}\n{text}{commands}")
   rest = reply.cut_text("{last_shape}\nOK\n").1 else panic("the text wasn't accepted")
   rest.lines().map(line => copy line)
 }
