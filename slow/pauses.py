@@ -1,14 +1,16 @@
 #!/usr/bin/env python3
 """Pauses in real time, since a simulated network lacks the system's own buffers and timeouts.
 This takes 12 minutes. Run it with: stet build && PROGRAM=tmp/main PORT=7070 slow/pauses.py"""
-import os
 import socket
-import subprocess
+import sys
 import time
 from concurrent.futures import ThreadPoolExecutor
 from functools import partial
+from pathlib import Path
 
-PORT = int(os.environ["PORT"])
+sys.path.append(str(Path(__file__).resolve().parent.parent / "test"))
+from harness import PORT, running_server
+
 MINUTE = 60
 
 
@@ -79,15 +81,9 @@ def check_never_reading(client, count):
 
 def run_alone(check, port):
     """Each check has a server of its own, with one place."""
-    command = [os.environ["PROGRAM"], "--listen", f"127.0.0.1:{port}"]
-    settings = {**os.environ, "STET_MEMORY": "1G"}
-    with subprocess.Popen(command, stdout=subprocess.PIPE, env=settings) as server:
-        try:
-            assert server.stdout.readline().startswith(b"listening on")
-            with socket.create_connection(("127.0.0.1", port), 20) as client:
-                check(client)
-        finally:
-            server.kill()
+    with running_server(gigabytes=1, port=port):
+        with socket.create_connection(("127.0.0.1", port), 20) as client:
+            check(client)
 
 
 def main():

@@ -1,4 +1,4 @@
-"""Starts the built server and talks to it, for the scripts in this folder."""
+"""Starts the built server and talks to it, for the scripts in this folder and in slow/."""
 import os
 import socket
 import subprocess
@@ -9,9 +9,9 @@ PORT = int(os.environ["PORT"])
 
 
 @contextmanager
-def running_server(gigabytes):
+def running_server(gigabytes, port=PORT):
     """The server's memory decides how many clients it takes, so that isn't left to the machine."""
-    command = [os.environ["PROGRAM"], "--listen", f"127.0.0.1:{PORT}"]
+    command = [os.environ["PROGRAM"], "--listen", f"127.0.0.1:{port}"]
     settings = {**os.environ, "STET_MEMORY": f"{gigabytes}G"}
     with subprocess.Popen(command, stdout=subprocess.PIPE, env=settings) as server:
         try:

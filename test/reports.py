@@ -75,6 +75,20 @@ def check_past_the_limits():
     ]
 
 
+def check_both_lists_too_long():
+    """Each of 513 letters collides with each of 512 marks, which have nothing to attach to."""
+    font = [f"GLYPH g{n} 1 0..2\nCHAR {g(n)} g{n}\n" for n in range(1025)]
+    font += [f"MARK g{n} top 0 0\n" for n in range(512)]
+    pairs = [g(512 + (n >> 9)) + g(n & 511) + "\n" for n in range(513 * 512)]
+    assert talk("".join(font).encode() + text_command("?" + "".join(pairs)))[-43:] == [
+        "OK",
+        "MISSING U+003F 1 0",
+        *[f"UNATTACHED g512 g{n} 1 {2 + 3 * n}" for n in range(20)],
+        *[f"COLLISION g512 g{n} 1 {1 + 3 * n} 1" for n in range(20)],
+        "ERR too_many_collisions more than 262144 different pairs collide",
+    ]
+
+
 class ModelList:
     """The figures of every pair, in the order that they were met, and what a flush says of them."""
 
@@ -230,6 +244,7 @@ def check_cost_of_flushes(past_limits):
 def main():
     with running_server(gigabytes=4):
         check_past_the_limits()
+        check_both_lists_too_long()
         check_crossing_the_limits()
         check_changing_ranks()
         check_flushes_with_many_collisions()

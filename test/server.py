@@ -98,21 +98,34 @@ def other_characters():
     ]
 
 
-def check_quotas():
-    """Fills every quota on one connection, with the longest names, profiles and joins."""
-    def one_too_many(quota, what, command):
-        commands.extend(command(number) for number in range(quota + 1))
-        expected.extend(["OK"] * quota + [f"ERR limit a font has at most {quota} {what}"])
+def full_font(band, anchored, kerned):
+    """Returns commands that fill the quotas, with the longest names, profiles and joins, and then
+    one command too many for each quota, with its error. The arguments give the nth glyph's bands,
+    the nth anchor's glyph and the nth kerning rule's pair."""
+    def fill(quota, what, command):
+        font.extend(map(command, range(quota)))
+        too_many[command(quota)] = f"ERR limit a font has at most {quota} {what}"
 
-    commands, expected = [], []
-    one_too_many(65_536, "glyphs", lambda n: f"GLYPH {name(n)} 1" + " 0..2" * 32)
-    one_too_many(131_072, "characters", lambda n: f"CHAR {letter(n)} {name(n % 65_536)}")
-    one_too_many(32_768, "joins", lambda n: f"JOIN {(letter(n) + ' ') * 16}= {name(0)}")
-    one_too_many(262_144, "kerning rules", lambda n: f"KERN {name(n >> 9)} {name(n & 511)} 0")
-    one_too_many(131_072, "anchors", lambda n: f"ANCHOR {name(0)} {name(n)} 0 0")
+    font, too_many = [], {}
+    fill(65_536, "glyphs", lambda n: f"GLYPH {name(n)} 1" + f" {band(n)}" * 32)
+    fill(131_072, "characters", lambda n: f"CHAR {letter(n)} {name(n % 65_536)}")
+    fill(32_768, "joins", lambda n: f"JOIN {(letter(n) + ' ') * 16}= {name(0)}")
+    fill(131_072, "anchors", lambda n: f"ANCHOR {anchored(n)} {name(n)} 0 0")
     for side in ("FIRST", "SECOND"):
-        commands += [f"GROUP {side} @{name(n)} {name(n)}" for n in range(65_536)]
-        expected += ["OK"] * 65_536
+        font += [f"GROUP {side} @{name(n)} {name(n)}" for n in range(65_536)]
+    fill(262_144, "kerning rules", lambda n: f"KERN {kerned(n)} 0")
+    return font, too_many
+
+
+def check_quotas():
+    """Fills every quota on one connection, and tries to pass each."""
+    font, too_many = full_font(
+        band=lambda n: "0..2",
+        anchored=lambda n: name(0),
+        kerned=lambda n: f"{name(n >> 9)} {name(n & 511)}",
+    )
+    commands = font + list(too_many)
+    expected = ["OK"] * len(font) + list(too_many.values())
 
     # Every other character is missing, and then one pair too many collides.
     missing = other_characters()
@@ -217,20 +230,6 @@ def check_many_anchors(each):
     ]
 
 
-def check_both_lists_too_long():
-    """Each of 513 letters collides with each of 512 marks, which have nothing to attach to."""
-    font = [f"GLYPH g{n} 1 0..2\nCHAR {letter(n)} g{n}\n" for n in range(1025)]
-    font += [f"MARK g{n} top 0 0\n" for n in range(512)]
-    pairs = [letter(512 + (n >> 9)) + letter(n & 511) + "\n" for n in range(513 * 512)]
-    assert talk("".join(font).encode() + text_command("?" + "".join(pairs)))[-43:] == [
-        "OK",
-        "MISSING U+003F 1 0",
-        *[f"UNATTACHED g512 g{n} 1 {2 + 3 * n}" for n in range(20)],
-        *[f"COLLISION g512 g{n} 1 {1 + 3 * n} 1" for n in range(20)],
-        "ERR too_many_collisions more than 262144 different pairs collide",
-    ]
-
-
 def check_many_designers():
     def proof(width):
         reply = talk(f"GLYPH a {width}\nCHAR a a\nLINE {'a' * 5000}\n")
@@ -269,18 +268,13 @@ def every_place_taken():
 def largest_proof():
     """Returns a request that fills every quota and uses no rule, and its report's last line. All
     but 512 glyphs are marks, whose ink keeps apart so that the collisions can still be listed."""
-    def band(n):
-        return " -1000000..2" if n < 512 else f" {2 * n}..{2 * n + 2}"
-
-    font = [f"GLYPH {name(n)} 1" + band(n) * 32 for n in range(65_536)]
-    font += [f"CHAR {letter(n)} {name(n % 65_536)}" for n in range(131_072)]
-    font += [f"JOIN {(letter(n) + ' ') * 16}= {name(0)}" for n in range(32_768)]
+    font, _ = full_font(
+        band=lambda n: "-1000000..2" if n < 512 else f"{2 * n}..{2 * n + 2}",
+        anchored=lambda n: name(n >> 1),
+        kerned=lambda n: f"@{name(512 + (n >> 9))} @{name(n & 511)}",
+    )
     font += [f"MARK {name(n)} {name(131_072 + n)} 0 0" for n in range(512, 65_536)]
-    font += [f"ANCHOR {name(n >> 1)} {name(n)} 0 0" for n in range(131_072)]
     font += [f"IGNORE {letter(65_536 + n)}" for n in range(1024)]
-    for side in ("FIRST", "SECOND"):
-        font += [f"GROUP {side} @{name(n)} {name(n)}" for n in range(65_536)]
-    font += [f"KERN @{name(512 + (n >> 9))} @{name(n & 511)} 0" for n in range(262_144)]
     text = [letter(n >> 9) + letter(n & 511) + "\n" for n in range(262_144)] + other_characters()
     text += [letter(0), *map(letter, range(512, 1024)), "\n"]
     text += [letter(1), *map(letter, range(512, 65_536))]  # That makes 65,536 unattached pairs.
@@ -343,7 +337,6 @@ def main():
         check_long_ignored_runs()
         for each in (2, 256, 257, 131_072):
             check_many_anchors(each)
-        check_both_lists_too_long()
         check_many_designers()
         check_shutdown(server)
         assert server.wait(10) == 0
