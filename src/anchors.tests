@@ -1,5 +1,5 @@
 import ./helpers { accented, define_all, flush_lines, proofed, session_with, shapes_of }
-import ./rejection { Rejection }
+import ./errors { ErrorReply }
 
 test "an anchor is listed among the unused rules, in the order of definition" {
   var proof = session_with("", accented)
@@ -14,7 +14,7 @@ test "an anchor is listed among the unused rules, in the order of definition" {
 
 test "a mark or an anchor needs its glyph" {
   var proof = session_with("", accented)
-  expect define_all(edit proof, each("MARK B top 0 0", "ANCHOR B top 0 0")) fails Rejection {
+  expect define_all(edit proof, each("MARK B top 0 0", "ANCHOR B top 0 0")) fails ErrorReply {
     reason: :undefined,
     ..,
   }
@@ -22,7 +22,7 @@ test "a mark or an anchor needs its glyph" {
 
 test "a glyph has one point as a mark, and one anchor of each name" {
   var proof = session_with("", accented)
-  expect define_all(edit proof, each("MARK acute low 0 0", "ANCHOR A top 0 0")) fails Rejection {
+  expect define_all(edit proof, each("MARK acute low 0 0", "ANCHOR A top 0 0")) fails ErrorReply {
     reason: :duplicate,
     ..,
   }
@@ -72,14 +72,14 @@ test "an accent sits on its letter, which is still kerned, and a refused definit
     "ANCHOR V top 0",
     "ANCHOR V top 0 1001",
   ] {
-    expect define_all(edit proof, line) fails Rejection { .. }
+    expect define_all(edit proof, line) fails ErrorReply { .. }
   }
 
   expect shapes_of(edit proof, "A'V")
     == ["0 1 1 0 A - -", "1 1 1 150 acute - - 1 A,top", "2 1 1 520 V - A,V"]
   expect flush_lines(edit proof)
     == ["UNUSED anchor A,low", "UNUSED anchor i,top", "UNUSED anchor acute,top"]
-  expect define_all(edit proof, each("ANCHOR V top 0 0", "MARK V top 0 0")) fails Rejection {
+  expect define_all(edit proof, each("ANCHOR V top 0 0", "MARK V top 0 0")) fails ErrorReply {
     reason: :too_late,
     ..,
   }

@@ -1,5 +1,5 @@
 import ./helpers { define_all, flush_lines, proofed, session_with, shapes_of }
-import ./rejection { Rejection }
+import ./errors { ErrorReply }
 
 // There are two bands. The f overhangs at the top, where the l has ink and the period doesn't.
 const serif = """
@@ -47,5 +47,5 @@ test "a shape is compared with the 16 before it that have ink" {
 
 test "every profile in a font has the same number of bands" {
   var proof = session_with("", serif)
-  expect define_all(edit proof, "GLYPH o 100 0..100") fails Rejection { reason: :bands, .. }
+  expect define_all(edit proof, "GLYPH o 100 0..100") fails ErrorReply { reason: :bands, .. }
 }

@@ -3,7 +3,7 @@ import ./anchors { Anchor, Anchors, Mark, NameId, Point }
 import ./collisions { Ink }
 import ./joins { Join, Joins }
 import ./kerning { GroupId, Kern, Kerning, Side, Target }
-import ./rejection { Rejection }
+import ./errors { ErrorReply }
 import ./spelling { spell }
 
 // These quotas bound a connection's memory.
@@ -168,7 +168,7 @@ fn Font.add_glyph(edit self, take glyph: Glyph) {
   check_room(@glyphs.size, max_glyphs, "glyphs")
   if not glyph.profile.is_empty() {
     if @band_count is some(count) and glyph.profile.size != count {
-      fail Rejection(
+      fail ErrorReply(
         :bands,
         "{glyph.name} needs {count.with_noun("band", "bands")}, like the others",
       )
@@ -204,7 +204,7 @@ fn Font.add_join(edit self, letters: [Char], glyph_name: Str) {
 fn Font.add_to_group(edit self, side: Side, name: Text, member_names: [Text]) {
   members = member_names.map(member => @glyph_named(member))
   if members.first_where(member => @kerning.groups.has((side, member))) is some(taken) {
-    fail Rejection(:duplicate, "{@glyphs[taken].name} is already in a {side.name} group")
+    fail ErrorReply(:duplicate, "{@glyphs[taken].name} is already in a {side.name} group")
   }
 
   prove every at, member in member_names {
@@ -256,7 +256,7 @@ fn Font.add_anchor(edit self, glyph_name: Str, name: Text, point: Point) {
 
 fn Font.add_ignored(edit self, character: Char) {
   if @ignored.has(character) {
-    fail Rejection(:duplicate, "character {spell(character)} is already ignored")
+    fail ErrorReply(:duplicate, "character {spell(character)} is already ignored")
   }
 
   check_room(@ignored.size, max_ignored, "ignored characters")
@@ -275,21 +275,21 @@ fn Font.new_rule(edit self, kind: RuleKind, take name: Text) -> RuleId {
 }
 
 fn Font.glyph_named(self, name: Str) -> GlyphId {
-  @glyph_ids.get(name) else fail Rejection(:undefined, "there is no glyph {name}")
+  @glyph_ids.get(name) else fail ErrorReply(:undefined, "there is no glyph {name}")
 }
 
 fn Font.target_named(self, side: Side, name: Text) -> Target {
   if not name.starts_with("@") { return :glyph(@glyph_named(name)) }
   group = @group_ids.get((side, name))
-    else fail Rejection(:undefined, "there is no {side.name} group {name}")
+    else fail ErrorReply(:undefined, "there is no {side.name} group {name}")
   :group(group)
 }
 
-fn already_defined(what: Str) -> Rejection { Rejection(:duplicate, "{what} is already defined") }
+fn already_defined(what: Str) -> ErrorReply { ErrorReply(:duplicate, "{what} is already defined") }
 
 fn check_room(count: Int, max_count: Int, what: Str) {
   if count >= max_count {
-    fail Rejection(:limit, "a font has at most {max_count} {what}")
+    fail ErrorReply(:limit, "a font has at most {max_count} {what}")
   }
 }
 

@@ -1,5 +1,5 @@
 import ./helpers { define_all, flush_lines, proofed, session_with, shapes_of }
-import ./rejection { Rejection }
+import ./errors { ErrorReply }
 
 // The ~ stands in for an invisible character.
 const draft_source = """
@@ -26,21 +26,21 @@ const unused_anchor = "UNUSED anchor A,top"
 
 test "IGNORE is refused for a line ending, for a second time and after text" {
   var proof = session_with("", draft_source)
-  expect define_all(edit proof, "IGNORE U+007E") fails Rejection { reason: :duplicate, .. }
+  expect define_all(edit proof, "IGNORE U+007E") fails ErrorReply { reason: :duplicate, .. }
   for line in ["IGNORE U+000A", "IGNORE U+000D", "GLYPH - 500"] {
-    expect define_all(edit proof, line) fails Rejection { reason: :syntax, .. }
+    expect define_all(edit proof, line) fails ErrorReply { reason: :syntax, .. }
   }
 
   define_all(edit proof, "GLYPH a-b 500")
   expect shapes_of(edit proof, "A") == ["0 1 1 0 A - -"]
-  expect define_all(edit proof, "IGNORE V") fails Rejection { reason: :too_late, .. }
+  expect define_all(edit proof, "IGNORE V") fails ErrorReply { reason: :too_late, .. }
 }
 
 test "a connection can ignore 1,024 characters" {
   var proof = session_with("", draft_source)
   for code in 0x4E00..0x51FF { define_all(edit proof, "IGNORE U+{code.hex(4)}") }
-  expect define_all(edit proof, "IGNORE U+51FF") fails Rejection { reason: :limit, .. }
-  expect define_all(edit proof, "IGNORE ~") fails Rejection { reason: :duplicate, .. }
+  expect define_all(edit proof, "IGNORE U+51FF") fails ErrorReply { reason: :limit, .. }
+  expect define_all(edit proof, "IGNORE ~") fails ErrorReply { reason: :duplicate, .. }
   expect shapes_of(edit proof, "\u{51FE}\u{51FF}") == ["0 2 1 0 <missing> - -"]
   expect flush_lines(edit proof) == ["MISSING U+51FF 1 0", unused_join, unused_kern, unused_anchor]
 }

@@ -1,5 +1,5 @@
 import ./helpers { define_all, flush_lines, ligatures, session_with, shapes_of }
-import ./rejection { Rejection }
+import ./errors { ErrorReply }
 
 test "a joined form is found across chunks, and sent as soon as it's certain" {
   var proof = session_with("fio", ligatures)
@@ -32,6 +32,6 @@ test "a flush gives held letters their shapes, and the line carries on" {
 
 test "a join needs its glyph, and can't be defined twice" {
   var proof = session_with("fi", ligatures)
-  expect define_all(edit proof, "JOIN f l = f_l") fails Rejection { reason: :undefined, .. }
-  expect define_all(edit proof, "JOIN f i = f") fails Rejection { reason: :duplicate, .. }
+  expect define_all(edit proof, "JOIN f l = f_l") fails ErrorReply { reason: :undefined, .. }
+  expect define_all(edit proof, "JOIN f i = f") fails ErrorReply { reason: :duplicate, .. }
 }

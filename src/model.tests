@@ -2,7 +2,7 @@
 // all the text between two flushes at once, and calls none of the server's code.
 import random { Rng }
 import ./helpers { define_all, session_with }
-import ./rejection { Rejection }
+import ./errors { ErrorReply }
 import ./session { Session }
 
 // Each of these letters has a glyph of the same name, and J and K are for joined forms.
@@ -376,7 +376,7 @@ fn feed_in_chunks(edit rng: Rng, edit proof: Session, text: Str, edit out: Text)
     sent = end
     expect refusal_of(edit proof, "CHAR é a") == "too_late"
     if text.bytes[..sent].utf8() is none {
-      expect proof.flush(20, edit out) fails Rejection { reason: :mid_character, .. }
+      expect proof.flush(20, edit out) fails ErrorReply { reason: :mid_character, .. }
     }
   }
 }

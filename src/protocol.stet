@@ -3,7 +3,7 @@ import ./anchors { Height, Point, max_height }
 import ./collisions { Ink }
 import ./font { Definition, Glyph, Offset, Width, max_units }
 import ./kerning { Side }
-import ./rejection { Rejection }
+import ./errors { ErrorReply }
 import ./spelling
 
 pub const default_max_pairs = 20
@@ -35,13 +35,13 @@ pub fn parse(line: [u8]) -> Command? {
     "TEXT" => parse_text(line)
     "LINE" => parse_line(line)
     "FLUSH" => parse_flush(arguments_of(line))
-    else => fail Rejection(:unknown_command, "that isn't a command")
+    else => fail ErrorReply(:unknown_command, "that isn't a command")
   }
 }
 
 fn parse_text(line: [u8]) -> Command {
   if line.words().list() is [_, word] and word.to_u64() is some(size) { return :text(size) }
-  fail Rejection(:bad_size, "expected TEXT size, in bytes")
+  fail ErrorReply(:bad_size, "expected TEXT size, in bytes")
 }
 
 // Only one blank follows the verb. Any others are text.
@@ -174,9 +174,9 @@ fn parse_character(word: Str) -> Char {
   character
 }
 
-fn expected(usage: Str) -> Rejection { Rejection(:syntax, "expected {usage}") }
+fn expected(usage: Str) -> ErrorReply { ErrorReply(:syntax, "expected {usage}") }
 
-fn unexpected(word: Str, wanted: Str) -> Rejection {
+fn unexpected(word: Str, wanted: Str) -> ErrorReply {
   shown = word.first_chars(80).char_list().map(c => if c.is_unsafe_to_print() { '?' } else { c })
   expected("{wanted}, but got {Text.from_chars(shown)}")
 }

@@ -11,12 +11,12 @@ expect parse("ANCHOR a top 1000000 -1000")
 
 expect parse(each("IGNORE ~", "IGNORE U+007E")) == :define(:ignore('~'))
 expect parse("TEXT 12") == :text(12)
-expect parse(each("TEXT", "TEXT -1", "TEXT 1 2")) fails Rejection { reason: :bad_size, .. }
+expect parse(each("TEXT", "TEXT -1", "TEXT 1 2")) fails ErrorReply { reason: :bad_size, .. }
 expect parse("LINE  # a ") == :line(copy " # a \n".bytes)
 expect parse(each("LINE", "LINE ")) == :line(['\n'])
 expect parse("FLUSH") == :flush(20) and parse("FLUSH 0") == :flush(0)
-expect parse(each("FLUSH -1", "FLUSH 1 2")) fails Rejection { reason: :syntax, .. }
-expect parse("glyph a 1") fails Rejection { reason: :unknown_command, .. }
+expect parse(each("FLUSH -1", "FLUSH 1 2")) fails ErrorReply { reason: :syntax, .. }
+expect parse("glyph a 1") fails ErrorReply { reason: :unknown_command, .. }
 
 test "a malformed definition is refused" {
   line = each(
@@ -58,17 +58,17 @@ test "a malformed definition is refused" {
     "IGNORE ab",
     "IGNORE a b",
   )
-  expect parse(line) fails Rejection { reason: :syntax, .. }
+  expect parse(line) fails ErrorReply { reason: :syntax, .. }
 }
 
 test "a name has at most 63 bytes" {
   name = "a".repeat(63)
   expect parse("GLYPH {name} 1") is not none
-  expect parse("GLYPH {name}a 1") fails Rejection { reason: :syntax, .. }
+  expect parse("GLYPH {name}a 1") fails ErrorReply { reason: :syntax, .. }
 }
 
 test "a glyph can't be named - alone, but an anchor or a group can" {
-  expect parse("GLYPH - 500") fails Rejection { reason: :syntax, .. }
+  expect parse("GLYPH - 500") fails ErrorReply { reason: :syntax, .. }
   line = each("GLYPH a-b 500", "GLYPH -- 500", "ANCHOR a - 0 0", "MARK a - 0 0", "GROUP FIRST @- a")
   expect parse(line) is not none
 }
@@ -76,9 +76,9 @@ test "a glyph can't be named - alone, but an anchor or a group can" {
 test "a profile has at most 32 bands" {
   bands = " -5..-1".repeat(32)
   expect parse("GLYPH a 0{bands}") is not none
-  expect parse("GLYPH a 0{bands} -") fails Rejection { reason: :syntax, .. }
+  expect parse("GLYPH a 0{bands} -") fails ErrorReply { reason: :syntax, .. }
 }
 
 test "a character that isn't UTF-8 is refused" {
-  expect parse(concat(["CHAR ", [0xE9], " eacute"])) fails Rejection { reason: :syntax, .. }
+  expect parse(concat(["CHAR ", [0xE9], " eacute"])) fails ErrorReply { reason: :syntax, .. }
 }

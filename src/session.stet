@@ -5,7 +5,7 @@ import ./font { Definition, Font }
 import ./ignoring
 import ./joiner { Joiner, clusters_of_all, whole_text }
 import ./layout { Shape, Typesetter, is_setting }
-import ./rejection { Rejection }
+import ./errors { ErrorReply }
 import ./replies
 import ./unattached
 import ./utf8 { Decoder }
@@ -72,7 +72,7 @@ pub fn Session.define(edit self, take definition: Definition) {
   }
 
   if @has_text {
-    fail Rejection(:too_late, "the font can't change once there is text")
+    fail ErrorReply(:too_late, "the font can't change once there is text")
   }
 
   @draft.define(definition)
@@ -98,7 +98,7 @@ pub fn Session.feed(edit self, chunk: [u8], edit out: Text) {
     spec set = @found.shapes.size
     @settle(edit out)
     prove @found.shapes[set - shapes.size..] == shapes + @found.shapes[set..]
-    fail Rejection(:encoding, "the text isn't UTF-8")
+    fail ErrorReply(:encoding, "the text isn't UTF-8")
   }
 }
 
@@ -144,7 +144,7 @@ pub fn Session.flush(edit self, max_pairs: u32, edit out: Text) {
   }
 
   if not @decoder.partial.is_empty() {
-    fail Rejection(:mid_character, "the text stops in the middle of a character")
+    fail ErrorReply(:mid_character, "the text stops in the middle of a character")
   }
 
   @settle(edit out)
@@ -154,12 +154,12 @@ pub fn Session.flush(edit self, max_pairs: u32, edit out: Text) {
   @owes_report = false
   if written.may_lack_pairs {
     detail = "more than {findings.max_colliding_pairs} different pairs collide"
-    fail Rejection(:too_many_collisions, detail)
+    fail ErrorReply(:too_many_collisions, detail)
   }
 
   if written.may_lack_unattached {
     detail = "more than {unattached.max_different_pairs} different pairs are unattached"
-    fail Rejection(:too_many_unattached, detail)
+    fail ErrorReply(:too_many_unattached, detail)
   }
 }
 

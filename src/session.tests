@@ -16,19 +16,19 @@ test "a missing character has a shape, which is as wide as .notdef if there is o
 test "a line ending can't be given a glyph" {
   var proof = session_with("a")
   code = each("U+000A", "U+000D")
-  expect define_all(edit proof, "CHAR {code} a") fails Rejection { reason: :syntax, .. }
+  expect define_all(edit proof, "CHAR {code} a") fails ErrorReply { reason: :syntax, .. }
 }
 
 test "the font is fixed once there is text" {
   var proof = session_with("a")
   _ = shapes_of(edit proof, "a")
-  expect define_all(edit proof, "GLYPH b 1") fails Rejection { reason: :too_late, .. }
+  expect define_all(edit proof, "GLYPH b 1") fails ErrorReply { reason: :too_late, .. }
 }
 
 test "a flush in the middle of a character is refused, and changes nothing" {
   var proof = session_with("f", "JOIN f é = f")
   expect shapes_of(edit proof, ['f', 0xC3]) == []
-  expect flush_lines(edit proof) fails Rejection { reason: :mid_character, .. }
+  expect flush_lines(edit proof) fails ErrorReply { reason: :mid_character, .. }
   expect shapes_of(edit proof, [0xA9]) == ["0 2 1 0 f f,é -"]
 }
 

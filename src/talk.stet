@@ -3,7 +3,7 @@ import net
 import tasks
 import server/listener
 import ./protocol
-import ./rejection { Rejection }
+import ./errors { ErrorReply }
 import ./session { Session }
 import ./wire
 
@@ -68,10 +68,10 @@ pub fn handle_connection(edit connection: listener.Connection) uses network.io, 
 fn Conversation.serve_commands(edit self, edit connection: listener.Connection) {
   loop {
     connection.mark_idle()  // A shutdown doesn't wait for a connection that is between commands.
-    @serve_command(edit connection) catch Rejection(refusal) {
-      if refusal.reason.ends_connection { @proof.settle(edit @out) }
-      @out.add(refusal.reply())
-      if refusal.reason.ends_connection { return }
+    @serve_command(edit connection) catch ErrorReply(error) {
+      if error.reason.ends_connection { @proof.settle(edit @out) }
+      @out.add(error.line())
+      if error.reason.ends_connection { return }
     }
 
     @send(edit connection)
@@ -82,7 +82,7 @@ fn Conversation.serve_commands(edit self, edit connection: listener.Connection) 
 fn Conversation.end(edit self, connection: listener.Connection) {
   @proof.settle(edit @out)  // The flush is refused if the text ends inside a character.
   if @proof.owes_report {
-    @flush(protocol.default_max_pairs) catch refusal { @out.add(refusal.reply()) }
+    @flush(protocol.default_max_pairs) catch error { @out.add(error.line()) }
   }
 
   if @unread_text > 0 or connection.buffered_size() > 0 {
@@ -92,7 +92,7 @@ fn Conversation.end(edit self, connection: listener.Connection) {
 
 fn Conversation.serve_command(edit self, edit connection: listener.Connection) {
   line = wire.read_line(edit connection, max_line_size) catch :too_long {
-    fail Rejection(:too_long, "a line has at most {max_line_size} bytes")
+    fail ErrorReply(:too_long, "a line has at most {max_line_size} bytes")
   }
 
   match protocol.parse(line) else return {

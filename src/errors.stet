@@ -17,10 +17,10 @@ pub table Reason      | ends_connection: Bool {
 }
 
 // The reason is for programs, and the detail is for people.
-pub data Rejection { reason: Reason, detail: Text }
+pub data ErrorReply { reason: Reason, detail: Text }
 
-pub fn Rejection.new(reason: Reason, take detail: Text) -> Rejection {
-  Rejection { reason, detail }
+pub fn ErrorReply.new(reason: Reason, take detail: Text) -> ErrorReply {
+  ErrorReply { reason, detail }
 }
 
-pub fn Rejection.reply(self) -> Text { "ERR {@reason.name} {@detail}\n" }
+pub fn ErrorReply.line(self) -> Text { "ERR {@reason.name} {@detail}\n" }
