@@ -1,10 +1,7 @@
-// Why a command was refused. A refused command leaves the font as it was.
+// Every error that a client can be sent.
 
 pub table Reason      | ends_connection: Bool {
-  unknown_command     | true  // The client may be speaking some other protocol.
-  too_long            | true
-  bad_size            | true  // The text that follows can't be told from commands.
-  encoding            | true
+  // The command was refused, and nothing has changed.
   syntax              | false
   undefined           | false
   duplicate           | false
@@ -12,8 +9,22 @@ pub table Reason      | ends_connection: Bool {
   too_late            | false
   mid_character       | false
   limit               | false
-  too_many_collisions | false  // The report has been written, of the pairs that were counted.
-  too_many_unattached | false  // So it has here.
+
+  // The flush was carried out, but a list in its report may lack pairs that weren't counted.
+  too_many_collisions | false
+  too_many_unattached | false
+
+  // The input can't be read any further.
+  unknown_command     | true  // The client may be speaking some other protocol.
+  too_long            | true
+  bad_size            | true  // The text that follows can't be told from commands.
+  encoding            | true
+  cut_short           | true
+
+  // The server is dropping the client, and no command is at fault.
+  full                | true
+  idle                | true
+  stopping            | true
 }
 
 // The reason is for programs, and the detail is for people.

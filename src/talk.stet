@@ -86,7 +86,7 @@ fn Conversation.end(edit self, connection: listener.Connection) {
   }
 
   if @unread_text > 0 or connection.buffered_size() > 0 {
-    @out.add("ERR cut_short the input ended in the middle of a command\n")
+    @out.add(ErrorReply(:cut_short, "the input ended in the middle of a command").line())
   }
 }
 
@@ -128,12 +128,17 @@ fn Conversation.send(edit self, edit connection: listener.Connection) {
   @out.clear()
 }
 
+// These are constants so that a server that's short of memory can still send them.
+const full_line = ErrorReply(:full, "the server has no room, so try again later").line()
+const idle_line = ErrorReply(:idle, "the connection was silent for too long").line()
+const stopping_line = ErrorReply(:stopping, "the server is shutting down").line()
+
 // The listener calls this whenever a connection ends, unless handle_connection returned normally.
 pub fn send_goodbye(socket: net.Conn, reason: listener.EndReason) {
   match reason {
-    :full => _ = Net.write(socket, "ERR full the server has no room, so try again later\n")
-    :idle => _ = Net.write(socket, "ERR idle the connection was silent for too long\n")
-    :draining => _ = Net.write(socket, "ERR stopping the server is shutting down\n")
+    :full => _ = Net.write(socket, full_line)
+    :idle => _ = Net.write(socket, idle_line)
+    :draining => _ = Net.write(socket, stopping_line)
     :too_long | :stopped(_) | :closed | :aborted => {}
   }
 }
