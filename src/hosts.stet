@@ -2,7 +2,7 @@
 // the right name, among its base and all the marks since.
 import ./anchors { NameId }
 import ./font { Font, GlyphId }
-import ./layout { Shape }
+import ./layout { Shape, is_spacing }
 
 // Each shape is filed under the names of its anchors, unless it has more than this many. The quota
 // leaves room for only 510 such glyphs, so neither filing a shape nor finding one is ever slow.
@@ -28,7 +28,7 @@ pub inline fn Hosts.add(edit self, draft: Font, shape: Shape) {
   spec before = self
   @shapes = proof_only(@shapes + [shape])
   if draft.anchors.rules.is_empty() { return }  // A font without anchors shouldn't pay for them.
-  if shape.role is :spacing {
+  if shape.role is :plain and shape.form is not :ignored {
     @by_name.clear()
     @by_glyph.clear()
   }
@@ -89,7 +89,7 @@ pub spec fn host_after(draft: Font, shapes: [Shape], name: NameId) -> Host? {
     return Host { glyph, start: last.start, x: last.x, rise: last.rise }
   }
 
-  if last.role is :spacing { none } else { host_after(draft, shapes[..shapes.size - 1], name) }
+  if is_spacing(last) { none } else { host_after(draft, shapes[..shapes.size - 1], name) }
 }
 
 pub spec fn Host.stands_for(self, shape: Shape) -> Bool {

@@ -6,9 +6,9 @@ import ./joiner
 import ./joins { Cluster }
 import ./letters { ends_in_letter, letters_of }
 
-// A spacing shape takes room on its line, and a mark is attached or unattached. Ignored characters
-// only get a shape of their own if a flush finds them last, and no other shape is placed by it.
-pub type Role = spacing | attached(anchor: RuleId, host_start: Int) | unattached(Base) | ignored
+// A mark is attached or unattached, and any other shape is plain. A plain shape is a spacing one,
+// which later shapes are placed by, unless its form is :ignored.
+pub type Role = plain | attached(anchor: RuleId, host_start: Int) | unattached(Base)
 
 // A mark's base, as a report names it. All missing characters are alike there.
 pub type Base = absent | glyph(GlyphId) | missing | carriage_return
@@ -22,24 +22,26 @@ pub data Shape {
   form: Form,
   join: RuleId?,
   kern: RuleId? = none,  // the rule that spaced it from the spacing shape before
-  role: Role = :spacing,
+  role: Role = :plain,
 }
+
+// Where the next shape goes if no rule moves it, and what it then follows on its line.
+data Pen { line: Int, x: Int = 0, base: Base = :absent }
 
 pub type Typesetter {
   pub readonly covered: Int = 0,  // how many characters have their shapes
-  last_spacing: Shape? = none,
-  pub readonly hosts: Hosts = Hosts(),
+  pen: Pen = Pen { line: 1 },
+  hosts: Hosts = Hosts(),
   pub readonly shapes: ProofOnly<List<Shape>> = proof_only([]),  // all that it has returned
 }
   claim @covered == end_of(@shapes.last())
-  claim @last_spacing == spacing_shapes(@shapes).last()
   claim @hosts.shapes == @shapes and every shape in @shapes { shape.start < @covered }
 
 pub fn Typesetter.new() -> Typesetter { Typesetter {} }
 
 pub fn Typesetter.feed(edit self, draft: Font, clusters: [Cluster]) -> List<Shape> {
-  proved require @hosts.is_for(draft)
-  claim @hosts.is_for(draft)
+  proved require @is_for(draft)
+  claim @is_for(draft)
   claim result.size == clusters.size and @shapes == old @shapes + result
   claim @covered == old @covered + clusters.sum(cluster => cluster.size)
   claim every i, shape in result {
@@ -53,23 +55,21 @@ pub fn Typesetter.feed(edit self, draft: Font, clusters: [Cluster]) -> List<Shap
 }
 
 fn Typesetter.place(edit self, draft: Font, cluster: Cluster) -> Shape {
-  proved require @hosts.is_for(draft)
-  claim @hosts.is_for(draft)
+  proved require @is_for(draft)
+  claim @is_for(draft)
   claim @shapes == old @shapes + [result] and @covered == old @covered + cluster.size
   claim stands_for(draft, result, cluster) and follows(draft, old @shapes, result)
 
   var shape = @at_end_of_line(draft, cluster)
-  if shape.form is :ignored {
-    shape.role = :ignored
-  } else if draft.mark_of(shape.form) is some(mark) {
+  if draft.mark_of(shape.form) is some(mark) {
     @attach(draft, mark, edit shape)
   } else {
-    if @last_spacing is some(left) and draft.kern_between(left.form, shape.form) is some(kern) {
+    if @pen.base is :glyph(left) and draft.kern_between(:glyph(left), shape.form) is some(kern) {
       shape.x += kern.amount
       shape.kern = kern.rule
     }
 
-    @last_spacing = shape
+    @pen.move_past(draft, shape)
   }
 
   @hosts.add(draft, shape)
@@ -88,17 +88,18 @@ fn Typesetter.attach(self, draft: Font, mark: Mark, edit shape: Shape) {
     shape.rise = host.rise + anchor.point.y - mark.point.y
     shape.role = :attached(anchor.rule, host.start)
   } else {
-    shape.role = :unattached(@base())
+    shape.role = :unattached(@pen.base)
   }
 }
 
-fn Typesetter.base(self) -> Base {
-  match @last_spacing?.form else return :absent {
-    :glyph(id) => :glyph(id)
-    :missing(_) => :missing
-    :carriage_return => :carriage_return
-    :newline => :absent
-    :ignored => panic("an ignored shape isn't a spacing one")
+fn Pen.move_past(edit self, draft: Font, shape: Shape) {
+  @x = shape.x + draft.width_of(shape.form)
+  match shape.form {
+    :glyph(id) => @base = :glyph(id)
+    :missing(_) => @base = :missing
+    :carriage_return => @base = :carriage_return
+    :newline => self = Pen { line: @line + 1 }
+    :ignored => {}  // It has no width, and kerning and marks carry on across it.
   }
 }
 
@@ -110,27 +111,24 @@ fn Typesetter.at_end_of_line(self, draft: Font, cluster: Cluster) -> Shape {
     draft.form_of(cluster.first)
   }
 
-  var shape = Shape {
+  Shape {
     start: @covered,
     size: cluster.size,
-    line: 1,
-    x: 0,
+    line: @pen.line,
+    x: @pen.x,
     form,
     join: cluster.join?.rule,
   }
-
-  left = @last_spacing else return shape
-  if left.form is :newline {
-    shape.line = left.line + 1
-  } else {
-    shape.line = left.line
-    shape.x = left.x + draft.width_of(left.form)
-  }
-
-  shape
 }
 
 // ## What the claims compare with
+
+// Whether the pen and the hosts are right for the shapes so far, as this font draws them.
+pub spec fn Typesetter.is_for(self, draft: Font) -> Bool {
+  @hosts.is_for(draft)
+    and @pen.line == line_after(spacing_shapes(@shapes).last())
+    and is_end_of_line(draft, @shapes, @pen.base, @pen.x)
+}
 
 // Whether these are the shapes of these clusters, from the start of the text.
 pub spec fn is_setting(draft: Font, clusters: [Cluster], shapes: [Shape]) -> Bool {
@@ -152,20 +150,18 @@ spec fn stands_for(draft: Font, shape: Shape, cluster: Cluster) -> Bool {
 spec fn follows(draft: Font, earlier: [Shape], shape: Shape) -> Bool {
   previous = spacing_shapes(earlier).last()
   shape.start == end_of(earlier.last())
-    and if shape.form is :ignored {
-      shape.role is :ignored and shape.rise == 0 and is_spaced_from(draft, previous, shape)
-    } else if draft.mark_of(shape.form) is some(mark) {
+    and if draft.mark_of(shape.form) is some(mark) {
       shape.kern is none
         and shape.line == line_after(previous)
         and is_seated(draft, earlier, shape, mark)
     } else {
-      shape.role is :spacing and shape.rise == 0 and is_spaced_from(draft, previous, shape)
+      shape.role is :plain and shape.rise == 0 and is_spaced_from(draft, previous, shape)
     }
 }
 
-pub spec fn spacing_shapes(shapes: [Shape]) -> [Shape] {
-  shapes.filter(shape => shape.role is :spacing)
-}
+pub spec fn spacing_shapes(shapes: [Shape]) -> [Shape] { shapes.filter(shape => is_spacing(shape)) }
+
+pub spec fn is_spacing(shape: Shape) -> Bool { shape.role is :plain and shape.form is not :ignored }
 
 // The base of a mark that comes after these shapes.
 spec fn base_after(shapes: [Shape]) -> Shape? {
@@ -178,23 +174,24 @@ spec fn line_after(previous: Shape?) -> Int {
   if left.form is :newline { left.line + 1 } else { left.line }
 }
 
-// Whether a mark's point is on its host's anchor, or else it has no host and is left loose.
+// Whether a mark's point is on its host's anchor, or else it has no host and is unattached.
 spec fn is_seated(draft: Font, earlier: [Shape], shape: Shape, mark: Mark) -> Bool {
-  host = host_after(draft, earlier, mark.name) else return is_left_loose(draft, earlier, shape)
+  host = host_after(draft, earlier, mark.name) else return is_unattached(draft, earlier, shape)
   anchor = draft.anchors.rules.get((host.glyph, mark.name)) else return false
   shape.role == :attached(anchor.rule, host.start)
     and shape.x + mark.point.x == host.x + anchor.point.x
     and shape.rise + mark.point.y == host.rise + anchor.point.y
 }
 
-spec fn is_left_loose(draft: Font, earlier: [Shape], shape: Shape) -> Bool {
+spec fn is_unattached(draft: Font, earlier: [Shape], shape: Shape) -> Bool {
   :unattached(named) = shape.role else return false
-  shape.rise == 0
-    and if base_after(earlier) is some(base) {
-      names_form(named, base.form) and shape.x == base.x + draft.defined_width(base.form)
-    } else {
-      named is :absent and shape.x == 0
-    }
+  shape.rise == 0 and is_end_of_line(draft, earlier, named, shape.x)
+}
+
+// Whether the last line of these shapes ends with this base, at this x.
+spec fn is_end_of_line(draft: Font, shapes: [Shape], named: Base, x: Int) -> Bool {
+  base = base_after(shapes) else return named is :absent and x == 0
+  names_form(named, base.form) and x == base.x + draft.defined_width(base.form)
 }
 
 spec fn names_form(base: Base, form: Form) -> Bool {
@@ -252,21 +249,21 @@ pub proof fn setting_spells(draft: Font, clusters: [Cluster], shapes: [Shape], t
   }
 }
 
-// Each spacing shape is placed by the one before it, whatever marks are between them.
-pub proof fn spacing_skips_marks(draft: Font, clusters: [Cluster], shapes: [Shape]) {
+// Each spacing shape is placed by the one before it, whatever marks or ignored shapes are between.
+pub proof fn spacing_skips_others(draft: Font, clusters: [Cluster], shapes: [Shape]) {
   require is_setting(draft, clusters, shapes)
 
   spec spacing = spacing_shapes(shapes)
-  spec unmarked = spacing_clusters(draft, clusters)
+  spec kept = spacing_clusters(draft, clusters)
   claim every i, shape in spacing { is_spaced_from(draft, spacing.get(i - 1), shape) }
-  claim spacing.size == unmarked.size
-  claim every i, shape in spacing { stands_for(draft, shape, unmarked[i]) }
+  claim spacing.size == kept.size
+  claim every i, shape in spacing { stands_for(draft, shape, kept[i]) }
 
   decreases shapes.size
 
   if not shapes.is_empty() {
     last = shapes.size - 1
-    spacing_skips_marks(draft, clusters[..last], shapes[..last])
+    spacing_skips_others(draft, clusters[..last], shapes[..last])
   }
 }
 
@@ -292,10 +289,10 @@ pub proof fn marks_move_nothing(draft: Font, clusters: [Cluster], shapes: [Shape
   spec spacing = spacing_shapes(shapes)
   claim spacing.size == bare.size and every i, shape in spacing { is_set_alike(shape, bare[i]) }
 
-  unmarked = spacing_clusters(draft, clusters)
-  spacing_skips_marks(draft, clusters, shapes)
-  spacing_skips_marks(draft, unmarked, bare)
-  prove every i, shape in bare { not is_mark(draft, unmarked[i]) and shape.role is :spacing }
+  kept = spacing_clusters(draft, clusters)
+  spacing_skips_others(draft, clusters, shapes)
+  spacing_skips_others(draft, kept, bare)
+  prove every i, shape in bare { not is_mark(draft, kept[i]) and is_spacing(shape) }
   prove spacing_shapes(bare) == bare
 }
 
@@ -320,7 +317,8 @@ spec fn is_on_anchor_of(draft: Font, shape: Shape, host: Shape) -> Bool {
     and shape.rise + mark.point.y == host.rise + anchor.point.y
 }
 
-// Those shapes never drift, however long a line is.
+// A line's spacing shapes never drift, however many there are. spacing_skips_others shows that each
+// is spaced from the one before it, as this requires.
 pub proof fn positions_are_exact_sums(draft: Font, line: [Shape], count: Int) {
   require 0 <= count < line.size and line[0].x == 0
   require every i in 1..line.size {
@@ -367,7 +365,7 @@ pub proof fn pair_is_spaced_as_defined(
     }
   }
 
-  spacing_skips_marks(draft, clusters, shapes)
+  spacing_skips_others(draft, clusters, shapes)
 }
 
 spec fn is_named(draft: Font, shape: Shape, name: Text) -> Bool {

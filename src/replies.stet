@@ -12,7 +12,7 @@ pub fn add_shape(edit out: Text, draft: Font, shape: Shape) {
   out.add("{name_of(draft, shape.form)} ")
   out.add("{rule_name(draft, shape.join)} {rule_name(draft, shape.kern)}")
   match shape.role {
-    :spacing | :ignored => out.push('\n')
+    :plain => out.push('\n')
     :attached(anchor, _) => out.add(" {shape.rise} {rule_name(draft, anchor)}\n")
     :unattached(_) => out.add(" {shape.rise} -\n")
   }
@@ -94,7 +94,7 @@ spec fn shape_line(draft: Font, shape: Shape) -> [u8] {
 
 spec fn mark_fields(draft: Font, shape: Shape) -> [u8] {
   match shape.role {
-    :spacing | :ignored => ""
+    :plain => ""
     :attached(anchor, _) => " {shape.rise} " + rule_word(draft, anchor)
     :unattached(_) => " {shape.rise} -"
   }

@@ -27,7 +27,7 @@ pub type Session {
   claim whole_text(@joiner.passages) + @joiner.unflushed == @decoder.text
   claim @joiner.is_for(@draft)
   claim is_setting(@draft, @joiner.clusters, @found.shapes)
-  claim @typesetter.shapes == @found.shapes and @typesetter.hosts.is_for(@draft)
+  claim @typesetter.shapes == @found.shapes and @typesetter.is_for(@draft)
   claim @detector.shapes == @found.shapes and @detector.is_for(@draft)
   claim @found.collisions == collisions_in(@draft, @found.shapes)
   claim @found.rule_count <= @draft.rules.size
