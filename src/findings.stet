@@ -4,9 +4,12 @@ import ./font { Font, GlyphId, RuleId }
 import ./layout { Shape }
 import ./letters { letters_of }
 import ./ranking { Ranking }
-import ./unattached { LooseMark, Tally, UnattachedPair, loose_marks_in }
+import ./tally { Listing, Tally }
+import ./unattached { UnattachedMark, UnattachedPair, unattached_in }
 
-pub const max_colliding_pairs = 262_144  // This quota bounds a connection's memory.
+// These quotas bound a connection's memory.
+pub const max_colliding_pairs = 262_144
+pub const max_unattached_pairs = 65_536
 
 pub data Missing {
   character: Char,
@@ -24,11 +27,10 @@ pub data CollidingPair {
 
 pub data Report {
   missing: List<Missing>,
-  unattached: List<UnattachedPair>,
+  unattached: Listing<UnattachedPair>,
   pairs: List<CollidingPair>,
   unused: List<RuleId>,
-  may_lack_pairs: Bool,       // Some were asked for, but too many collided to count them all.
-  may_lack_unattached: Bool,  // Likewise, too many pairs were unattached.
+  may_lack_pairs: Bool,  // Some were asked for, but too many collided to count them all.
 }
 
 pub type Findings {
@@ -36,7 +38,7 @@ pub type Findings {
   unused: List<RuleId> = [],          // as of the last report, in the order that they were defined
   pub readonly rule_count: Size = 0,  // how many rules the font had then
   missing: Map<Char, Missing> = Map(),
-  unattached: Tally = Tally(),
+  unattached: Tally<UnattachedPair> = Tally(max_unattached_pairs),
   pairs: Map<(GlyphId, GlyphId), CollidingPair> = Map(),
   ranking: Ranking = Ranking(),  // of the pairs, by their positions in that map
   has_too_many_pairs: Bool = false,
@@ -57,7 +59,8 @@ pub type Findings {
     missing.character == character and missing.is_true_of(@shapes)
   }
 
-  claim @unattached.marks == loose_marks_in(@shapes)
+  claim @unattached.faults == unattached_in(@shapes)
+    and @unattached.max_counted == max_unattached_pairs
   claim @has_too_many_pairs == (count_pairs(@collisions) > max_colliding_pairs)
   claim @pairs.size == min(count_pairs(@collisions), max_colliding_pairs)
   claim every key: (GlyphId, GlyphId) { @pairs.has(key) == is_counted(@collisions, key.0, key.1) }
@@ -95,7 +98,7 @@ pub fn Findings.add_shape(edit self, shape: Shape) {
   if shape.kern is some(rule) { @used.add(rule) }
   if shape.role is :attached(rule, _) { @used.add(rule) }
   if (shape.role, shape.form) is (:unattached(base), :glyph(mark)) {
-    @unattached.add(LooseMark { base, mark, start: shape.start })
+    @unattached.add(UnattachedMark { pair: UnattachedPair { base, mark }, start: shape.start })
   }
 
   if shape.form is :missing(character) {
@@ -145,7 +148,6 @@ pub fn Findings.report(self, draft: Font, max_pairs: u32) -> Report {
     unattached: @unattached.most_frequent(max_pairs),
     unused: @unused,
     may_lack_pairs: @has_too_many_pairs and max_pairs > 0,
-    may_lack_unattached: @unattached.has_too_many and max_pairs > 0,
   }
 }
 
@@ -196,10 +198,14 @@ pub spec fn Findings.is_caught_up(self, draft: Font) -> Bool {
 pub spec fn Report.is_true_of(self, draft: Font, shapes: [Shape], max_pairs: Int) -> Bool {
   are_all_missing(@missing, shapes)
     and are_unused(@unused, draft, shapes)
-    and unattached.are_most_frequent(@unattached, loose_marks_in(shapes), max_pairs)
+    and tally.are_most_frequent(@unattached.listed, unattached_in(shapes), 65_536, max_pairs)
     and are_most_frequent(@pairs, collisions_in(draft, shapes), max_pairs)
-    and @may_lack_unattached == not unattached.can_vouch_for(shapes, max_pairs)
+    and @unattached.may_lack_pairs == not can_vouch_for_unattached(shapes, max_pairs)
     and @may_lack_pairs == not can_vouch_for_collisions(draft, shapes, max_pairs)
+}
+
+pub spec fn can_vouch_for_unattached(shapes: [Shape], max_pairs: Int) -> Bool {
+  tally.can_vouch_for(unattached_in(shapes), 65_536, max_pairs)
 }
 
 pub spec fn can_vouch_for_collisions(draft: Font, shapes: [Shape], max_pairs: Int) -> Bool {
@@ -357,7 +363,7 @@ pub proof fn no_fault_is_hidden(draft: Font, shapes: [Shape], report: Report, ma
 
   claim if max_pairs > 0 and report.pairs.is_empty() { collisions_in(draft, shapes).is_empty() }
 
-  claim if max_pairs > 0 and report.unattached.is_empty() {
+  claim if max_pairs > 0 and report.unattached.listed.is_empty() {
     every shape in shapes { (shape.role, shape.form) is not (:unattached(_), :glyph(_)) }
   }
 }
@@ -367,17 +373,17 @@ pub proof fn ok_hides_no_pair(draft: Font, shapes: [Shape], report: Report, max_
   require report.is_true_of(draft, shapes, max_pairs)
 
   spec all = collisions_in(draft, shapes)
-  spec marks = loose_marks_in(shapes)
+  spec marks = unattached_in(shapes)
   claim if not report.may_lack_pairs {
     every one in all { is_listed_or_beaten(one, report.pairs, all, max_pairs) }
   }
 
-  claim if not report.may_lack_unattached {
+  claim if not report.unattached.may_lack_pairs {
     every one in marks {
-      unattached.is_listed_or_beaten(one, report.unattached, marks, max_pairs)
+      tally.is_listed_or_beaten(one.pair, report.unattached.listed, marks, max_pairs)
     }
   }
 
   few_are_all_counted(all)
-  unattached.few_are_all_counted(marks)
+  tally.few_are_all_counted(marks, 65_536)
 }

@@ -12,7 +12,7 @@ import ./joiner { clusters_of, clusters_of_all, differ_only_in_size, first_clust
 import ./joins { Cluster }
 import ./layout { Shape, is_ignored, is_setting, spacing_shapes }
 import ./letters { letters_of, span_cuts }
-import ./unattached { LooseMark, loose_marks_in }
+import ./unattached { UnattachedMark, unattached_in }
 
 // ## Joins
 
@@ -111,7 +111,7 @@ proof fn only_visible_count(draft: Font, clusters: [Cluster], shapes: [Shape]) {
 
   claim inked_run(draft, shown) == inked_run(draft, shapes)
   claim collisions_in(draft, shown) == collisions_in(draft, shapes)
-  claim loose_marks_in(shown) == loose_marks_in(shapes) and missing_in(shown) == missing_in(shapes)
+  claim unattached_in(shown) == unattached_in(shapes) and missing_in(shown) == missing_in(shapes)
 
   decreases shapes.size
 
@@ -208,7 +208,7 @@ pub proof fn settings_are_alike(
 // Whether all that a report counts is the same and comes in the same order, apart from its places.
 pub spec fn have_same_findings(draft: Font, shapes: [Shape], bare: [Shape]) -> Bool {
   missing_in(shapes) == missing_in(bare)
-    and unplaced_marks(loose_marks_in(shapes)) == unplaced_marks(loose_marks_in(bare))
+    and unplaced_marks(unattached_in(shapes)) == unplaced_marks(unattached_in(bare))
     and unplaced(collisions_in(draft, shapes)) == unplaced(collisions_in(draft, bare))
     and every rule: RuleId { has_applied(shapes, rule) == has_applied(bare, rule) }
 }
@@ -217,8 +217,8 @@ spec fn missing_in(shapes: [Shape]) -> [Char] {
   shapes.flat_map(shape => if shape.form is :missing(character) { [character] } else { [] })
 }
 
-spec fn unplaced_marks(marks: [LooseMark]) -> [LooseMark] {
-  marks.map(mark => LooseMark { ..mark, start: 0 })
+spec fn unplaced_marks(marks: [UnattachedMark]) -> [UnattachedMark] {
+  marks.map(mark => UnattachedMark { ..mark, start: 0 })
 }
 
 spec fn unplaced(all: [Collision]) -> [Collision] { all.map(one => Collision { ..one, start: 0 }) }

@@ -3,6 +3,7 @@ import ./findings { CollidingPair, Missing, Report }
 import ./font { Font, Form, GlyphId, RuleId }
 import ./layout { Base, Shape }
 import ./spelling
+import ./tally { Figures }
 import ./unattached { UnattachedPair }
 
 pub fn add_shape(edit out: Text, draft: Font, shape: Shape) {
@@ -28,12 +29,15 @@ pub fn add_report(edit out: Text, draft: Font, report: Report) {
   }
 
   spec before_marks = out
-  for at, pair in report.unattached {
+  for at, figures in report.unattached.listed {
     invariant out
-      == before_marks + report.unattached[..at].flat_map(done => unattached_line(draft, done))
+      == before_marks
+        + report.unattached.listed[..at].flat_map(done => unattached_line(draft, done))
 
-    out.add("UNATTACHED {base_name(draft, pair.base)} {draft.glyphs[pair.mark].name} ")
-    out.add("{pair.count} {pair.first_at}\n")
+    out.add(
+      "UNATTACHED {base_name(draft, figures.pair.base)} {draft.glyphs[figures.pair.mark].name} "
+    )
+    out.add("{figures.count} {figures.first_at}\n")
   }
 
   spec before_pairs = out
@@ -102,7 +106,7 @@ spec fn mark_fields(draft: Font, shape: Shape) -> [u8] {
 
 pub spec fn report_lines(draft: Font, report: Report) -> [u8] {
   report.missing.flat_map(missing => missing_line(missing))
-    + report.unattached.flat_map(pair => unattached_line(draft, pair))
+    + report.unattached.listed.flat_map(pair => unattached_line(draft, pair))
     + report.pairs.flat_map(pair => collision_line(draft, pair))
     + report.unused.flat_map(id => unused_line(draft, id))
 }
@@ -111,12 +115,12 @@ spec fn missing_line(missing: Missing) -> [u8] {
   "MISSING {spelling.code_of(missing.character)} {missing.count} {missing.first_at}\n"
 }
 
-spec fn unattached_line(draft: Font, pair: UnattachedPair) -> [u8] {
+spec fn unattached_line(draft: Font, figures: Figures<UnattachedPair>) -> [u8] {
   "UNATTACHED "
-    + base_word(draft, pair.base)
+    + base_word(draft, figures.pair.base)
     + " "
-    + glyph_word(draft, pair.mark)
-    + " {pair.count} {pair.first_at}\n"
+    + glyph_word(draft, figures.pair.mark)
+    + " {figures.count} {figures.first_at}\n"
 }
 
 spec fn collision_line(draft: Font, pair: CollidingPair) -> [u8] {

@@ -7,7 +7,6 @@ import ./joiner { Joiner, clusters_of_all, whole_text }
 import ./layout { Shape, Typesetter, is_setting }
 import ./errors { ErrorReply }
 import ./replies
-import ./unattached
 import ./utf8 { Decoder }
 
 pub type Session {
@@ -132,7 +131,7 @@ pub fn Session.flush(edit self, max_pairs: u32, edit out: Text) {
       and not @owes_report
       and succeeds
         == (findings.can_vouch_for_collisions(@draft, @found.shapes, max_pairs)
-          and unattached.can_vouch_for(@found.shapes, max_pairs))
+          and findings.can_vouch_for_unattached(@found.shapes, max_pairs))
   }
 
   // However many pairs there are, a report is written that's true of all the shapes so far.
@@ -157,8 +156,8 @@ pub fn Session.flush(edit self, max_pairs: u32, edit out: Text) {
     fail ErrorReply(:too_many_collisions, detail)
   }
 
-  if written.may_lack_unattached {
-    detail = "more than {unattached.max_different_pairs} different pairs are unattached"
+  if written.unattached.may_lack_pairs {
+    detail = "more than {findings.max_unattached_pairs} different pairs are unattached"
     fail ErrorReply(:too_many_unattached, detail)
   }
 }
