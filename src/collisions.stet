@@ -2,6 +2,7 @@
 // where its ink begins and ends in each.
 import ./font { Font, GlyphId, Offset }
 import ./layout { Shape }
+import ./tally { Fault }
 
 // An overhang can reach past the next letter, so a shape is compared with this many before it.
 const window_size = 16
@@ -9,12 +10,10 @@ const window_size = 16
 // This is measured from the glyph's origin.
 pub data Ink { from: Offset, to: Offset } where from < to
 
-pub data Collision {
-  first: GlyphId,
-  second: GlyphId,
-  start: Int,  // the start of the first shape
-  depth: Int,
-}
+pub data CollidingPair { first: GlyphId, second: GlyphId }
+
+// Its start is the first shape's.
+pub type Collision = Fault<CollidingPair>
 
 // Returns how far the second glyph has to move right to clear the bands in which it overlaps the
 // first, when its origin is `distance` to the right and `rise` bands up. Ink that only touches
@@ -81,7 +80,8 @@ pub fn Detector.feed(edit self, draft: Font, shape: Shape) -> List<Collision> {
     if shape.role is :attached(_, host_start) and host_start == neighbor.start { continue }
     bands = draft.glyphs[neighbor.glyph].profile
     depth = overlap(bands, profile, shape.x - neighbor.x, shape.rise - neighbor.rise) else continue
-    found.push(Collision { first: neighbor.glyph, second: glyph, start: neighbor.start, depth })
+    pair = CollidingPair { first: neighbor.glyph, second: glyph }
+    found.push(Collision { pair, start: neighbor.start, depth })
   }
 
   if @window.size == window_size { _ = @window.pop_front() }
@@ -158,7 +158,8 @@ pub spec fn collision_of(draft: Font, left: Shape, right: Shape) -> [Collision] 
   bands = profile_of(draft, first)
   rise = right.rise - left.rise
   depth = depth_in(bands, profile_of(draft, second), right.x - left.x, rise, bands.size)
-  if depth == 0 { [] } else { [Collision { first, second, start: left.start, depth }] }
+  if depth == 0 { return [] }
+  [Collision { pair: CollidingPair { first, second }, start: left.start, depth }]
 }
 
 pub spec fn is_attached_to(shape: Shape, host: Shape) -> Bool {
@@ -234,7 +235,7 @@ pub proof fn adjacent_overlap_is_found(draft: Font, shapes: [Shape], at: Int, ba
     right_ink = ink_in(profile_of(draft, second), band - right.rise)
     if meet(left_ink, right_ink, right.x - left.x) and not is_attached_to(right, left) {
       any one in collisions_in(draft, shapes) {
-        one.first == first and one.second == second and one.start == left.start
+        one.pair == CollidingPair { first, second } and one.start == left.start
       }
     }
   }

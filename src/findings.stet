@@ -1,9 +1,8 @@
 // What a proof has found so far, which each flush reports.
-import ./collisions { Collision, collisions_in }
+import ./collisions { CollidingPair, Collision, collisions_in }
 import ./font { Font, GlyphId, RuleId }
 import ./layout { Shape }
 import ./letters { letters_of }
-import ./ranking { Ranking }
 import ./tally { Listing, Tally }
 import ./unattached { UnattachedMark, UnattachedPair, unattached_in }
 
@@ -17,20 +16,11 @@ pub data Missing {
   first_at: Int,  // the start of its first shape
 }
 
-pub data CollidingPair {
-  first: GlyphId,
-  second: GlyphId,
-  count: Int,
-  first_at: Int,
-  worst_depth: Int,
-}
-
 pub data Report {
   missing: List<Missing>,
   unattached: Listing<UnattachedPair>,
-  pairs: List<CollidingPair>,
+  colliding: Listing<CollidingPair>,
   unused: List<RuleId>,
-  may_lack_pairs: Bool,  // Some were asked for, but too many collided to count them all.
 }
 
 pub type Findings {
@@ -39,11 +29,8 @@ pub type Findings {
   pub readonly rule_count: Size = 0,  // how many rules the font had then
   missing: Map<Char, Missing> = Map(),
   unattached: Tally<UnattachedPair> = Tally(max_unattached_pairs),
-  pairs: Map<(GlyphId, GlyphId), CollidingPair> = Map(),
-  ranking: Ranking = Ranking(),  // of the pairs, by their positions in that map
-  has_too_many_pairs: Bool = false,
+  pub readonly colliding: Tally<CollidingPair> = Tally(max_colliding_pairs),
   pub readonly shapes: ProofOnly<List<Shape>> = proof_only([]),
-  pub readonly collisions: ProofOnly<List<Collision>> = proof_only([]),
 }
   claim every rule: RuleId { @used.has(rule) == has_applied(@shapes, rule) }
   claim every rule in @unused { Int(rule) < @rule_count }
@@ -59,39 +46,21 @@ pub type Findings {
     missing.character == character and missing.is_true_of(@shapes)
   }
 
-  claim @unattached.faults == unattached_in(@shapes)
-    and @unattached.max_counted == max_unattached_pairs
-  claim @has_too_many_pairs == (count_pairs(@collisions) > max_colliding_pairs)
-  claim @pairs.size == min(count_pairs(@collisions), max_colliding_pairs)
-  claim every key: (GlyphId, GlyphId) { @pairs.has(key) == is_counted(@collisions, key.0, key.1) }
-  claim every key: (GlyphId, GlyphId) {
-    if @pairs.get(key) is some(pair) {
-      (pair.first, pair.second) == key and pair.is_true_of(@collisions)
-    } else {
-      @has_too_many_pairs or collisions_of(@collisions, key.0, key.1).is_empty()
-    }
-  }
-
-  claim @ranking.counts.size == @pairs.size
-  claim every at, entry in @pairs.entry_list() { @ranking.counts.get(at) == entry.value.count }
-
-  // The maps are in the order that their keys were met, which settles ties.
+  // The map is in the order that its keys were met, which settles ties.
   claim every j, later in @missing.entry_list() {
     every i in 0..j {
       met_at(@shapes, @missing.entry_list()[i].value) < met_at(@shapes, later.value)
     }
   }
 
-  claim every j, later in @pairs.entry_list() {
-    every i in 0..j {
-      collided_at(@collisions, @pairs.entry_list()[i].value) < collided_at(@collisions, later.value)
-    }
-  }
+  claim @unattached.faults == unattached_in(@shapes)
+  claim @unattached.max_counted == max_unattached_pairs
+  claim @colliding.max_counted == max_colliding_pairs
 
 pub fn Findings.new() -> Findings { Findings {} }
 
 pub fn Findings.add_shape(edit self, shape: Shape) {
-  claim @shapes == old @shapes + [shape] and @collisions == old @collisions
+  claim @shapes == old @shapes + [shape] and @colliding.faults == old @colliding.faults
 
   @shapes = proof_only(@shapes + [shape])
   if shape.join is some(rule) { @used.add(rule) }
@@ -108,30 +77,20 @@ pub fn Findings.add_shape(edit self, shape: Shape) {
 }
 
 pub fn Findings.add_collision(edit self, collision: Collision) {
-  claim @collisions == old @collisions + [collision] and @shapes == old @shapes
+  claim @colliding.faults == old @colliding.faults + [collision] and @shapes == old @shapes
 
-  @collisions = proof_only(@collisions + [collision])
-  Collision { first, second, start, depth } = collision
-  if @pairs.size >= max_colliding_pairs and not @pairs.has((first, second)) {
-    @has_too_many_pairs = true
-    return
-  }
-
-  unseen = CollidingPair { first, second, count: 0, first_at: start, worst_depth: depth }
-  at = @pairs.position_or_insert((first, second), unseen)
-  edit pair = @pairs.value_at(at)
-  pair.count += 1
-  pair.worst_depth = max(pair.worst_depth, depth)
-  @ranking.raise(at, pair.count)
+  @colliding.add(collision)
 }
 
 // Readies the lists for a report. It only looks at the pairs that have come since the last one, and
 // at the rules that are new or were unused then.
 pub fn Findings.catch_up(edit self, draft: Font) {
   proved require @rule_count <= draft.rules.size
-  claim @is_caught_up(draft) and @shapes == old @shapes and @collisions == old @collisions
+  claim @is_caught_up(draft)
+    and @shapes == old @shapes
+    and @colliding.faults == old @colliding.faults
 
-  while @ranking.next_waiting() is some(at) { @ranking.file_next(@pairs.value_at(at).count) }
+  @colliding.catch_up()
   @unattached.catch_up()
   for at in @rule_count..draft.rules.size { @unused.push(RuleId.at(draft.rules, at)) }
   @rule_count = draft.rules.size
@@ -139,44 +98,15 @@ pub fn Findings.catch_up(edit self, draft: Font) {
 }
 
 pub fn Findings.report(self, draft: Font, max_pairs: u32) -> Report {
-  proved require @is_caught_up(draft) and @collisions == collisions_in(draft, @shapes)
+  proved require @is_caught_up(draft) and @colliding.faults == collisions_in(draft, @shapes)
   claim result.is_true_of(draft, @shapes, max_pairs)
 
   Report {
-    pairs: @most_frequent_collisions(max_pairs),
     missing: @missing_characters(),
     unattached: @unattached.most_frequent(max_pairs),
+    colliding: @colliding.most_frequent(max_pairs),
     unused: @unused,
-    may_lack_pairs: @has_too_many_pairs and max_pairs > 0,
   }
-}
-
-// Ties stay in the order that they were met.
-fn Findings.most_frequent_collisions(self, max_count: u32) -> List<CollidingPair> {
-  proved require @ranking.is_caught_up()
-  claim are_most_frequent(result, @collisions, max_count)
-
-  top = @ranking.top(max_count)
-  listed = top.map(at => @pairs.value_at(at))
-  prove every at, entry in @pairs.entry_list() {
-    if top.has(at) {
-      listed.has(entry.value)
-    } else {
-      listed.size == max_count and every pair in listed {
-        pair.count > entry.value.count
-          or (pair.count == entry.value.count
-            and collided_at(@collisions, pair) < collided_at(@collisions, entry.value))
-      }
-    }
-  }
-
-  prove every one in @collisions {
-    if @pairs.has((one.first, one.second)) {
-      is_listed_or_beaten(one, listed, @collisions, max_count)
-    }
-  }
-
-  listed
 }
 
 // The most frequent come first, and ties stay in the order that they were met.
@@ -189,19 +119,20 @@ fn Findings.missing_characters(self) -> List<Missing> {
 // ## What the claims compare with
 
 pub spec fn Findings.is_caught_up(self, draft: Font) -> Bool {
-  @ranking.is_caught_up()
+  @colliding.is_caught_up()
     and @unattached.is_caught_up()
     and @rule_count == draft.rules.size
     and every rule in @unused { not @used.has(rule) }
 }
 
+// The limits on pairs, here and below, are README.md's and not the code's.
 pub spec fn Report.is_true_of(self, draft: Font, shapes: [Shape], max_pairs: Int) -> Bool {
   are_all_missing(@missing, shapes)
     and are_unused(@unused, draft, shapes)
     and tally.are_most_frequent(@unattached.listed, unattached_in(shapes), 65_536, max_pairs)
-    and are_most_frequent(@pairs, collisions_in(draft, shapes), max_pairs)
+    and tally.are_most_frequent(@colliding.listed, collisions_in(draft, shapes), 262_144, max_pairs)
     and @unattached.may_lack_pairs == not can_vouch_for_unattached(shapes, max_pairs)
-    and @may_lack_pairs == not can_vouch_for_collisions(draft, shapes, max_pairs)
+    and @colliding.may_lack_pairs == not can_vouch_for_collisions(draft, shapes, max_pairs)
 }
 
 pub spec fn can_vouch_for_unattached(shapes: [Shape], max_pairs: Int) -> Bool {
@@ -209,7 +140,7 @@ pub spec fn can_vouch_for_unattached(shapes: [Shape], max_pairs: Int) -> Bool {
 }
 
 pub spec fn can_vouch_for_collisions(draft: Font, shapes: [Shape], max_pairs: Int) -> Bool {
-  max_pairs == 0 or count_pairs(collisions_in(draft, shapes)) <= 262_144
+  tally.can_vouch_for(collisions_in(draft, shapes), 262_144, max_pairs)
 }
 
 // Each missing character is listed once, the most frequent first.
@@ -250,85 +181,6 @@ spec fn places_of(shapes: [Shape], character: Char) -> [Shape] {
   shapes.filter(shape => shape.form == :missing(character))
 }
 
-// These are the most frequent of the pairs that are counted, with their figures over all the text.
-spec fn are_most_frequent(listed: [CollidingPair], all: [Collision], max_count: Int) -> Bool {
-  are_true = every pair in listed {
-    pair.is_true_of(all) and is_counted(all, pair.first, pair.second)
-  }
-
-  are_complete = every one in all {
-    if is_counted(all, one.first, one.second) { is_listed_or_beaten(one, listed, all, max_count) }
-  }
-
-  are_ranked = every j in 0..listed.size {
-    every i in 0..j {
-      (listed[i].first, listed[i].second) != (listed[j].first, listed[j].second)
-        and listed[i].count >= listed[j].count
-        and (listed[i].count > listed[j].count
-          or collided_at(all, listed[i]) < collided_at(all, listed[j]))
-    }
-  }
-
-  listed.size <= max_count and are_true and are_complete and are_ranked
-}
-
-// A pair is only left out if the list is full of pairs that came more often, or as often and
-// sooner.
-spec fn is_listed_or_beaten(
-  one: Collision,
-  listed: [CollidingPair],
-  all: [Collision],
-  max_count: Int,
-) -> Bool {
-  count = collisions_of(all, one.first, one.second).size
-  at = all.find_where(other => other.first == one.first and other.second == one.second)
-    else all.size
-  (any pair in listed { pair.first == one.first and pair.second == one.second })
-    or (listed.size == max_count and every pair in listed {
-      pair.count > count or (pair.count == count and collided_at(all, pair) < at)
-    })
-}
-
-// Whether it's among the first 262,144 different pairs to collide.
-spec fn is_counted(all: [Collision], first: GlyphId, second: GlyphId) -> Bool {
-  at = all.find_where(one => one.first == first and one.second == second) else return false
-  count_pairs(all[..at]) < 262_144
-}
-
-spec fn CollidingPair.is_true_of(self, all: [Collision]) -> Bool {
-  own = collisions_of(all, @first, @second)
-  @count == own.size
-    and own.first()?.start == @first_at
-    and (any one in own { one.depth == @worst_depth })
-    and every one in own { one.depth <= @worst_depth }
-}
-
-spec fn collided_at(all: [Collision], pair: CollidingPair) -> Int {
-  all.find_where(one => one.first == pair.first and one.second == pair.second) else all.size
-}
-
-spec fn collisions_of(all: [Collision], first: GlyphId, second: GlyphId) -> [Collision] {
-  all.filter(one => one.first == first and one.second == second)
-}
-
-// How many different pairs collide.
-spec fn count_pairs(all: [Collision]) -> Int {
-  last = all.last() else return 0
-  earlier = all[..all.size - 1]
-  count_pairs(earlier)
-    + if collisions_of(earlier, last.first, last.second).is_empty() { 1 } else { 0 }
-}
-
-proof fn few_are_all_counted(all: [Collision]) {
-  claim if count_pairs(all) <= 262_144 {
-    every one in all { is_counted(all, one.first, one.second) }
-  }
-
-  decreases all.size
-
-  if not all.is_empty() { few_are_all_counted(all[..all.size - 1]) }
-}
-
 // Just the font's rules that no shape names are listed, in the order that they were defined.
 spec fn are_unused(listed: [RuleId], draft: Font, shapes: [Shape]) -> Bool {
   (every i in 1..listed.size { listed[i - 1] < listed[i] }) and every rule: RuleId {
@@ -361,7 +213,9 @@ pub proof fn no_fault_is_hidden(draft: Font, shapes: [Shape], report: Report, ma
     every shape in shapes { shape.form is not :missing(_) }
   }
 
-  claim if max_pairs > 0 and report.pairs.is_empty() { collisions_in(draft, shapes).is_empty() }
+  claim if max_pairs > 0 and report.colliding.listed.is_empty() {
+    collisions_in(draft, shapes).is_empty()
+  }
 
   claim if max_pairs > 0 and report.unattached.listed.is_empty() {
     every shape in shapes { (shape.role, shape.form) is not (:unattached(_), :glyph(_)) }
@@ -374,8 +228,10 @@ pub proof fn ok_hides_no_pair(draft: Font, shapes: [Shape], report: Report, max_
 
   spec all = collisions_in(draft, shapes)
   spec marks = unattached_in(shapes)
-  claim if not report.may_lack_pairs {
-    every one in all { is_listed_or_beaten(one, report.pairs, all, max_pairs) }
+  claim if not report.colliding.may_lack_pairs {
+    every one in all {
+      tally.is_listed_or_beaten(one.pair, report.colliding.listed, all, max_pairs)
+    }
   }
 
   claim if not report.unattached.may_lack_pairs {
@@ -384,6 +240,6 @@ pub proof fn ok_hides_no_pair(draft: Font, shapes: [Shape], report: Report, max_
     }
   }
 
-  few_are_all_counted(all)
+  tally.few_are_all_counted(all, 262_144)
   tally.few_are_all_counted(marks, 65_536)
 }

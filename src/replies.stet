@@ -1,5 +1,6 @@
 // Writes the lines that tell a designer what became of their text.
-import ./findings { CollidingPair, Missing, Report }
+import ./collisions { CollidingPair }
+import ./findings { Missing, Report }
 import ./font { Font, Form, GlyphId, RuleId }
 import ./layout { Base, Shape }
 import ./spelling
@@ -28,10 +29,10 @@ pub fn add_report(edit out: Text, draft: Font, report: Report) {
     out.add("MISSING {spelling.code_of(missing.character)} {missing.count} {missing.first_at}\n")
   }
 
-  spec before_marks = out
+  spec before_unattached = out
   for at, figures in report.unattached.listed {
     invariant out
-      == before_marks
+      == before_unattached
         + report.unattached.listed[..at].flat_map(done => unattached_line(draft, done))
 
     out.add(
@@ -40,12 +41,16 @@ pub fn add_report(edit out: Text, draft: Font, report: Report) {
     out.add("{figures.count} {figures.first_at}\n")
   }
 
-  spec before_pairs = out
-  for at, pair in report.pairs {
-    invariant out == before_pairs + report.pairs[..at].flat_map(done => collision_line(draft, done))
+  spec before_colliding = out
+  for at, figures in report.colliding.listed {
+    invariant out
+      == before_colliding
+        + report.colliding.listed[..at].flat_map(done => collision_line(draft, done))
 
-    out.add("COLLISION {draft.glyphs[pair.first].name} {draft.glyphs[pair.second].name} ")
-    out.add("{pair.count} {pair.first_at} {pair.worst_depth}\n")
+    out.add(
+      "COLLISION {draft.glyphs[figures.pair.first].name} {draft.glyphs[figures.pair.second].name} "
+    )
+    out.add("{figures.count} {figures.first_at} {figures.worst_depth}\n")
   }
 
   spec before_unused = out
@@ -107,7 +112,7 @@ spec fn mark_fields(draft: Font, shape: Shape) -> [u8] {
 pub spec fn report_lines(draft: Font, report: Report) -> [u8] {
   report.missing.flat_map(missing => missing_line(missing))
     + report.unattached.listed.flat_map(pair => unattached_line(draft, pair))
-    + report.pairs.flat_map(pair => collision_line(draft, pair))
+    + report.colliding.listed.flat_map(pair => collision_line(draft, pair))
     + report.unused.flat_map(id => unused_line(draft, id))
 }
 
@@ -123,12 +128,12 @@ spec fn unattached_line(draft: Font, figures: Figures<UnattachedPair>) -> [u8] {
     + " {figures.count} {figures.first_at}\n"
 }
 
-spec fn collision_line(draft: Font, pair: CollidingPair) -> [u8] {
+spec fn collision_line(draft: Font, figures: Figures<CollidingPair>) -> [u8] {
   "COLLISION "
-    + glyph_word(draft, pair.first)
+    + glyph_word(draft, figures.pair.first)
     + " "
-    + glyph_word(draft, pair.second)
-    + " {pair.count} {pair.first_at} {pair.worst_depth}\n"
+    + glyph_word(draft, figures.pair.second)
+    + " {figures.count} {figures.first_at} {figures.worst_depth}\n"
 }
 
 spec fn unused_line(draft: Font, id: RuleId) -> [u8] {

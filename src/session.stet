@@ -28,7 +28,7 @@ pub type Session {
   claim is_setting(@draft, @joiner.clusters, @found.shapes)
   claim @typesetter.shapes == @found.shapes and @typesetter.is_for(@draft)
   claim @detector.shapes == @found.shapes and @detector.is_for(@draft)
-  claim @found.collisions == collisions_in(@draft, @found.shapes)
+  claim @found.colliding.faults == collisions_in(@draft, @found.shapes)
   claim @found.rule_count <= @draft.rules.size
 
   // While the font can still change, nothing has been set in it.
@@ -151,7 +151,7 @@ pub fn Session.flush(edit self, max_pairs: u32, edit out: Text) {
   written = @found.report(@draft, max_pairs)
   replies.add_report(edit out, @draft, written)
   @owes_report = false
-  if written.may_lack_pairs {
+  if written.colliding.may_lack_pairs {
     detail = "more than {findings.max_colliding_pairs} different pairs collide"
     fail ErrorReply(:too_many_collisions, detail)
   }
@@ -170,8 +170,8 @@ fn emit(
   edit out: Text,
 ) {
   proved require detector.is_for(draft)
-  proved require found.collisions == collisions_in(draft, detector.shapes)
-  claim found.collisions == collisions_in(draft, detector.shapes)
+  proved require found.colliding.faults == collisions_in(draft, detector.shapes)
+  claim found.colliding.faults == collisions_in(draft, detector.shapes)
   claim detector.is_for(draft) and detector.shapes == old detector.shapes + shapes
   claim found.shapes == old found.shapes + shapes
   claim out == old out + replies.shape_lines(draft, shapes)
