@@ -3,12 +3,12 @@
 import sorted { SortedMap }
 
 // An item leaves the order when its count changes, and waits to be filed again. So however often it
-// comes between two flushes, it's only moved once. The caller stores the counts.
+// comes between two flushes, it's only moved once.
 pub type Ranking {
   order: SortedMap<(Int, Int), ()> = SortedMap.new(),  // by the negated count, and then the number
   is_filed: List<Bool> = [],
   waiting: List<Size> = [],
-  pub readonly counts: ProofOnly<List<Int>> = proof_only([]),
+  pub readonly counts: List<Int> = [],
 }
   claim @order.is_valid() and @is_filed.size == @counts.size
   claim every number in @waiting { number < @counts.size }
@@ -27,39 +27,38 @@ pub fn Ranking.new() -> Ranking {
   Ranking {}
 }
 
-// Notes that an item's count has gone up by one, to `count`. A new item has the next number.
-pub fn Ranking.raise(edit self, number: Size, count: Int) {
-  proved require number <= @counts.size and count == (@counts.get(number) else 0) + 1
+// Counts an item once more. A new item has the next number.
+pub fn Ranking.raise(edit self, number: Size) {
+  proved require number <= @counts.size
   claim @counts.size == max(old @counts.size, number + 1)
-  claim every other, now in @counts {
-    now == if other == number { count } else { (old @counts)[other] }
+  claim every other, count in @counts {
+    count == ((old @counts).get(other) else 0) + if other == number { 1 } else { 0 }
   }
 
-  if number == @is_filed.size {
+  if number == @counts.size {
+    @counts.push(1)
     @is_filed.push(false)
     @waiting.push(number)
-    @counts = proof_only(@counts + [count])
     return
   }
 
-  @counts = proof_only(@counts.with_item_at(number, count))
   if @is_filed[number] {
-    _ = @order.remove((1 - count, number))
+    _ = @order.remove((-@counts[number], number))
     @is_filed[number] = false
     @waiting.push(number)
   }
+
+  @counts[number] += 1
 }
 
-// Returns the number of the next item to file, or none once the ranking has caught up.
-pub fn Ranking.next_waiting(self) -> Size? { @waiting.last() }
+// Files the items that have come since the last call.
+pub fn Ranking.catch_up(edit self) {
+  claim @is_caught_up() and @counts == old @counts
 
-pub fn Ranking.file_next(edit self, count: Int) {
-  proved require @waiting.last() is some(number) and @counts[number] == count
-  claim @counts == old @counts
-
-  number = @waiting.remove(@waiting.size - 1)
-  _ = @order.put((-count, number), ())
-  @is_filed[number] = true
+  while @waiting.pop() is some(number) {
+    _ = @order.put((-@counts[number], number), ())
+    @is_filed[number] = true
+  }
 }
 
 // Returns the numbers of the most frequent items, in order.

@@ -8,10 +8,11 @@ test "a ranking agrees with sorting all the counts, whenever it's read" (steps: 
       :add(pick) => {
         number = min(pick, counts.size)
         counts.increment(number)
-        ranking.raise(number, counts[number])
+        ranking.raise(number)
       }
       :list(max_count) => {
-        while ranking.next_waiting() is some(number) { ranking.file_next(counts[number]) }
+        ranking.catch_up()
+        expect ranking.counts == counts.values()
         ranked = counts.keys().sorted_by(number => -counts[number])
         expect ranking.top(u32(max_count)) == ranked.first_items(max_count)
       }

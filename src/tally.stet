@@ -16,9 +16,12 @@ pub data Listing<P> {
   may_lack_pairs: Bool,  // Some were asked for, but there were too many to count them all.
 }
 
+// What a tally keeps of a pair, besides the count in its ranking.
+data Seen { first_at: Int, worst_depth: Int }
+
 pub type Tally<P: Key + Plain> {
   pub readonly max_counted: Size,  // Only this many different pairs are counted, the first to come.
-  pairs: Map<P, Figures<P>> = Map(),
+  pairs: Map<P, Seen> = Map(),
   ranking: Ranking = Ranking(),  // of the pairs, by their positions in that map
   has_too_many: Bool = false,
   pub readonly faults: ProofOnly<List<Fault<P>>> = proof_only([]),
@@ -27,15 +30,12 @@ pub type Tally<P: Key + Plain> {
   claim @pairs.size == min(count_pairs(@faults), @max_counted)
   claim every pair: P { @pairs.has(pair) == is_counted(@faults, pair, @max_counted) }
   claim every pair: P {
-    if @pairs.get(pair) is some(figures) {
-      figures.pair == pair and are_true_of(figures, @faults)
-    } else {
-      @has_too_many or faults_of(@faults, pair).is_empty()
-    }
+    @pairs.has(pair) or @has_too_many or faults_of(@faults, pair).is_empty()
   }
-
   claim @ranking.counts.size == @pairs.size
-  claim every at, entry in @pairs.entry_list() { @ranking.counts.get(at) == entry.value.count }
+  claim every at in 0..@pairs.size {
+    are_true_of(figures_at(@pairs, @ranking.counts, at), @faults)
+  }
 
   // The map is in the order that its keys were met, which settles ties.
   claim every j, later in @pairs.entry_list() {
@@ -62,19 +62,17 @@ pub fn Tally.add(edit self, fault: Fault<P>) {
     return
   }
 
-  unseen = Figures { pair, count: 0, first_at: start, worst_depth: depth }
-  at = @pairs.position_or_insert(pair, unseen)
-  edit figures = @pairs.value_at(at)
-  figures.count += 1
-  figures.worst_depth = max(figures.worst_depth, depth)
-  @ranking.raise(at, figures.count)
+  at = @pairs.position_or_insert(pair, Seen { first_at: start, worst_depth: depth })
+  edit seen = @pairs.value_at(at)
+  seen.worst_depth = max(seen.worst_depth, depth)
+  @ranking.raise(at)
 }
 
 // Readies the list. It only looks at the pairs that have come since the last call.
 pub fn Tally.catch_up(edit self) {
   claim @is_caught_up() and @faults == old @faults and @max_counted == old @max_counted
 
-  while @ranking.next_waiting() is some(at) { @ranking.file_next(@pairs.value_at(at).count) }
+  @ranking.catch_up()
 }
 
 // Ties stay in the order that they were met.
@@ -84,14 +82,14 @@ pub fn Tally.most_frequent(self, max_listed: u32) -> Listing<P> {
   claim result.may_lack_pairs == not can_vouch_for(@faults, @max_counted, max_listed)
 
   top = @ranking.top(max_listed)
-  listed = top.map(at => @pairs.value_at(at))
+  listed = top.map(at => figures_at(@pairs, @ranking.counts, at))
   prove every at, entry in @pairs.entry_list() {
     if top.has(at) {
-      listed.has(entry.value)
+      any figures in listed { figures.pair == entry.key }
     } else {
       listed.size == max_listed and every figures in listed {
-        figures.count > entry.value.count
-          or (figures.count == entry.value.count
+        figures.count > @ranking.counts[at]
+          or (figures.count == @ranking.counts[at]
             and met_at(@faults, figures.pair) < met_at(@faults, entry.key))
       }
     }
@@ -102,6 +100,11 @@ pub fn Tally.most_frequent(self, max_listed: u32) -> Listing<P> {
   }
 
   Listing { listed, may_lack_pairs: @has_too_many and max_listed > 0 }
+}
+
+fn figures_at<P: Key + Plain>(pairs: Map<P, Seen>, counts: [Int], at: Int) -> Figures<P> {
+  Seen { first_at, worst_depth } = pairs.value_at(at)
+  Figures { pair: pairs.key_at(at), count: counts[at], first_at, worst_depth }
 }
 
 // ## What the claims compare with
