@@ -1,6 +1,9 @@
 // Proves that ignored characters change nothing but places and sizes. Throughout, `bare` is what
 // comes of the same text without them.
 import ./anchors { NameId }
+import ./clustering {
+  clusters_of_all, clusters_of_passage, differ_only_in_size, opening_cluster, whole_text,
+}
 import ./collisions {
   Collision, collision_of, collisions_in, collisions_with, inked_run, is_attached_to,
   neighbors_after,
@@ -8,7 +11,6 @@ import ./collisions {
 import ./findings { has_applied }
 import ./font { Font, RuleId }
 import ./hosts { host_after }
-import ./joiner { clusters_of, clusters_of_all, differ_only_in_size, first_cluster, whole_text }
 import ./joins { Cluster }
 import ./layout { Shape, is_ignored, is_setting, spacing_shapes }
 import ./letters { letters_of, span_cuts }
@@ -45,8 +47,8 @@ proof fn text_joins_alike(draft: Font, text: [Char]) {
 
   spec bare = letters_of(draft, text)
   claim differ_only_in_size(
-    visible_clusters(draft, clusters_of(draft, text)),
-    clusters_of(draft, bare),
+    visible_clusters(draft, clusters_of_passage(draft, text)),
+    clusters_of_passage(draft, bare),
   )
 
   decreases text.size
@@ -55,9 +57,9 @@ proof fn text_joins_alike(draft: Font, text: [Char]) {
     joined = draft.joins.longest(bare, bare.size)
     span_cuts(draft, text, joined.size)
     prove letters_of(draft, bare) == bare
-    prove first_cluster(draft, bare) == joined
-    prove not is_ignored(draft, first_cluster(draft, text))
-    text_joins_alike(draft, text[first_cluster(draft, text).size..])
+    prove opening_cluster(draft, bare) == joined
+    prove not is_ignored(draft, opening_cluster(draft, text))
+    text_joins_alike(draft, text[opening_cluster(draft, text).size..])
   }
 }
 

@@ -1,8 +1,8 @@
 // Sets text in a font, by giving each cluster of characters a shape and a position.
 import ./anchors { Mark }
+import ./clustering
 import ./font { Font, Form, Glyph, GlyphId, Offset, RuleId }
 import ./hosts { Hosts, host_after }
-import ./joiner
 import ./joins { Cluster }
 import ./letters { ends_in_letter, letters_of }
 
@@ -241,7 +241,7 @@ pub spec fn end_of(last: Shape?) -> Int {
 }
 
 pub proof fn setting_spells(draft: Font, clusters: [Cluster], shapes: [Shape], text: [Char]) {
-  require is_setting(draft, clusters, shapes) and joiner.divides(draft, text, clusters)
+  require is_setting(draft, clusters, shapes) and clustering.divides(draft, text, clusters)
   claim spells(draft, shapes, text)
 
   prove every i in 0..shapes.size {

@@ -1,9 +1,10 @@
 // One designer's font, and the proof that's made with it. Nothing here waits.
+import ./clustering { clusters_of_all, whole_text }
 import ./collisions { Detector, collisions_in }
 import ./findings { Findings, Report }
 import ./font { Definition, Font }
 import ./ignoring
-import ./joiner { Joiner, clusters_of_all, whole_text }
+import ./joiner { Joiner }
 import ./layout { Shape, Typesetter, is_setting }
 import ./errors { ErrorReply }
 import ./replies
@@ -111,7 +112,7 @@ pub fn Session.settle(edit self, edit out: Text) {
   shapes = @typesetter.feed(@draft, @joiner.flush(@draft))
   emit(@draft, shapes, edit @detector, edit @found, edit out)
   proof {
-    joiner.divides_passages(@draft, @joiner.passages)
+    clustering.divides_passages(@draft, @joiner.passages)
     layout.setting_spells(@draft, @joiner.clusters, @found.shapes, whole_text(@joiner.passages))
   }
 }
