@@ -1,7 +1,7 @@
 // Terms and proofs for the clusters that a text should have, with its ignored characters. A passage
 // is the text between two flushes. The terms in src/joins.stet are for its letters alone.
 import ./font { Font }
-import ./joins { Cluster }
+import ./joins { Cluster, Content }
 import ./letters { ends_in_letter, letters_of, span, span_cuts }
 
 // The clusters of a whole passage. Every character is in exactly one.
@@ -19,7 +19,8 @@ pub spec fn opening_cluster(draft: Font, text: [Char]) -> Cluster {
   claim 1 <= result.size <= text.size
 
   letters = letters_of(draft, text)
-  single = Cluster { first: text[0], size: 1, join: none }
+  content: Content = if draft.ignored.has(text[0]) { :ignored } else { :letter(text[0]) }
+  single = Cluster { content, size: 1 }
   joined = if letters.is_empty() { single } else { draft.joins.longest(letters, letters.size) }
   size = if letters.is_empty() { text.size } else { span(draft, text, joined.size) }
   if size > Int.max_value() { return single }  // No session gets that far.
@@ -36,9 +37,7 @@ pub spec fn clusters_of_all(draft: Font, passages: [List<Char>]) -> [Cluster] {
 pub spec fn total_size(clusters: [Cluster]) -> Int { clusters.sum(cluster => cluster.size) }
 
 pub spec fn differ_only_in_size(one: [Cluster], other: [Cluster]) -> Bool {
-  one.size == other.size and every i, cluster in one {
-    cluster.first == other[i].first and cluster.join == other[i].join
-  }
+  one.size == other.size and every i, cluster in one { cluster.content == other[i].content }
 }
 
 // Whether each cluster is made of the characters at its place, and together they cover the text.
@@ -55,17 +54,11 @@ spec fn is_cluster_at(draft: Font, text: [Char], start: Int, cluster: Cluster) -
 
 spec fn is_made_of(draft: Font, own: [Char], cluster: Cluster) -> Bool {
   letters = letters_of(draft, own)
-  if letters.is_empty() {
-    return draft.ignored.has(cluster.first) and cluster.join is none
+  match cluster.content {
+    :letter(letter) => ends_in_letter(draft, own) and letters == [letter]
+    :joined(join) => ends_in_letter(draft, own) and draft.joins.rules.get(letters) == join
+    :ignored => letters.is_empty()
   }
-
-  ends_in_letter(draft, own)
-    and cluster.first == letters[0]
-    and if cluster.join is none {
-      letters.size == 1
-    } else {
-      draft.joins.rules.get(letters) == cluster.join
-    }
 }
 
 pub proof fn divides_passages(draft: Font, passages: [List<Char>]) {

@@ -79,10 +79,10 @@ pub fn Font.new() -> Font {
   Font {}
 }
 
+// The form of a character that's neither joined nor ignored.
 pub fn Font.form_of(self, character: Char) -> Form {
   claim @draws(character, result)
 
-  if @ignored.has(character) { return :ignored }
   match character {
     '\n' => :newline
     '\r' => :carriage_return
@@ -304,9 +304,8 @@ pub spec fn Font.defined_width(self, form: Form) -> Int {
   }
 }
 
-// Whether this is the form of a character that isn't joined.
+// Whether this is the form of a character that's neither joined nor ignored.
 pub spec fn Font.draws(self, character: Char, form: Form) -> Bool {
-  if @ignored.has(character) { return form is :ignored }
   is_ending = character is '\n' | '\r'
   match form {
     :newline => character == '\n'

@@ -18,8 +18,8 @@ import ./unattached { UnattachedMark, unattached_in }
 
 // ## Joins
 
-spec fn visible_clusters(draft: Font, clusters: [Cluster]) -> [Cluster] {
-  clusters.filter(cluster => not is_ignored(draft, cluster))
+spec fn visible_clusters(clusters: [Cluster]) -> [Cluster] {
+  clusters.filter(cluster => not is_ignored(cluster))
 }
 
 pub spec fn strips(draft: Font, passages: [List<Char>], bare: [List<Char>]) -> Bool {
@@ -30,7 +30,7 @@ pub spec fn strips(draft: Font, passages: [List<Char>], bare: [List<Char>]) -> B
 pub proof fn passages_join_alike(draft: Font, passages: [List<Char>], bare: [List<Char>]) {
   require strips(draft, passages, bare) and whole_text(passages).size <= Int.max_value()
   claim differ_only_in_size(
-    visible_clusters(draft, clusters_of_all(draft, passages)),
+    visible_clusters(clusters_of_all(draft, passages)),
     clusters_of_all(draft, bare),
   )
   decreases passages.size
@@ -47,7 +47,7 @@ proof fn text_joins_alike(draft: Font, text: [Char]) {
 
   spec bare = letters_of(draft, text)
   claim differ_only_in_size(
-    visible_clusters(draft, clusters_of_passage(draft, text)),
+    visible_clusters(clusters_of_passage(draft, text)),
     clusters_of_passage(draft, bare),
   )
 
@@ -58,7 +58,7 @@ proof fn text_joins_alike(draft: Font, text: [Char]) {
     span_cuts(draft, text, joined.size)
     prove letters_of(draft, bare) == bare
     prove opening_cluster(draft, bare) == joined
-    prove not is_ignored(draft, opening_cluster(draft, text))
+    prove not is_ignored(opening_cluster(draft, text))
     text_joins_alike(draft, text[opening_cluster(draft, text).size..])
   }
 }
@@ -174,21 +174,20 @@ pub proof fn settings_are_alike(
   bare: [Shape],
 ) {
   require is_setting(draft, clusters, shapes) and is_setting(draft, bare_clusters, bare)
-  require differ_only_in_size(visible_clusters(draft, clusters), bare_clusters)
+  require differ_only_in_size(visible_clusters(clusters), bare_clusters)
   claim are_alike(visible(shapes), bare) and have_same_hosts(visible(shapes), bare)
   decreases shapes.size
 
   if shapes.is_empty() { return }
   last = shapes.size - 1
   earlier = visible(shapes[..last])
-  if is_ignored(draft, clusters[last]) {
+  if is_ignored(clusters[last]) {
     settings_are_alike(draft, clusters[..last], shapes[..last], bare_clusters, bare)
     prove visible(shapes) == earlier
     return
   }
 
-  prove visible_clusters(draft, clusters)
-    == visible_clusters(draft, clusters[..last]) + [clusters[last]]
+  prove visible_clusters(clusters) == visible_clusters(clusters[..last]) + [clusters[last]]
   end = bare.size - 1
   settings_are_alike(draft, clusters[..last], shapes[..last], bare_clusters[..end], bare[..end])
   prove visible(shapes) == earlier + [shapes[last]]

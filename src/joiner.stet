@@ -8,9 +8,9 @@ import ./letters { letters_of, span, span_cuts }
 import ./widening { are_sizes_of, later_sizes, next_sizes, widened_are_certain }
 
 pub type Joiner {
-  held: List<Char> = [],         // the last letters, if a joined form may begin there
-  sizes: List<Int> = [],         // of each held letter, with the ignored characters before it
-  ignored_run: Cluster? = none,  // the ignored characters since the last letter
+  held: List<Char> = [],   // the last letters, if a joined form may begin there
+  sizes: List<Int> = [],   // of each held letter, with the ignored characters before it
+  ignored_count: Int = 0,  // how many ignored characters have come since the last letter
 
   // A passage is the text between two flushes.
   pub readonly passages: ProofOnly<List<List<Char>>> = proof_only([]),
@@ -57,7 +57,12 @@ pub fn Joiner.flush(edit self, draft: Font) -> List<Cluster> {
   var clusters = @release(draft, is_final: true)
 
   // Every character needs a shape, and there may never be another letter to take these in.
-  if @ignored_run.take() is some(run) { clusters.push(run) }
+  if @ignored_count > 0 {
+    prove draft.ignored.has(@waiting[0])
+    clusters.push(Cluster { content: :ignored, size: @ignored_count })
+  }
+
+  @ignored_count = 0
   @waiting = proof_only([])
   @passages = proof_only(@passages + [@unflushed])
   @unflushed = proof_only([])
@@ -79,15 +84,15 @@ fn Joiner.hold(edit self, draft: Font, chunk: [Char]) {
   for at, character in chunk {
     invariant @holds_waiting(draft) and @waiting == old @waiting + chunk[..at]
 
-    size = (@ignored_run?.size else 0) + 1
+    size = @ignored_count + 1
     proof next_sizes(draft, @waiting, @sizes, character, size)
     @waiting = proof_only(@waiting + [character])
     if draft.ignored.has(character) {
-      @ignored_run = Cluster { first: @ignored_run?.first else character, size, join: none }
+      @ignored_count = size
     } else {
       @held.push(character)
       @sizes.push(size)
-      @ignored_run = none
+      @ignored_count = 0
     }
   }
 }
@@ -158,13 +163,10 @@ spec fn Joiner.leads_to(self, draft: Font, rest: MoreText) -> Bool {
 // Whether the held letters, their sizes and the ignored run stand for the text that's waiting.
 spec fn Joiner.holds_waiting(self, draft: Font) -> Bool {
   if draft.ignored.is_empty() {
-    return @held == @waiting and @sizes.is_empty() and @ignored_run is none
+    return @held == @waiting and @sizes.is_empty() and @ignored_count == 0
   }
 
   @held == letters_of(draft, @waiting)
     and are_sizes_of(draft, @waiting, @sizes)
-    and @sizes.sum() + (@ignored_run?.size else 0) == @waiting.size
-    and if @ignored_run is some(run) {
-      @waiting.get(@sizes.sum()) == run.first and run.join is none
-    }
+    and @sizes.sum() + @ignored_count == @waiting.size
 }

@@ -4,8 +4,13 @@ import ./font { GlyphId, RuleId }
 
 pub data Join { glyph: GlyphId, rule: RuleId }
 
-// The characters that make up one shape.
-pub data Cluster { first: Char, size: Int, join: Join? } where size >= 1
+// The characters that make up one shape. Its size counts any ignored ones among them.
+pub data Cluster { content: Content, size: Int } where size >= 1
+
+pub type Content =
+  | letter(Char)
+  | joined(Join)
+  | ignored  // A flush found these ignored characters with no letter after them.
 
 pub type Joins {
   pub readonly rules: Map<List<Char>, Join> = Map(),
@@ -58,12 +63,12 @@ fn Joins.first_cluster(self, text: [Char], is_final: Bool) -> Cluster? {
     }
   }
 
-  var longest = Cluster { first: text[0], size: 1, join: none }
+  var longest = Cluster { content: :letter(text[0]), size: 1 }
   for size in 1..text.size + 1 {
     invariant longest == @longest(text, size - 1)
 
     letters = text[..size]
-    if @rules.get(letters) is some(join) { longest = Cluster { first: text[0], size, join } }
+    if @rules.get(letters) is some(join) { longest = Cluster { content: :joined(join), size } }
     if not @prefixes.has(letters) {
       prove every rest: MoreText {
         if rest.may_follow(is_final) {
@@ -99,21 +104,19 @@ pub spec fn Joins.longest(self, text: [Char], limit: Int) -> Cluster {
   claim 1 <= result.size <= max(limit, 1) and @fits(text, 0, result)
   decreases limit
 
-  if limit <= 0 { return Cluster { first: text[0], size: 1, join: none } }
+  if limit <= 0 { return Cluster { content: :letter(text[0]), size: 1 } }
   if limit > Size.max_items() { return @longest(text, limit - 1) }  // No rule can be that long.
   join = @rules.get(text[..limit]) else return @longest(text, limit - 1)
-  Cluster { first: text[0], size: limit, join }
+  Cluster { content: :joined(join), size: limit }
 }
 
 spec fn Joins.fits(self, text: [Char], start: Int, cluster: Cluster) -> Bool {
   end = start + cluster.size
-  0 <= start < end <= text.size
-    and cluster.first == text[start]
-    and if cluster.join is none {
-      cluster.size == 1
-    } else {
-      @rules.get(text[start..end]) == cluster.join
-    }
+  0 <= start < end <= text.size and match cluster.content {
+    :letter(letter) => cluster.size == 1 and letter == text[start]
+    :joined(join) => @rules.get(text[start..end]) == join
+    :ignored => false
+  }
 }
 
 // Text that may come later. Unlike a list in the code, it can be any length.

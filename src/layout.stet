@@ -105,20 +105,13 @@ fn Pen.move_past(edit self, draft: Font, shape: Shape) {
 
 // The cluster's shape, where it goes if no rule moves it.
 fn Typesetter.at_end_of_line(self, draft: Font, cluster: Cluster) -> Shape {
-  form: Form = if cluster.join is some(join) {
-    :glyph(join.glyph)
-  } else {
-    draft.form_of(cluster.first)
+  (form, join): (Form, RuleId?) = match cluster.content {
+    :letter(letter) => (draft.form_of(letter), none)
+    :joined(found) => (:glyph(found.glyph), found.rule)
+    :ignored => (:ignored, none)
   }
 
-  Shape {
-    start: @covered,
-    size: cluster.size,
-    line: @pen.line,
-    x: @pen.x,
-    form,
-    join: cluster.join?.rule,
-  }
+  Shape { start: @covered, size: cluster.size, line: @pen.line, x: @pen.x, form, join }
 }
 
 // ## What the claims compare with
@@ -138,13 +131,11 @@ pub spec fn is_setting(draft: Font, clusters: [Cluster], shapes: [Shape]) -> Boo
 }
 
 spec fn stands_for(draft: Font, shape: Shape, cluster: Cluster) -> Bool {
-  shape.size == cluster.size
-    and shape.join == cluster.join?.rule
-    and if cluster.join is some(join) {
-      shape.form == :glyph(join.glyph)
-    } else {
-      draft.draws(cluster.first, shape.form)
-    }
+  shape.size == cluster.size and match cluster.content {
+    :letter(letter) => shape.join is none and draft.draws(letter, shape.form)
+    :joined(join) => shape.join == join.rule and shape.form == :glyph(join.glyph)
+    :ignored => shape.join is none and shape.form is :ignored
+  }
 }
 
 spec fn follows(draft: Font, earlier: [Shape], shape: Shape) -> Bool {
@@ -268,16 +259,17 @@ pub proof fn spacing_skips_others(draft: Font, clusters: [Cluster], shapes: [Sha
 }
 
 spec fn spacing_clusters(draft: Font, clusters: [Cluster]) -> [Cluster] {
-  clusters.filter(cluster => not is_mark(draft, cluster) and not is_ignored(draft, cluster))
+  clusters.filter(cluster => not is_mark(draft, cluster) and not is_ignored(cluster))
 }
 
-pub spec fn is_ignored(draft: Font, cluster: Cluster) -> Bool {
-  cluster.join is none and draft.ignored.has(cluster.first)
-}
+pub spec fn is_ignored(cluster: Cluster) -> Bool { cluster.content is :ignored }
 
 spec fn is_mark(draft: Font, cluster: Cluster) -> Bool {
-  join = cluster.join else return draft.mark_of(draft.form_of(cluster.first)) is not none
-  draft.marks.has(join.glyph)
+  match cluster.content {
+    :letter(letter) => draft.mark_of(draft.form_of(letter)) is not none
+    :joined(join) => draft.marks.has(join.glyph)
+    :ignored => false
+  }
 }
 
 // Marks never move a letter. `bare` is how the same text is set if its marks are left out, along
