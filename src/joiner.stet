@@ -74,12 +74,6 @@ fn Joiner.hold(edit self, draft: Font, chunk: [Char]) {
   proved require @holds_waiting(draft)
   claim @holds_waiting(draft) and @waiting == old @waiting + chunk
 
-  // A font that ignores nothing shouldn't pay for the sizes.
-  if draft.ignored.is_empty() {
-    @waiting = proof_only(@waiting + chunk)
-    return @held.extend(chunk)
-  }
-
   // Ignored characters are only counted, so a run of them can be any length.
   for at, character in chunk {
     invariant @holds_waiting(draft) and @waiting == old @waiting + chunk[..at]
@@ -112,12 +106,10 @@ fn Joiner.release(edit self, draft: Font, is_final: Bool) -> List<Cluster> {
   (joined, count) = draft.joins.split(@held, is_final)
   spec bare = joined
   var clusters = joined
+  if @sizes.any(size => size != 1) { resize(edit clusters, @sizes) }  // This test only saves time.
+  proof later_sizes(draft, text, @sizes, count)
   @held.remove_range(0, count)
-  if not draft.ignored.is_empty() {
-    proof later_sizes(draft, text, @sizes, count)
-    resize(edit clusters, @sizes)
-    @sizes.remove_range(0, count)
-  }
+  @sizes.remove_range(0, count)
 
   @waiting = proof_only(text[span(draft, text, count)..])
   proof span_cuts(draft, text, count)
@@ -160,12 +152,8 @@ spec fn Joiner.leads_to(self, draft: Font, rest: MoreText) -> Bool {
     == @clusters + clusters_of_passage(draft, @waiting + rest.text)
 }
 
-// Whether the held letters, their sizes and the ignored run stand for the text that's waiting.
+// Whether the held letters, their sizes and the ignored count stand for the text that's waiting.
 spec fn Joiner.holds_waiting(self, draft: Font) -> Bool {
-  if draft.ignored.is_empty() {
-    return @held == @waiting and @sizes.is_empty() and @ignored_count == 0
-  }
-
   @held == letters_of(draft, @waiting)
     and are_sizes_of(draft, @waiting, @sizes)
     and @sizes.sum() + @ignored_count == @waiting.size
