@@ -1,6 +1,6 @@
 // What a proof has found so far, which each flush reports.
 import ./collisions { CollidingPair, Collision, collisions_in }
-import ./font { Font, GlyphId, RuleId }
+import ./font { Font, RuleId }
 import ./layout { Shape }
 import ./letters { letters_of }
 import ./tally { Listing, Tally }

@@ -242,11 +242,12 @@ fn Draft.has_ink(self, shape: Placed) -> Bool {
 // those cases.
 fn Draft.report(self, shapes: [Placed], max_pairs: Int) -> Text {
   var missing = Map<Text, List<Int>>(), collisions = Map<Text, List<(Int, Int)>>()
-  var loose = Map<Text, List<Int>>()
+  var unattached = Map<Text, List<Int>>()
   for at, second in shapes {
     if @marks.has(second.glyph) and second.anchor == "-" {
       bases = shapes[..at].filter(shape => @takes_room(shape) and shape.line == second.line)
-      loose.get_or_insert("{bases.last()?.glyph else "-"} {second.glyph}", []).push(second.start)
+      unattached.get_or_insert("{bases.last()?.glyph else "-"} {second.glyph}", [])
+        .push(second.start)
     }
 
     if second.glyph == "<missing>" {
@@ -269,8 +270,8 @@ fn Draft.report(self, shapes: [Placed], max_pairs: Int) -> Text {
     out.add("MISSING {code} {starts.size} {starts[0]}\n")
   }
 
-  ranked_loose = loose.into_list().first_items(65_536).sorted_by(entry => -entry.1.size)
-  for (pair, starts) in ranked_loose.first_items(max_pairs) {
+  ranked_unattached = unattached.into_list().first_items(65_536).sorted_by(entry => -entry.1.size)
+  for (pair, starts) in ranked_unattached.first_items(max_pairs) {
     out.add("UNATTACHED {pair} {starts.size} {starts[0]}\n")
   }
 

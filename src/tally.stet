@@ -51,8 +51,6 @@ pub fn Tally.new(max_counted: Size) -> Tally<P> {
 }
 
 pub fn Tally.add(edit self, fault: Fault<P>) {
-  from fault
-
   claim @faults == old @faults + [fault] and @max_counted == old @max_counted
 
   @faults = proof_only(@faults + [fault])

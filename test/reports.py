@@ -62,15 +62,15 @@ def reports(commands):
 def check_past_the_limits():
     """The most frequent pair in each text is the first that isn't counted."""
     colliding = letter_pairs(513) + [line(g(511), g(0))] * 2 + [line(g(511), g(1))] * 5
-    loose = mark_pairs(257) + [line(g(255), m(255))] * 2 + [line(g(256), m(0))] * 5
+    unattached = mark_pairs(257) + [line(g(255), m(255))] * 2 + [line(g(256), m(0))] * 5
     assert reports([FONT, *colliding, "FLUSH 2\nFLUSH 0\n"]) == [
         ["COLLISION g511 g0 3 786429 1", "COLLISION g0 g0 1 0 1", TOO_MANY_COLLISIONS],
         ["OK"],
     ]
-    assert reports([FONT, *loose, "FLUSH 2\n"]) == [
+    assert reports([FONT, *unattached, "FLUSH 2\n"]) == [
         ["UNATTACHED g255 m255 3 196606", "UNATTACHED g0 m0 1 1", TOO_MANY_UNATTACHED]
     ]
-    assert reports([FONT, *loose, *colliding, "FLUSH 1\n"]) == [
+    assert reports([FONT, *unattached, *colliding, "FLUSH 1\n"]) == [
         ["UNATTACHED g255 m255 3 196606", "COLLISION g511 g0 3 983826 1", TOO_MANY_COLLISIONS]
     ]
 
@@ -115,7 +115,7 @@ def check_crossing_the_limits():
         add_line(g(first), *"<" * (depth - 1), g(second))
 
     def add_mark(base, mark):
-        loose.add(f"g{base} m{mark}", size + 1)
+        unattached.add(f"g{base} m{mark}", size + 1)
         add_line(g(base), m(mark))
 
     def add_line(*characters):
@@ -124,7 +124,7 @@ def check_crossing_the_limits():
         commands.append(line(*characters))
 
     colliding = ModelList("COLLISION", 262_144, TOO_MANY_COLLISIONS)
-    loose = ModelList("UNATTACHED", 65_536, TOO_MANY_UNATTACHED)
+    unattached = ModelList("UNATTACHED", 65_536, TOO_MANY_UNATTACHED)
     letters = " ".join(f"g{n}" for n in range(513))
     deepen = f"GLYPH back 0\nCHAR < back\nGROUP FIRST @all {letters}\nKERN @all back -1\n"
     commands, size, expected = [FONT, deepen], 0, []
@@ -143,8 +143,8 @@ def check_crossing_the_limits():
 
         count = rng.choice([0, 1, 5, 50])
         commands.append(f"FLUSH {count}\n")
-        ending = (colliding.errors(count) + loose.errors(count) + ["OK"])[0]
-        expected.append(loose.lines(count) + colliding.lines(count) + [ending])
+        ending = (colliding.errors(count) + unattached.errors(count) + ["OK"])[0]
+        expected.append(unattached.lines(count) + colliding.lines(count) + [ending])
 
     assert {lines[-1] for lines in expected} == {"OK", TOO_MANY_COLLISIONS, TOO_MANY_UNATTACHED}
     assert reports(commands) == expected
