@@ -1,11 +1,26 @@
 #!/usr/bin/env python3
 """Checks the built server on real sockets."""
 import socket
+import subprocess
+import sys
 import time
 from concurrent.futures import ThreadPoolExecutor
 from contextlib import ExitStack, contextmanager
+from pathlib import Path
 
 from harness import PORT, running_server, talk, text_command
+
+
+def check_example():
+    """README.md shows this report."""
+    folder = Path(__file__).resolve().parent.parent / "example"
+    command = [sys.executable, "proof.py", "127.0.0.1", str(PORT), "font.txt", "book.txt"]
+    reply = subprocess.check_output(command, cwd=folder, text=True, timeout=120).splitlines()
+    assert [line for line in reply if not line.startswith(("OK", "SHAPE"))] == [
+        "MISSING U+0021 1 14",
+        "COLLISION f l 1 10 30",
+        "UNUSED kern T,@round",
+    ]
 
 
 def check_end_of_input():
@@ -327,6 +342,7 @@ def check_pause_on_full_server():
 
 def main():
     with running_server(gigabytes=16) as server:
+        check_example()
         check_end_of_input()
         check_end_after_ignored()
         check_end_of_empty_book()

@@ -1,0 +1,2 @@
+Toffee
+To flee!
