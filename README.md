@@ -1,93 +1,151 @@
 # Font Proofing Stream
 
-A TCP server that runs sample text through a draft font's rules. You send widths, edge profiles, joins, kerning, marks, anchors and characters to ignore, and then text. Positioned shapes stream back with the rules that made them, and each flush lists missing characters, the most frequent unattached marks and collisions, and unused rules.
+This is a TCP server for testing a draft typeface on whole books before you release it. It sets your text by the font's rules, and tells you which characters the font lacks, which letters collide, which accents have nothing to attach to, and which rules never applied.
 
-## Run it
+## Proof a book
+
+Build the server and start it. It has no sign-in or encryption, so only listen on a network that you trust.
 
 ```sh
 stet build
 tmp/main --listen 127.0.0.1:7070
 ```
 
-Then, in another terminal (this uses bash):
+You need two files. The font is a list of commands, like [example/font.txt](example/font.txt). The book is plain UTF-8 text, like [example/book.txt](example/book.txt), which has the two lines `Toffee` and `To flee!`.
+
+The small client [example/proof.py](example/proof.py) sends the font, then the book in one `TEXT` command, and then a `FLUSH`, which asks for the report. Run it in another terminal, and pick the report and any errors out of the replies:
 
 ```sh
-exec 3<>/dev/tcp/127.0.0.1/7070
-cat >&3 <<'END'
-GLYPH T 600 250..350 0..600
-GLYPH o 500 20..480 -
-GLYPH f 300 50..200 50..380
-GLYPH f_f 560 50..460 50..640
-CHAR T T
-CHAR o o
-CHAR f f
-JOIN f f = f_f
-GROUP SECOND @round o
-KERN T @round -80
-KERN T o -120
-TEXT 3
-TofTEXT 3
-fT!FLUSH
-END
-head -n 22 <&3 | grep -v '^OK'
+python3 example/proof.py 127.0.0.1 7070 example/font.txt example/book.txt > tmp/replies.txt
+grep -v -e '^OK' -e '^SHAPE' tmp/replies.txt
+```
+
+```
+MISSING U+0021 1 14
+COLLISION f l 1 10 30
+UNUSED kern T,@round
+```
+
+The report has three findings. Its places count the book's characters from 0.
+
+- The font has no glyph for `!`, which came once, at place 14.
+- An `f` ran into an `l` once, at place 10. The `l` would have to move 30 units to clear it.
+- The rule that kerns `T` with round letters never applied, because `T` and `o` have a rule of their own.
+
+The replies also say where each shape went, and by which rules:
+
+```sh
+grep '^SHAPE' tmp/replies.txt | head -n 3
 ```
 
 ```
 SHAPE 0 1 1 0 T - -
 SHAPE 1 1 1 480 o - T,o
 SHAPE 2 2 1 980 f_f f,f -
-SHAPE 4 1 1 1540 T - -
-SHAPE 5 1 1 2140 <missing> - -
-MISSING U+0021 1 5
-COLLISION f_f T 1 2 80
-UNUSED kern T,@round
 ```
 
-The pair's rule overrode its group's, and `ff` was joined across two chunks. There is no sign-in or encryption, so listen on a network that you trust.
+Here the rule `T,o` moved the `o` back to 480 units, and the rule `f,f` joined two letters into the glyph `f_f`.
 
-The server takes one client at a time for each GiB of memory, and tells any others that it's `full`. It goes by the machine's or the container's memory, unless you set a limit such as `STET_MEMORY=4G`. Give it at least 1 GiB.
+The next sections describe the protocol, and the last three say [what's proved](#whats-proved), what's checked at run time and [what's only tested](#whats-only-tested). NOTES.md has the finer rules.
 
-## Commands
+## Defining a font
 
-Each connection has its own font, which is fixed once there is text. A command is a line, and its reply ends with `OK` or `ERR word detail`. Blank lines and lines that begin with `#` get no reply.
+A command is one line, and its reply ends with `OK` or an error. Blank lines and lines that begin with `#` get no reply. Each connection has its own font, which is fixed once there is text, so another draft needs another connection.
 
-| Command | Meaning |
+| Command | What it defines |
 |-|-|
-| `GLYPH name width band...` | A glyph and its edge profile, in horizontal bands from the bottom up. A band is `from..to`, where its ink is, or `-` for none. Every profile has the same number of bands, and a glyph such as a space may have no profile. The name can't be `-` alone. |
-| `CHAR c glyph` | The glyph for a character. Write a character as itself, or like `U+0020`. |
-| `JOIN c c... = glyph` | A joined form for these characters. Text is read from the left, and the longest rule wins. |
-| `GROUP FIRST\|SECOND @name glyph...` | Adds glyphs to a group for that side of a pair. A glyph has at most one group on each side. |
-| `KERN first second amount` | Adjusts the space in a pair. Each side is a glyph or a `@group`. One rule applies: glyph and glyph, or else glyph and group, group and glyph, or group and group. |
-| `ANCHOR glyph name x y` | A named point that marks attach to. `x` is in font units from the glyph's origin, and `y` is in whole bands. Marks may have anchors too. |
-| `MARK glyph name x y` | Makes a glyph a mark, such as an accent, whose own point `x`, `y` goes on an anchor of that name. |
-| `IGNORE c` | Ignores an invisible character, such as a soft hyphen or a byte order mark, whatever a `CHAR` or a `JOIN` says of it. Write it as in `CHAR`. |
-| `TEXT size` | That many bytes of UTF-8 follow the line. A chunk may have any size, and may end anywhere, even inside a character. |
-| `LINE text` | That text and a line feed. A command may end in CR LF, so use `TEXT` to keep a carriage return at the end of a line. |
-| `FLUSH [count]` | Gives any characters that were waiting for more text their shapes, and reports on all the text so far, with up to `count` (or 20) unattached pairs and as many collisions. Closing your side of the connection flushes too, if you've added to the font or the text since the last flush. |
+| `GLYPH name width band...` | A glyph and its edge profile |
+| `CHAR c glyph` | The glyph for a character |
+| `JOIN c c... = glyph` | A joined form for several characters |
+| `GROUP FIRST\|SECOND @name glyph...` | Members of a kerning group |
+| `KERN first second amount` | A change to the space in a pair |
+| `ANCHOR glyph name x y` | A point that marks attach to |
+| `MARK glyph name x y` | A glyph that's a mark, such as an accent |
+| `IGNORE c` | An invisible character to ignore |
 
-| Reply | Meaning |
-|-|-|
-| `SHAPE start size line x glyph join kern` | The `size` characters from `start` (counted from 0) are this glyph, at `x` font units on that line (counted from 1). `join` is the rule that formed it, and `kern` the one that spaced it from the last shape that isn't a mark or `<ignored>`, or `-`. The glyph may be `<missing>`, `<newline>`, `<return>` or `<ignored>`. A mark has two more fields: its rise in bands, and its anchor as `glyph,name`, or `-`. |
-| `MISSING code count first` | A character with no glyph, how often it came, and where it first did. |
-| `UNATTACHED base mark count first` | A mark that found no anchor on this base, how often, and where the mark first was. `base` is named as in `SHAPE`, or is `-` for none. |
-| `COLLISION left right count first depth` | Two glyphs whose ink overlaps, how often, where they first did, and the furthest that the right one would have to move to clear the bands that overlap. A shape is only compared with the 16 inked shapes before it on its line, and nothing collides across a missing character. A mark's ink moves by its rise, even beyond the profile's bands, and never collides with the shape that it's attached to. |
-| `UNUSED join\|kern\|anchor rule` | A rule that has never applied. |
+Write a character as itself, or as a code like `U+0020`.
+
+### Edge profiles
+
+A profile cuts a glyph into horizontal bands, from the bottom up. Write a band as `from..to` to say where its ink is, or as `-` if it has none. Every profile in a font has the same number of bands, but a glyph such as a space may have no profile.
+
+### Joins and kerning
+
+Text is read from the left, and the longest join that matches wins.
+
+Each side of a kerning rule is a glyph or a `@group`. A group is for either the first or the second side of a pair, and a glyph is in at most one group on each side. Only one rule applies to a pair. A rule for the two glyphs comes first, then one for a glyph and a group, then one for a group and a glyph, and last one for two groups.
+
+### Marks
+
+A mark's own point goes on an anchor of the same name. A point's `x` is in font units from the glyph's origin, and its `y` is in whole bands. Marks may have anchors too, so they can stack.
 
 A mark's base is the last shape before it on its line that isn't a mark or `<ignored>`. It attaches to the latest shape that has an anchor of its name, among its base and all the marks since, or among the line's earlier marks if it has no base. If there's none, it's unattached, and goes at its base's `x` plus width, or at 0, with no rise. A mark takes no room and is never kerned, and the shapes around a run of marks are kerned as a pair.
 
+### Ignored characters
+
+Use `IGNORE` for a character such as a soft hyphen or a byte order mark. It wins over any `CHAR` or `JOIN` that names the character, whichever came first.
+
 An ignored character takes no room and is never missing, and the text around it is set and checked as if it weren't there. It goes into the shape of the next character that isn't ignored, whose `start` and `size` count it. A report's places are shapes' starts, so one may point at an ignored character. If a flush or the end of the connection comes before that next character, the ignored ones that were waiting get one `<ignored>` shape, which affects no other.
 
-You can flush as often as you like, even after each line of a book. A flush's time goes with the text since the last one and the lines that it writes.
+## Sending text
 
-Only the first 262,144 different pairs to collide are counted. Once there are more, a flush lists the most frequent of those, each with its true count, first place and depth over all the text. A pair that was first met later is never listed, however often it comes, so the list may lack even the most frequent collision of all. The flush therefore ends with `ERR too_many_collisions` in place of `OK`. In every other way it's a flush as usual, and you can carry on. `FLUSH 0` asks for no collisions, so it still ends with `OK`. The same goes for the `UNATTACHED` lines, with the first 65,536 different pairs and `ERR too_many_unattached`. If both limits are passed, both lists come, and the error is `too_many_collisions`.
+There are two commands for text.
 
-After the errors `syntax`, `undefined`, `duplicate`, `bands`, `too_late`, `mid_character` and `limit`, nothing has changed and you can carry on. The others close the connection: `unknown_command`, `too_long`, `bad_size`, `encoding`, `cut_short`, `full`, `idle` and `stopping`. Characters that were waiting for more text get their shapes first.
+- `TEXT size` is followed by that many bytes of UTF-8. This chunk may have any size, and may end anywhere, even inside a character.
+- `LINE text` sends that text and a line feed. A command may end in CR LF, and that CR isn't text, so use `TEXT` to keep a carriage return at the end of a line.
+
+Shapes stream back as soon as they're certain, each as `SHAPE start size line x glyph join kern`.
+
+- The shape stands for `size` characters from `start`, which counts from 0.
+- It's `x` font units along its `line`, which counts from 1.
+- `glyph` is one of your glyphs, or else `<missing>`, `<newline>`, `<return>` or `<ignored>`.
+- `join` is the rule that formed it, and `kern` is the rule that spaced it from the last shape that isn't a mark or `<ignored>`. Either is `-` if there was none.
+- A mark has two more fields. They are its rise in bands, and its anchor as `glyph,name`, or `-` if it's unattached.
+
+## Getting a report
+
+`FLUSH` gives shapes to any characters that were waiting for more text, and then reports on all the text so far. It lists up to 20 unattached pairs and 20 collisions, and `FLUSH count` asks for another number of each. Closing your side of the connection flushes too, if you've added to the font or the text since the last flush.
+
+A report has four kinds of line. The first three are listed most frequent first, with ties in the order that they were met.
+
+- `MISSING code count first` names a character with no glyph, how often it came, and where it first did.
+- `UNATTACHED base mark count first` names a mark that found no anchor on this base, how often, and where the mark first was. The base is named as in `SHAPE`, or is `-` if there was none.
+- `COLLISION left right count first depth` names two glyphs whose ink overlaps, how often, and where they first did. The depth is the furthest that the right one would have to move to clear the bands that overlap.
+- `UNUSED kind rule` names a `join`, `kern` or `anchor` rule that has never applied. These are in the order that you defined them.
+
+To find collisions, a shape is only compared with the 16 inked shapes before it on its line, marks included. Nothing collides across a missing character. A mark's ink moves by its rise, even beyond the profile's bands, and never collides with the shape that it's attached to.
+
+### When to flush
+
+A flush is cheap, since its time goes with the text since the last one and the lines that it writes. You can flush as often as after each line of a book.
+
+**But don't flush inside a word.** No joined form spans a flush, so a flush there can leave false findings in every later report. Say that your font joins `ffi`, and you flush between `ff` and `i`. The three letters are then set separately. If the two `f`s collide, or the `i` has no glyph of its own, every later report on that connection says so, although the word has neither fault. A flush just after a line ending is always safe.
+
+## Errors
+
+An error is a line of the form `ERR word detail`. The word is for programs, and the detail is for people.
+
+- After `syntax`, `undefined`, `duplicate`, `bands`, `too_late`, `mid_character` or `limit`, the command was refused. Nothing has changed, and you can carry on.
+- After `too_many_collisions` or `too_many_unattached`, the flush was carried out, but a list may be incomplete, as the next section explains. You can carry on.
+- After `unknown_command`, `too_long`, `bad_size`, `encoding`, `cut_short`, `full`, `idle` or `stopping`, the connection closes. Characters that were waiting for more text get their shapes first.
 
 So that a web page can't make your browser send commands, a first line that looks like an HTTP request closes the connection, with no reply at all. That's a word that could be an HTTP method (as any command or `#` could), a space, any one word, a space, and then `HTTP/` with only digits and dots after it, such as `# Proofing HTTP/2` or `LINE Understanding HTTP/1.1`. Either word may be empty. A connection that begins like a TLS handshake or a STUN message is closed too. Only the first line is checked, so begin with a blank line to avoid this.
 
-You can pause for up to 10 minutes at a time, between commands, inside one or in your reading. After 10 minutes in which the server has seen you neither send nor read anything, you're dropped, and your font is lost. It only sees your reading when your system takes more of the replies from it. So reading what your system already holds may not end a pause, even if that's megabytes. Sending a blank line between commands does, and gets no reply.
+## Limits
 
-A text can be any length, but read the replies as you go if you send more than 16 MiB. Otherwise each side waits for the other, and after 10 minutes the connection is reset, with no error. NOTES.md has the other limits and the finer rules.
+**Clients.** The server takes one client at a time for each GiB of memory, and tells any others that it's `full`. It goes by the machine's or the container's memory, unless you set a limit such as `STET_MEMORY=4G`. Give it at least 1 GiB.
+
+**Text.** A text can be any length, but read the replies as you go if you send more than 16 MiB. Otherwise each side waits for the other, and after 10 minutes the connection is reset, with no error.
+
+**Colliding pairs.** Only the first 262,144 different pairs to collide are counted. Once there are more, a flush lists the most frequent of those, each with its true count, first place and depth over all the text. A pair that was first met later is never listed, however often it comes, so the list may lack even the most frequent collision of all. The flush therefore ends with `ERR too_many_collisions` in place of `OK`. In every other way it's a flush as usual. `FLUSH 0` asks for no collisions, so it still ends with `OK`.
+
+**Unattached pairs.** The same goes for the `UNATTACHED` lines, with the first 65,536 different pairs and `ERR too_many_unattached`. If both limits are passed, both lists come, and the error is `too_many_collisions`.
+
+NOTES.md has the limits on names, numbers and the size of a font.
+
+## Pauses
+
+You can pause for up to 10 minutes at a time, between commands, inside one or in your reading. After 10 minutes in which the server has seen you neither send nor read anything, you're dropped, and your font is lost. It only sees your reading when your system takes more of the replies from it. So reading what your system already holds may not end a pause, even if that's megabytes. Sending a blank line between commands does, and gets no reply.
 
 ## What's proved
 
@@ -115,13 +173,23 @@ The compiler also checks that a connection reaches nothing outside itself but th
 
 ## What's checked at run time
 
-It isn't proved that a connection never panics or runs out of memory. As it runs, the server checks that no number overflows, which would take a line of trillions of shapes, that each glyph, anchor and rule that it looks up exists, that a mark's base isn't `<ignored>`, and that two profiles have the same number of bands. A failed check would end just that connection.
+It isn't proved that a connection never panics or runs out of memory. As it runs, the server checks that no number overflows, which would take a line of trillions of shapes, that each glyph, anchor and rule that it looks up exists, and that two profiles have the same number of bands. A failed check would end just that connection.
 
 ## What's only tested
 
-- Parsing commands, the names of rules in `SHAPE` and `UNUSED` lines, the codes in `MISSING` lines, and which error a refusal or a flush gets.
+These parts have tests, but no proof:
+
+- How commands are parsed, how rules are named in `SHAPE` and `UNUSED` lines, how codes are written in `MISSING` lines, and which error a refusal or a flush gets.
 - That a shape is sent as soon as it's certain.
 - How long a flush takes.
-- All that a connection does (src/talk.stet and src/wire.stet): handing the bytes to the session, sending its lines, waiting out a pause, flushing at the end of the input, and giving held characters their shapes before it closes.
+- All that a connection does (src/talk.stet and src/wire.stet). It hands the bytes to the session, sends its lines, waits out a pause, flushes at the end of the input, and gives held characters their shapes before it closes.
 
-Sessions are compared with an independent slow model, on random fonts with refused definitions, and on texts that are cut at random bytes, flushed several times, or stop being UTF-8. A text's replies are compared with those that it gets without its ignored characters. Three simulated clients at once are compared with the model too, one that pauses at random places is compared with one that doesn't, and others check timeouts and shutdown. test/server.py runs the built server with a 3 MB book, every quota filled, a stack of a million marks, 170 million ignored characters in a row, a glyph with all 131,072 anchors, eight clients at a time, and a full server on which every client has the largest font and report. test/reports.py compares reports with a model while both limits on pairs are being passed, and times books with a flush after each line, on connections that hold hundreds of thousands of rules and pairs. slow/pauses.py pauses in real time, which takes 12 minutes, so it's run by hand.
+Sessions are compared with an independent slow model, on random fonts with refused definitions, and on texts that are cut at random bytes, flushed several times, or stop being UTF-8. A text's replies are compared with those that it gets without its ignored characters. Three simulated clients at once are compared with the model too, one that pauses at random places is compared with one that doesn't, and others check timeouts and shutdown.
+
+Three scripts run the built server.
+
+- test/server.py tries the example above, a 3 MB book, every quota filled, a stack of a million marks, 170 million ignored characters in a row, a glyph with all 131,072 anchors, eight clients at a time, and a full server on which every client has the largest font and report.
+- test/reports.py compares reports with a model while both limits on pairs are being passed. It also times books with a flush after each line, on connections that hold hundreds of thousands of rules and pairs.
+- slow/pauses.py pauses in real time, which takes 12 minutes, so it's run by hand.
+
+`stet prove --thorough` checks the proofs, and `stet test --thorough --scripts` runs every test but that last script.

@@ -128,7 +128,7 @@ pub spec fn collisions_with(draft: Font, earlier: [Shape], shape: Shape) -> [Col
   neighbors_after(draft, earlier).flat_map(left => collision_of(draft, left, shape))
 }
 
-// The shapes that the next one is compared with. The 16 is NOTES.md's, and not the code's.
+// The shapes that the next one is compared with. The 16 is README.md's, and not the code's.
 pub spec fn neighbors_after(draft: Font, shapes: [Shape]) -> [Shape] {
   run = inked_run(draft, shapes)
   run[max(run.size - 16, 0)..]
