@@ -183,14 +183,11 @@ pub proof fn settings_are_alike(
   earlier = visible(shapes[..last])
   if is_ignored(clusters[last]) {
     settings_are_alike(draft, clusters[..last], shapes[..last], bare_clusters, bare)
-    prove visible(shapes) == earlier
     return
   }
 
-  prove visible_clusters(clusters) == visible_clusters(clusters[..last]) + [clusters[last]]
   end = bare.size - 1
   settings_are_alike(draft, clusters[..last], shapes[..last], bare_clusters[..end], bare[..end])
-  prove visible(shapes) == earlier + [shapes[last]]
   prove shapes[last].form == bare[end].form and shapes[last].join == bare[end].join
   prove is_alike(shapes[last], bare[end])
       and has_same_host(earlier, shapes[last], bare[..end], bare[end]) by {

@@ -4,7 +4,7 @@
 import ./clustering { clusters_of_all, clusters_of_passage, differ_only_in_size, total_size }
 import ./font { Font }
 import ./joins { Cluster, MoreText }
-import ./letters { letters_of, span, span_cuts }
+import ./letters { letters_of, span }
 import ./widening { are_sizes_of, later_sizes, next_sizes, widened_are_certain }
 
 pub type Joiner {
@@ -75,9 +75,7 @@ fn Joiner.hold(edit self, draft: Font, chunk: [Char]) {
   claim @holds_waiting(draft) and @waiting == old @waiting + chunk
 
   // Ignored characters are only counted, so a run of them can be any length.
-  for at, character in chunk {
-    invariant @holds_waiting(draft) and @waiting == old @waiting + chunk[..at]
-
+  for character in chunk {
     size = @ignored_count + 1
     proof next_sizes(draft, @waiting, @sizes, character, size)
     @waiting = proof_only(@waiting + [character])
@@ -112,7 +110,6 @@ fn Joiner.release(edit self, draft: Font, is_final: Bool) -> List<Cluster> {
   @sizes.remove_range(0, count)
 
   @waiting = proof_only(text[span(draft, text, count)..])
-  proof span_cuts(draft, text, count)
   proof widened_are_certain(draft, text, bare, clusters, is_final)
   clusters
 }

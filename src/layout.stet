@@ -284,7 +284,6 @@ pub proof fn marks_move_nothing(draft: Font, clusters: [Cluster], shapes: [Shape
   kept = spacing_clusters(draft, clusters)
   spacing_skips_others(draft, clusters, shapes)
   spacing_skips_others(draft, kept, bare)
-  prove every i, shape in bare { not is_mark(draft, kept[i]) and is_spacing(shape) }
   prove spacing_shapes(bare) == bare
 }
 
